@@ -7,6 +7,7 @@ import server/config
 import server/http
 import server/members
 import server/saved_state
+import ./access { Role }
 import ./accounts
 import ./contact_routes
 import ./state { database }
@@ -21,16 +22,20 @@ fn sign_in(request: http.SignInRequest) -> auth.SignIn<Text> {
   members.identify_caller(request, database.members())
 }
 
-fn main() {
+pub fn main() {
   system.private_file_modes()  // so that this machine's other users can't read what it saves
   host = settings.host("HOST") else "127.0.0.1"
   port = settings.port("PORT") else 8080
-  http_config = http.Config { max_body: 65_536, logged_params: ["id"] }
+  http_config = http.Config {
+    max_body: 65_536,
+    staff_role: Role.administrator.rank,
+    logged_params: ["id"],
+  }
 
   // Check the settings first, since opening the data may upgrade it, and that can't be undone.
   http_config.validate(host)
   with saved_state.Store = database.open() {
-    members.add_admin_from_env("OWNER_NAME", "OWNER_PASSWORD", database)
+    members.add_admin_from_env("OWNER_NAME", "OWNER_PASSWORD", database, Role.owner.rank)
     cores.each(config.core_count(port), _ => {
       http.serve(
         host,

@@ -1,0 +1,38 @@
+import server/scenarios { anonymous }
+import ./scenes { add_member, hire, logged_in, with_server }
+
+with scenarios
+
+test "only an administrator adds accounts, and none above their own" {
+  with_server(() => {
+    (ada, mel) = (hire("ada", "administrator"), hire("mel"))
+    expect add_member(anonymous(), "bo", "member").status() == 401
+    expect add_member(mel, "bo", "member").status() == 403
+    expect add_member(ada, "bo", "owner").status() == 403
+    expect add_member(ada, "bo", "administrator").text_at("role") == "administrator"
+    expect add_member(ada, "bo", "member").status() == 409
+    expect mel.get("/members").int_at("members.size") == 4
+  })
+}
+
+test "a disabled member is shut out, but is still listed" {
+  with_server(() => {
+    (ada, mel) = (hire("ada", "administrator"), hire("mel"))
+    ids = [0, 1, 2].map(i => ada.get("/members").text_at("members.{i}.id"))
+    expect mel.delete("/members/{ids[1]}").status() == 403
+    expect ada.delete("/members/{ids[0]}").status() == 403
+    expect ada.delete("/members/{ids[2]}").status() == 204
+    expect mel.get("/members").status() == 401
+    expect ada.get("/members").json_at("members.2.is_disabled") == "true"
+    expect logged_in("owner").delete("/members/{ids[1]}").status() == 204
+  })
+}
+
+test "a member can replace the password that they were given" {
+  with_server(() => {
+    change = `{"old_password":"mel password","new_password":"only mel knows"}`
+    expect hire("mel").post("/password", change).status() == 200
+    expect anonymous().post("/login", `{"name":"mel","password":"mel password"}`).status() == 401
+    expect anonymous().post("/login", `{"name":"mel","password":"only mel knows"}`).status() == 200
+  })
+}
