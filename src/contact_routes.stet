@@ -1,25 +1,73 @@
 // The routes for contacts. Every member may use all of them.
 import error
 import json { Json }
-import server/http { Created, Request, Response, SignedIn }
+import server/http { Request, Response, SignedIn }
 import server/verbs { Verbs }
-import ./fields
-import ./state { Contact, database }
+import ./contacts
+import ./fields { Field, Value }
+import ./state { database, Contact, Layer, Source, State }
 
-pub fn add_routes(edit router: http.Router<Text>) { router.write("POST /contacts", create) }
+pub fn add_routes(edit router: http.Router<Text>) {
+  router.write("POST /contacts", create)
+  router.read("GET /contacts/:id", show)
+  router.write("PATCH /contacts/:id", update)
+}
 
-data NewContact is Json { email: Text }
-data ContactReply is Json { id: Text, email: Text }
+data ValueReply { value: Value?, source: Source, written_at: Moment }
+ValueReply is Json { writes_null = true }
 
-fn create(caller: SignedIn<Text>, request: Request, new: NewContact) -> Response {
-  email = error.check_field("email", fields.read_email(new.email), "isn't an email address")
-  database.write(request, caller, (state, tx) => {
-    id = tx.new_id()
-    if state.contacts.has_conflict(id, Contact { email }) {
-      fail error.conflict("another contact has that address", code: "email_taken")
+data ContactReply is Json {
+  id: Text,
+  created_by: Source,
+  created_at: Moment,
+  fields: Map<Field, ValueReply>,
+}
+
+fn value_reply(layer: Layer) -> ValueReply {
+  ValueReply { value: layer.value, source: layer.source, written_at: layer.written_at }
+}
+
+fn contact_reply(state: State, id: Str) -> ContactReply {
+  Contact { created_by, created_at, .. } = error.found(state.contacts.get(id))
+  var shown = Map<Field, ValueReply>()
+  for field in Field.all {
+    if contacts.top_layer(state, id, field) is some(layer) { shown[field] = value_reply(layer) }
+  }
+
+  ContactReply { id, created_by, created_at, fields: shown }
+}
+
+fn show(_: SignedIn<Text>, request: Request, id: Str) -> ContactReply {
+  database.read(request, state => contact_reply(state, id))
+}
+
+// A null or a blank text clears its field.
+data TypedFields is Json { fields: Map<Field, Text?> }
+
+fn TypedFields.edits(self) -> contacts.Edits {
+  error.check(not @fields.is_empty(), "send at least one field")
+  var edits = Map<Field, Value?>()
+  for field, typed in @fields {
+    edits[field] = fields.read_value(field, typed else "") catch flaw {
+      fail error.with_field(error.bad_request("{flaw.message}"), "fields.{field}")
     }
+  }
 
-    state.contacts.insert(id, Contact { email })
-    Created(ContactReply { id, email }).respond()
+  edits
+}
+
+fn create(caller: SignedIn<Text>, request: Request, typed: TypedFields) -> Response {
+  edits = typed.edits()
+  database.write(request, caller, (state, tx) => {
+    id = contacts.create(edit state, edit tx, edits)
+    http.json_of(201, contact_reply(state, id))
+  })
+}
+
+fn update(caller: SignedIn<Text>, request: Request, id: Str, typed: TypedFields) -> Response {
+  edits = typed.edits()
+  database.write(request, caller, (state, tx) => {
+    contacts.update(edit state, tx, id, edits)
+    http.json_of(200, contact_reply(state, id))
   })
 }

@@ -1,17 +1,54 @@
 import server/scenarios { anonymous, kill, start }
-import ./scenes { logged_in, with_server }
+import ./scenes { add_contact, hire, logged_in, set_field, with_server }
 
 with scenarios
 
 test "an address belongs to one contact, however it's typed, even after a crash" {
   with_server(() => {
     owner = logged_in("owner")
-    expect anonymous().post("/contacts", `{"email":"ann@x.com"}`).status() == 401
-    expect owner.post("/contacts", `{"email":"ann"}`).status() == 400
-    expect owner.post("/contacts", `{"email":" Ann@X.com"}`).text_at("email") == "ann@x.com"
+    expect add_contact(anonymous(), "ann@x.com").status() == 401
+    expect add_contact(owner, "ann").status() == 400
+    expect add_contact(owner, " Ann@X.com").text_at("fields.email.value") == "ann@x.com"
 
     kill()
     start([])
-    expect owner.post("/contacts", `{"email":"ANN@x.com"}`).text_at("error") == "email_taken"
+    expect add_contact(owner, "ANN@x.com").text_at("error") == "email_taken"
+    bo = add_contact(owner, "bo@x.com").text_at("id")
+    expect set_field(owner, bo, "email", "ann@x.com").text_at("error") == "email_taken"
+    expect set_field(owner, bo, "email", "bo@x.com").status() == 200
+    expect set_field(owner, bo, "email", "bo@y.com").status() == 200
+    expect add_contact(owner, "bo@x.com").status() == 201
+  })
+}
+
+test "each field names the member who wrote it last" {
+  with_server(() => {
+    (owner, mel) = (logged_in("owner"), hire("mel"))
+    ids = [0, 1].map(i => mel.get("/members").text_at("members.{i}.id"))
+    id = owner.post("/contacts", `{"fields":{"email":"ann@x.com","company":"Acme","phone":"1"}}`)
+      .text_at("id")
+    expect mel.patch("/contacts/{id}", `{"fields":{"company":"Bolt","phone":null}}`).status() == 200
+
+    ann = owner.get("/contacts/{id}")
+    expect ann.text_at("fields.email.source.member") == ids[0]
+    expect ann.text_at("fields.company.value") == "Bolt"
+    expect ann.text_at("fields.company.source.member") == ids[1]
+    expect ann.json_at("fields.phone.value") == "null"
+  })
+}
+
+test "a bad edit is refused, and changes nothing" {
+  with_server(() => {
+    owner = logged_in("owner")
+    ann = add_contact(owner, "ann@x.com")
+    id = ann.text_at("id")
+    expect owner.post("/contacts", `{"fields":{"company":"Acme"}}`).text_at("field")
+      == "fields.email"
+    expect set_field(owner, id, "email", "").text_at("field") == "fields.email"
+    expect set_field(owner, id, "company", "a\nb").text_at("field") == "fields.company"
+    expect set_field(owner, id, "shoe_size", "9").status() == 400
+    expect owner.patch("/contacts/{id}", `{"fields":{}}`).status() == 400
+    expect set_field(owner, "nobody", "company", "Acme").status() == 404
+    expect owner.get("/contacts/{id}").body == ann.body
   })
 }

@@ -22,3 +22,14 @@ pub fn hire(name: Str, role: Str = "member") -> TestClient {
   expect add_member(logged_in("owner"), name, role).status() == 201
   logged_in(name)
 }
+
+pub fn add_contact(by: TestClient, email: Str) -> Reply {
+  by.post("/contacts", json.object().object("fields", json.object().put("email", email)).finish())
+}
+
+pub fn set_field(by: TestClient, id: Str, field: Str, value: Str) -> Reply {
+  by.patch(
+    "/contacts/{id}",
+    json.object().object("fields", json.object().put(field, value)).finish(),
+  )
+}

@@ -1,16 +1,40 @@
 // The stored data. Rows are kept in memory, and each change is synced to disk before its response.
-import server/saved_state
+// rules.stet has the rules that every change has to follow.
+import json { Json }
+import server/saved_state { Tx }
 import server/store
+import ./fields { Value }
+import ./rules
 
-pub data Contact { email: Text }
+// Who wrote something, by the id of an account or of an import.
+pub type Source = by_member(Text) | by_import(Text)
+
+pub Source is Json {
+  by_member as "member"
+  by_import as "import"
+}
+
+// `email` repeats the address that the contact shows, so that it can be indexed.
+pub data Contact { email: Value, created_by: Source, created_at: Moment }
 pub data ContactIndexes { email: store.Index<Text> }
 
 pub ContactIndexes is store.Indexes<Text, Contact> {
   fn add_keys(edit self, _id: Text, contact: Contact) { @email.add_unique(contact.email) }
 }
 
+// Each field of a contact is a stack of layers, and shows the top one. Nothing is overwritten.
+// A layer with no value means that a person cleared the field.
+pub data Layer { value: Value?, source: Source, written_at: Moment }
+
+// The contact's id, the field's name, and the layer's height.
+pub type LayerKey = (Text, Text, Int)
+
 pub type State {
   pub contacts: store.Table<Text, Contact, store.InMemory, ContactIndexes> = store.Table(),
+  pub layers: store.Table<LayerKey, Layer> = store.Table(),
+
+  // The height of the latest layer. Stacks are ordered by this, since a clock can go back.
+  pub height: Int = 0,
 }
 
 pub State is store.Tables
@@ -18,9 +42,7 @@ pub State is store.Tables
 pub State is saved_state.Stored {
   keeps_members = true
 
-  fn rules(before: State, after: State, edit tx: saved_state.Tx) {
-    tx.guard_rule("no contact is removed", after.contacts.size() >= before.contacts.size())
-  }
+  fn rules(before: State, after: State, edit tx: Tx) { rules.keep_all(before, after, edit tx) }
 }
 
 pub const database = saved_state.Database<State>.new()

@@ -31,6 +31,9 @@ fn main() {
   login = Login { name: "owner", password: "a long password" }
   token = api.post_json<Session>("/login", json.encode(login)).token
   api.auth = web.bearer_from_secret(copy token, url)
-  _ = api.post("/contacts", :json(json.object().put("email", "ann@example.com").finish()))
+  _ = api.post(
+    "/contacts",
+    :json(json.object().object("fields", json.object().put("email", "ann@example.com")).finish()),
+  )
   if exec.stop(server, :term, 10s) is not :exited(0) { panic("the server didn't stop cleanly") }
 }

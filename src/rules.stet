@@ -1,0 +1,21 @@
+// The rules about stored data. They run after every change, whichever route or job made it, and
+// nothing is saved if one is broken.
+import server/saved_state { Tx }
+import ./state { State }
+
+pub fn keep_all(before: State, after: State, edit tx: Tx) {
+  // A new table won't compile until it's listed here.
+  State { contacts, layers, height: _ } = after
+
+  tx.guard_rule("no value is erased", layers.all_old_rows(before.layers, _ => false))
+
+  is_signed = layers.all_new_values(
+    before.layers,
+    layer => layer.source,
+    source => source == :by_member(tx.user_id),
+  )
+  tx.guard_rule("a value names who wrote it", is_signed)
+
+  none_removed = contacts.all_changes(before.contacts, (_, _, contact) => contact is not none)
+  tx.guard_rule("no contact is removed", none_removed)
+}
