@@ -1,16 +1,20 @@
 // The routes for contacts. Every member may use all of them.
 import error
 import json { Json }
+import unicode
 import server/http { Request, Response, SignedIn }
 import server/verbs { Verbs }
 import ./contacts
 import ./fields { Field, Value }
+import ./paging { Page, PageSize }
 import ./state { database, Contact, Layer, Source, State }
 
 pub fn add_routes(edit router: http.Router<Text>) {
+  router.read("GET /contacts", list)
   router.write("POST /contacts", create)
   router.read("GET /contacts/:id", show)
   router.write("PATCH /contacts/:id", update)
+  router.read("GET /contacts/:id/history/:field", history)
 }
 
 data ValueReply { value: Value?, source: Source, written_at: Moment }
@@ -39,6 +43,32 @@ fn contact_reply(state: State, id: Str) -> ContactReply {
 
 fn show(_: SignedIn<Text>, request: Request, id: Str) -> ContactReply {
   database.read(request, state => contact_reply(state, id))
+}
+
+data Search is http.Query { email: Text = "", from: Text = "", limit: PageSize = paging.usual_size }
+
+// Lists the contacts whose addresses begin with `email`, in the order of those addresses.
+fn list(_: SignedIn<Text>, request: Request, search: Search) -> Page<ContactReply> {
+  prefix = unicode.lower(unicode.trim(search.email))
+  database.read(request, state => {
+    found = state.contacts.all_by(it => it.email).with_prefix(prefix)
+    paging.reply(found.page(search.from, search.limit, (id, _) => contact_reply(state, id)))
+  })
+}
+
+// Lists one field's layers, from the top down.
+fn history(
+  _: SignedIn<Text>,
+  request: Request,
+  id: Str,
+  field: Field,
+  wanted: paging.Wanted,
+) -> Page<ValueReply> {
+  database.read(request, state => {
+    _ = error.found(state.contacts.get(id))
+    layers = state.layers.all().under((id, field.name)).reversed()
+    paging.reply(layers.page(wanted.from, wanted.limit, (_, layer) => value_reply(layer)))
+  })
 }
 
 // A null or a blank text clears its field.

@@ -52,3 +52,30 @@ test "a bad edit is refused, and changes nothing" {
     expect owner.get("/contacts/{id}").body == ann.body
   })
 }
+
+test "contacts are listed by address, a page at a time" {
+  with_server(() => {
+    owner = logged_in("owner")
+    for name in ["cy", "bo", "ann", "bob"] { _ = add_contact(owner, "{name}@x.com") }
+    first = owner.get("/contacts?limit=3")
+    expect first.text_at("items.0.fields.email.value") == "ann@x.com"
+    last = owner.get("/contacts?limit=3&from={first.text_at("next")}")
+    expect last.text_at("items.0.fields.email.value") == "cy@x.com"
+    expect last.json_at("next") == "null"
+    expect owner.get("/contacts?email=BO").int_at("items.size") == 2
+    expect owner.get("/contacts?email={"a".repeat(20_000)}").int_at("items.size") == 0
+  })
+}
+
+test "a field's history has the values beneath the one that it shows" {
+  with_server(() => {
+    owner = logged_in("owner")
+    id = add_contact(owner, "ann@x.com").text_at("id")
+    for company in ["Acme", "Bolt"] { _ = set_field(owner, id, "company", company) }
+    layers = owner.get("/contacts/{id}/history/company")
+    expect layers.int_at("items.size") == 2
+    expect layers.text_at("items.0.value") == "Bolt" and layers.text_at("items.1.value") == "Acme"
+    expect owner.get("/contacts/{id}/history/shoe_size").status() == 404
+    expect owner.get("/contacts/nobody/history/company").status() == 404
+  })
+}
