@@ -7,7 +7,7 @@ import server/verbs { Verbs }
 import ./contacts
 import ./fields { Field, Value }
 import ./paging { Page, PageSize }
-import ./state { database, Contact, Layer, Source, State }
+import ./state { database, Contact, Layer, Note, NoteText, Source, Stamp, stamp, State }
 
 pub fn add_routes(edit router: http.Router<Text>) {
   router.read("GET /contacts", list)
@@ -15,6 +15,8 @@ pub fn add_routes(edit router: http.Router<Text>) {
   router.read("GET /contacts/:id", show)
   router.write("PATCH /contacts/:id", update)
   router.read("GET /contacts/:id/history/:field", history)
+  router.read("GET /contacts/:id/notes", list_notes)
+  router.write("POST /contacts/:id/notes", add_note)
 }
 
 data ValueReply { value: Value?, source: Source, written_at: Moment }
@@ -99,5 +101,36 @@ fn update(caller: SignedIn<Text>, request: Request, id: Str, typed: TypedFields)
   database.write(request, caller, (state, tx) => {
     contacts.update(edit state, tx, id, edits)
     http.json_of(200, contact_reply(state, id))
+  })
+}
+
+data NewNote is Json { text: NoteText }
+data NoteReply is Json { id: Text, text: Text, written: Stamp }
+
+fn note_reply(id: Str, note: Note) -> NoteReply {
+  NoteReply { id, text: note.text, written: note.written }
+}
+
+fn list_notes(
+  _: SignedIn<Text>,
+  request: Request,
+  id: Str,
+  wanted: paging.Wanted,
+) -> Page<NoteReply> {
+  database.read(request, state => {
+    _ = error.found(state.contacts.get(id))
+    notes = state.notes.all().under(id)
+    paging.reply(
+      notes.page(wanted.from, wanted.limit, ((_, note_id), note) => note_reply(note_id, note))
+    )
+  })
+}
+
+fn add_note(caller: SignedIn<Text>, request: Request, id: Str, new: NewNote) -> Response {
+  database.write(request, caller, (state, tx) => {
+    _ = error.found(state.contacts.get(id))
+    (note_id, note) = (tx.new_id(), Note { text: new.text, written: stamp(tx) })
+    state.notes.insert((id, note_id), note)
+    http.json_of(201, note_reply(note_id, note))
   })
 }

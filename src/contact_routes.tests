@@ -79,3 +79,16 @@ test "a field's history has the values beneath the one that it shows" {
     expect owner.get("/contacts/nobody/history/company").status() == 404
   })
 }
+
+test "a contact's notes are listed in the order that they were written" {
+  with_server(() => {
+    owner = logged_in("owner")
+    ids = ["ann@x.com", "bo@x.com"].map(email => add_contact(owner, email).text_at("id"))
+    expect owner.post("/contacts/{ids[0]}/notes", `{"text":"Called"}`).status() == 201
+    expect owner.post("/contacts/{ids[0]}/notes", `{"text":"Met"}`).status() == 201
+    expect owner.post("/contacts/{ids[0]}/notes", `{"text":" "}`).status() == 400
+    expect owner.post("/contacts/nobody/notes", `{"text":"Met"}`).status() == 404
+    expect owner.get("/contacts/{ids[0]}/notes").text_at("items.1.text") == "Met"
+    expect owner.get("/contacts/{ids[1]}/notes").int_at("items.size") == 0
+  })
+}

@@ -5,9 +5,11 @@ import ./state { State }
 
 pub fn keep_all(before: State, after: State, edit tx: Tx) {
   // A new table won't compile until it's listed here.
-  State { contacts, layers, height: _ } = after
+  State { contacts, layers, notes, height: _ } = after
 
   tx.guard_rule("no value is erased", layers.all_old_rows(before.layers, _ => false))
+
+  tx.guard_rule("no note is erased", notes.all_old_rows(before.notes, _ => false))
 
   is_signed = layers.all_new_values(
     before.layers,

@@ -29,9 +29,18 @@ pub data Layer { value: Value?, source: Source, written_at: Moment }
 // The contact's id, the field's name, and the layer's height.
 pub type LayerKey = (Text, Text, Int)
 
+// Which member did something, and when.
+pub data Stamp is Json { by: Text, at: Moment }
+
+pub fn stamp(tx: Tx) -> Stamp { Stamp { by: tx.user_id, at: tx.now } }
+
+pub type NoteText = Text where not it.is_blank() and it.size <= 4_000, "must have 1 to 4,000 bytes"
+pub data Note { text: NoteText, written: Stamp }
+
 pub type State {
   pub contacts: store.Table<Text, Contact, store.InMemory, ContactIndexes> = store.Table(),
   pub layers: store.Table<LayerKey, Layer> = store.Table(),
+  pub notes: store.Table<(Text, Text), Note> = store.Table(),  // by contact and id
 
   // The height of the latest layer. Stacks are ordered by this, since a clock can go back.
   pub height: Int = 0,
