@@ -1,5 +1,8 @@
 // Who may do what. The server is for one team, so every member may see all of its data.
+import error
 import json { Json }
+import server/saved_state { Tx }
+import ./state { Import }
 
 // The owner is an administrator who can also remove other administrators.
 pub table Role  | rank: Int {
@@ -9,3 +12,12 @@ pub table Role  | rank: Int {
 }
 
 pub Role is Json
+
+pub fn is_administrator(tx: Tx) -> Bool { tx.role >= Role.administrator.rank }
+
+// Fails unless the member who is making the change may map or discard this import.
+pub fn permit_preparing(tx: Tx, record: Import) {
+  if record.uploaded.by != tx.user_id and not is_administrator(tx) {
+    fail error.forbidden("another member uploaded this file", code: "not_yours")
+  }
+}

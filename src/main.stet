@@ -10,11 +10,13 @@ import server/saved_state
 import ./access { Role }
 import ./accounts
 import ./contact_routes
+import ./import_routes
 import ./state { database }
 
 fn add_routes(edit router: http.Router<Text>) {
   accounts.add_routes(edit router)
   contact_routes.add_routes(edit router)
+  import_routes.add_routes(edit router)
   router.health("/healthz", () => true)
 }
 

@@ -5,7 +5,7 @@ import ./state { State }
 
 pub fn keep_all(before: State, after: State, edit tx: Tx) {
   // A new table won't compile until it's listed here.
-  State { contacts, layers, notes, height: _ } = after
+  State { contacts, layers, notes, imports: _, files: _, height: _ } = after
 
   tx.guard_rule("no value is erased", layers.all_old_rows(before.layers, _ => false))
 

@@ -33,3 +33,7 @@ pub fn set_field(by: TestClient, id: Str, field: Str, value: Str) -> Reply {
     json.object().object("fields", json.object().put(field, value)).finish(),
   )
 }
+
+pub fn send_file(by: TestClient, file: Str) -> Reply {
+  by.post("/imports?name=leads.csv", file, :text)
+}

@@ -44,6 +44,6 @@ fn next_row(edit reader: csv.Reader) -> Bool {
   reader.next() catch e { fail bad_file("line {e.line}: {e.kind.message()}") }
 }
 
-fn bad_file(take reason: error.Sentence) -> error.Error {
+pub fn bad_file(take reason: error.Sentence) -> error.Error {
   error.bad_request(reason, code: "bad_file")
 }

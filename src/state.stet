@@ -37,10 +37,24 @@ pub fn stamp(tx: Tx) -> Stamp { Stamp { by: tx.user_id, at: tx.now } }
 pub type NoteText = Text where not it.is_blank() and it.size <= 4_000, "must have 1 to 4,000 bytes"
 pub data Note { text: NoteText, written: Stamp }
 
+pub type FileName = Text where it.size <= 255
+
+pub data Import { name: FileName, uploaded: Stamp, columns: List<Text>, row_count: Size }
+
+// `drafts` has the imports that aren't committed, by who uploaded them.
+pub data ImportIndexes { drafts: store.Index<Text> }
+
+pub ImportIndexes is store.Indexes<Text, Import> {
+  fn add_keys(edit self, _id: Text, record: Import) { @drafts.add(record.uploaded.by) }
+}
+
 pub type State {
   pub contacts: store.Table<Text, Contact, store.InMemory, ContactIndexes> = store.Table(),
   pub layers: store.Table<LayerKey, Layer> = store.Table(),
   pub notes: store.Table<(Text, Text), Note> = store.Table(),  // by contact and id
+
+  pub imports: store.Table<Text, Import, store.InMemory, ImportIndexes> = store.Table(),
+  pub files: store.Table<Text, Text> = store.Table(),  // by import, until it's committed
 
   // The height of the latest layer. Stacks are ordered by this, since a clock can go back.
   pub height: Int = 0,

@@ -1,0 +1,58 @@
+// The routes for imports.
+import error
+import json { Json }
+import server/http { Request, Response, SignedIn }
+import server/verbs { Verbs }
+import ./imports
+import ./paging { Page }
+import ./sheet
+import ./state { database, FileName, Import, Stamp, State }
+
+const max_file_bytes = 10 << 20
+
+pub fn add_routes(edit router: http.Router<Text>) {
+  router.read("GET /imports", list)
+  router.read("GET /imports/:id", show)
+  router.write("DELETE /imports/:id", discard)
+  router.with(http.Options { max_body: max_file_bytes }, group => {
+    group.write("POST /imports", upload)
+  })
+}
+
+data ImportReply { id: Text, name: Text, uploaded: Stamp, columns: List<Text>, row_count: Int }
+ImportReply is Json { writes_null = true }
+
+fn import_reply(state: State, id: Str) -> ImportReply {
+  Import { name, uploaded, columns, row_count } = error.found(state.imports.get(id))
+  ImportReply { id, name, uploaded, columns, row_count }
+}
+
+// The newest is first.
+fn list(_: SignedIn<Text>, request: Request, wanted: paging.Wanted) -> Page<ImportReply> {
+  database.read(request, state => {
+    newest_first = state.imports.all().reversed()
+    paging.reply(newest_first.page(wanted.from, wanted.limit, (id, _) => import_reply(state, id)))
+  })
+}
+
+fn show(_: SignedIn<Text>, request: Request, id: Str) -> ImportReply {
+  database.read(request, state => import_reply(state, id))
+}
+
+data Naming is http.Query { name: FileName = "" }
+
+fn upload(caller: SignedIn<Text>, request: Request, naming: Naming, body: http.Body) -> Response {
+  file = body.bytes.utf8() else fail sheet.bad_file("the file has to be CSV, saved as UTF-8")
+  outline = request.compute(() => sheet.outline(file))
+  database.write(request, caller, (state, tx) => {
+    id = imports.upload(edit state, edit tx, naming.name, file, outline)
+    http.json_of(201, import_reply(state, id))
+  })
+}
+
+fn discard(caller: SignedIn<Text>, request: Request, id: Str) -> Response {
+  database.write(request, caller, (state, tx) => {
+    imports.discard(edit state, tx, id)
+    http.empty(204)
+  })
+}
