@@ -2,6 +2,7 @@
 import csv
 import error
 import unicode
+import ./fields { Field, Flaw, Value }
 
 // An import is committed or undone in one change, which other writers wait for.
 const max_rows = 10_000
@@ -14,7 +15,7 @@ pub data Outline { columns: List<Text>, row_count: Size }
 // nobody can say how many rows were submitted, so the file is refused and not just one row.
 pub fn outline(file: Str) -> Outline {
   var row_count: Size = 0
-  columns = each_row(file, (_, _, _) => {
+  columns = each_row(file, (_, _) => {
     if row_count >= max_rows { fail bad_file("a file may have at most {max_rows} rows") }
     row_count += 1
   })
@@ -27,16 +28,92 @@ pub fn outline(file: Str) -> Outline {
   Outline { columns, row_count }
 }
 
-// Gives `visit` the headings, and each row's number in the spreadsheet and its cells. Returns the
-// headings.
-fn each_row(file: Str, visit: fn([Text], Int, [Text]) fails error.Error) -> List<Text> {
+// The heading of the column that each field is read from.
+pub type Mapping = Map<Field, Text>
+
+// Returns the position of each mapped field's column.
+pub fn locate(mapping: Mapping, columns: [Text]) -> List<(Field, Int)> {
+  _ = error.check_field(
+    "columns.email",
+    mapping.get(:email),
+    "is needed, to match rows to contacts",
+  )
+  var positions = List<(Field, Int)>()
+  for field in Field.all {
+    heading = mapping.get(field) else continue
+    position = error.check_field(
+      "columns.{field}",
+      find_only(columns, heading),
+      "must be the heading of exactly one column",
+    )
+    positions.push((field, position))
+  }
+
+  positions
+}
+
+fn find_only(columns: [Text], heading: Str) -> Int? {
+  if columns.count(column => column == heading) != 1 { return none }
+  try columns.find_where(column => column == heading)
+}
+
+// What a valid row says about one contact. A blank cell says nothing, so it isn't in `details`.
+pub data Entry { email: Value, details: List<(Field, Value)> }
+
+pub type Problem = bad_cell(Field, Flaw) | wrong_cell_count | same_email_as_row(Int)
+pub type Content = valid(Entry) | invalid(List<Problem>)
+
+// `number` is the one that a spreadsheet shows beside the row.
+pub data Row { number: Int, content: Content }
+
+// Returns every row below the header. No two of the valid ones have the same address.
+pub fn read_rows(file: Str, columns: [Text], mapping: Mapping) -> List<Row> {
+  positions = locate(mapping, columns)
+  var rows = List<Row>(), first_rows = Map<Text, Int>()
+  _ = each_row(file, (number, cells) => {
+    // A row of another length has probably slipped, and would put values in the wrong fields.
+    var content: Content = if cells.size == columns.size {
+      read_cells(cells, positions)
+    } else {
+      :invalid([:wrong_cell_count])
+    }
+
+    if content is :valid(entry) {
+      first = first_rows.get_or_insert(entry.email, number)
+      if first != number { content = :invalid([:same_email_as_row(first)]) }
+    }
+
+    rows.push(Row { number, content })
+  })
+
+  rows
+}
+
+fn read_cells(cells: [Text], positions: [(Field, Int)]) -> Content {
+  var email: Value? = none, details = List<(Field, Value)>(), problems = List<Problem>()
+  for (field, position) in positions {
+    cell = fields.read_value(field, cells[position]) catch flaw {
+      problems.push(:bad_cell(field, flaw))
+      continue
+    }
+
+    value = cell else continue
+    if field is :email { email = value } else { details.push((field, value)) }
+  }
+
+  if not problems.is_empty() { return :invalid(problems) }
+  :valid(Entry { email: email else panic("a blank address is a problem"), details })
+}
+
+// Gives `visit` the number and the cells of each row below the header, and returns the headings.
+fn each_row(file: Str, visit: fn(Int, [Text]) fails error.Error) -> List<Text> {
   separator = csv.guess_separator(file)
   text = csv.repair(file, separator, csv.Leniency { quotes: :allow_bare, allow_lone_cr: true })
   var reader = csv.reader(text, separator)
   reader.max_cells = max_columns
   if not next_row(edit reader) { return [] }
   columns: List<Text> = reader.row.map(heading => copy unicode.trim(heading))
-  while next_row(edit reader) { visit(columns, reader.row_number, reader.row) }
+  while next_row(edit reader) { visit(reader.row_number, reader.row) }
   columns
 }
 
