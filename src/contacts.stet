@@ -17,6 +17,10 @@ pub fn top_layer(state: State, id: Str, field: Field) -> Layer? {
   none
 }
 
+pub fn shown_value(state: State, id: Str, field: Field) -> Value? {
+  (try top_layer(state, id, field)).value
+}
+
 // Puts a layer on top of one field.
 pub fn add_layer(edit state: State, id: Str, field: Field, take layer: Layer) {
   state.height += 1

@@ -1,0 +1,62 @@
+// Working out what an import would do to each of its rows. This changes nothing.
+import json { Json }
+import ./contacts
+import ./fields { Field, Value }
+import ./sheet { Entry, Problem, Row }
+import ./state { State }
+
+// How what a field shows is changed. None means that it's empty.
+pub data Change { field: Field, from: Value?, to: Value? }
+pub Change is Json { writes_null = true }
+
+// What an entry does. A match has the contact's id, and may have no changes.
+pub type Effect = new_contact | matches(Text, List<Change>)
+
+pub type Verdict = accept(Entry, Effect) | reject(List<Problem>)
+pub type Outcome = created | updated | unchanged | rejected
+pub Outcome is Json
+
+pub fn Verdict.outcome(self) -> Outcome {
+  match self {
+    :accept(_, :new_contact) => :created
+    :accept(_, :matches(_, changes)) => if changes.is_empty() { :unchanged } else { :updated }
+    :reject(_) => :rejected
+  }
+}
+
+pub fn effect_of(state: State, entry: Entry) -> Effect {
+  id = contacts.find_by_email(state, entry.email) else return :new_contact
+  var changes = List<Change>()
+  for (field, value) in entry.details {
+    shown = contacts.shown_value(state, id, field)
+    if shown != some(value) { changes.push(Change { field, from: shown, to: value }) }
+  }
+
+  :matches(id, changes)
+}
+
+// Returns a verdict for each row. They don't depend on each other, since no two entries have the
+// same address.
+pub fn judge(state: State, rows: [Row]) -> List<Verdict> {
+  claim result.size == rows.size
+
+  rows.map(row => match row.content {
+    :valid(entry) => Verdict.accept(entry, effect_of(state, entry))
+    :invalid(problems) => Verdict.reject(problems)
+  })
+}
+
+pub data Counts is Json { created: Size, updated: Size, unchanged: Size, rejected: Size }
+
+pub fn Counts.total(self) -> Int { @created + @updated + @unchanged + @rejected }
+
+pub fn count(verdicts: [Verdict]) -> Counts {
+  claim result.created + result.updated + result.unchanged + result.rejected == verdicts.size
+
+  Counts {
+    created: verdicts.count(verdict => verdict.outcome() is :created),
+    updated: verdicts.count(verdict => verdict.outcome() is :updated),
+    unchanged: verdicts.count(verdict => verdict.outcome() is :unchanged),
+    rejected: verdicts.count(verdict => verdict.outcome() is :rejected),
+  }
+}
