@@ -2,11 +2,12 @@
 import error
 import json { Json }
 import server/http { Request, Response, SignedIn }
+import server/jobs
 import server/verbs { Verbs }
 import ./imports
 import ./paging { Page }
-import ./sheet
-import ./state { database, FileName, Import, Stamp, State }
+import ./sheet { Mapping }
+import ./state { database, DryRun, FileName, Import, Stamp, State, Status }
 
 const max_file_bytes = 10 << 20
 
@@ -14,17 +15,36 @@ pub fn add_routes(edit router: http.Router<Text>) {
   router.read("GET /imports", list)
   router.read("GET /imports/:id", show)
   router.write("DELETE /imports/:id", discard)
+  router.write("PUT /imports/:id/mapping", map_columns)
+  router.background(() => {
+    jobs.when_due(
+      database,
+      s => s.imports.times(it => it.dry_runs),
+      (state, _, id) => imports.finish_dry_run(edit state, id),
+    )
+  })
+
   router.with(http.Options { max_body: max_file_bytes }, group => {
     group.write("POST /imports", upload)
   })
 }
 
-data ImportReply { id: Text, name: Text, uploaded: Stamp, columns: List<Text>, row_count: Int }
+data ImportReply {
+  id: Text,
+  name: Text,
+  status: Status,
+  uploaded: Stamp,
+  columns: List<Text>,
+  row_count: Int,
+  dry_run: DryRun?,
+}
+
 ImportReply is Json { writes_null = true }
 
 fn import_reply(state: State, id: Str) -> ImportReply {
-  Import { name, uploaded, columns, row_count } = error.found(state.imports.get(id))
-  ImportReply { id, name, uploaded, columns, row_count }
+  record = error.found(state.imports.get(id))
+  Import { name, uploaded, columns, row_count, dry_run } = record
+  ImportReply { id, name, status: record.status(), uploaded, columns, row_count, dry_run }
 }
 
 // The newest is first.
@@ -47,6 +67,15 @@ fn upload(caller: SignedIn<Text>, request: Request, naming: Naming, body: http.B
   database.write(request, caller, (state, tx) => {
     id = imports.upload(edit state, edit tx, naming.name, file, outline)
     http.json_of(201, import_reply(state, id))
+  })
+}
+
+data NewMapping is Json { columns: Mapping }
+
+fn map_columns(caller: SignedIn<Text>, request: Request, id: Str, new: NewMapping) -> Response {
+  database.write(request, caller, (state, tx) => {
+    imports.map_columns(edit state, tx, id, new.columns)
+    http.json_of(202, import_reply(state, id))
   })
 }
 

@@ -2,8 +2,9 @@
 import error
 import server/saved_state { Tx }
 import ./access
-import ./sheet { Outline }
-import ./state { FileName, Import, stamp, State }
+import ./plan
+import ./sheet { Mapping, Outline }
+import ./state { DryRun, FileName, Import, stamp, State }
 
 const max_drafts_per_member = 20
 
@@ -23,10 +24,33 @@ pub fn upload(edit state: State, edit tx: Tx, name: FileName, file: Str, outline
   id
 }
 
+// Sets the mapping and asks for a dry run, which replaces any earlier one.
+pub fn map_columns(edit state: State, tx: Tx, id: Str, mapping: Mapping) {
+  var record = own_draft(state, tx, id)
+  _ = sheet.locate(mapping, record.columns)
+  record.dry_run = DryRun { number: (record.dry_run?.number else 0) + 1, mapping, asked: stamp(tx) }
+  state.imports.put(id, record)
+  _ = state.verdicts.remove_range(:under(id))
+}
+
+// Makes the dry run that was asked for. The server does this in the background.
+pub fn finish_dry_run(edit state: State, id: Str) {
+  var record = state.imports.get(id) else panic("an import that's due is there")
+  var dry_run = record.dry_run else panic("an import that's due has been mapped")
+  file = state.files.get(id) else panic("a draft has its file")
+  rows = sheet.read_rows(file, record.columns, dry_run.mapping)
+  verdicts = plan.judge(state, rows)
+  dry_run.counts = plan.count(verdicts)
+  record.dry_run = dry_run
+  state.imports.put(id, record)
+  for i, verdict in take verdicts { state.verdicts.insert((id, rows[i].number), verdict) }
+}
+
 pub fn discard(edit state: State, tx: Tx, id: Str) {
   _ = own_draft(state, tx, id)
   state.imports.remove(id)
   state.files.remove(id)
+  _ = state.verdicts.remove_range(:under(id))
 }
 
 // Returns an import that the member who is making the change may still prepare.

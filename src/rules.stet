@@ -5,7 +5,7 @@ import ./state { State }
 
 pub fn keep_all(before: State, after: State, edit tx: Tx) {
   // A new table won't compile until it's listed here.
-  State { contacts, layers, notes, imports: _, files: _, height: _ } = after
+  State { contacts, layers, notes, imports, files: _, verdicts, height: _ } = after
 
   tx.guard_rule("no value is erased", layers.all_old_rows(before.layers, _ => false))
 
@@ -20,4 +20,11 @@ pub fn keep_all(before: State, after: State, edit tx: Tx) {
 
   none_removed = contacts.all_changes(before.contacts, (_, _, contact) => contact is not none)
   tx.guard_rule("no contact is removed", none_removed)
+
+  rows_add_up = imports.all_changes(before.imports, (id, _, record) => {
+    counts = record?.dry_run?.counts else return true
+    record?.row_count == some(counts.total()) and verdicts.count_under(id) == counts.total()
+  })
+
+  tx.guard_rule("an import's outcomes add up to its rows", rows_add_up)
 }

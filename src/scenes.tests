@@ -1,6 +1,6 @@
 // Helpers for the tests that run the real server on a simulated network, disk and clock.
 import json
-import server/scenarios { Reply, TestClient, anonymous, as_user }
+import server/scenarios { Reply, TestClient, anonymous, as_user, becomes_true }
 import ./main
 
 pub fn with_server(scene: fn()) {
@@ -36,4 +36,22 @@ pub fn set_field(by: TestClient, id: Str, field: Str, value: Str) -> Reply {
 
 pub fn send_file(by: TestClient, file: Str) -> Reply {
   by.post("/imports?name=leads.csv", file, :text)
+}
+
+pub fn send_mapping(by: TestClient, id: Str) -> Reply {
+  by.put("/imports/{id}/mapping", `{"columns":{"email":"Email","company":"Firm","phone":"Tel"}}`)
+}
+
+pub fn await_dry_run(by: TestClient, id: Str) -> Reply {
+  expect becomes_true(5m, () => by.get("/imports/{id}").text_at("status") == "ready")
+  by.get("/imports/{id}")
+}
+
+// Takes rows of an address, a company and a phone number as far as a dry run. Returns the import's
+// id.
+pub fn prepare(by: TestClient, rows: [Str]) -> Text {
+  id = send_file(by, "Email,Firm,Tel\n" + rows.join("\n")).text_at("id")
+  expect send_mapping(by, id).status() == 202
+  _ = await_dry_run(by, id)
+  id
 }

@@ -4,7 +4,9 @@ import json { Json }
 import server/saved_state { Tx }
 import server/store
 import ./fields { Value }
+import ./plan { Counts, Verdict }
 import ./rules
+import ./sheet { Mapping }
 
 // Who wrote something, by the id of an account or of an import.
 pub type Source = by_member(Text) | by_import(Text)
@@ -39,13 +41,34 @@ pub data Note { text: NoteText, written: Stamp }
 
 pub type FileName = Text where it.size <= 255
 
-pub data Import { name: FileName, uploaded: Stamp, columns: List<Text>, row_count: Size }
+// `number` goes up each time that the import is mapped. `counts` is none until the run has ended.
+pub data DryRun { number: Int, mapping: Mapping, asked: Stamp, counts: Counts? = none }
+pub DryRun is Json { writes_null = true }
+
+pub data Import {
+  name: FileName,
+  uploaded: Stamp,
+  columns: List<Text>,
+  row_count: Size,
+  dry_run: DryRun? = none,
+}
+
+pub type Status = unmapped | checking | ready
+pub Status is Json
+
+pub fn Import.status(self) -> Status {
+  dry_run = @dry_run else return :unmapped
+  if dry_run.counts is none { :checking } else { :ready }
+}
 
 // `drafts` has the imports that aren't committed, by who uploaded them.
-pub data ImportIndexes { drafts: store.Index<Text> }
+pub data ImportIndexes { drafts: store.Index<Text>, dry_runs: store.Due }
 
 pub ImportIndexes is store.Indexes<Text, Import> {
-  fn add_keys(edit self, _id: Text, record: Import) { @drafts.add(record.uploaded.by) }
+  fn add_keys(edit self, _id: Text, record: Import) {
+    @drafts.add(record.uploaded.by)
+    if record.status() is :checking { @dry_runs.add(record.dry_run?.asked.at) }
+  }
 }
 
 pub type State {
@@ -55,6 +78,7 @@ pub type State {
 
   pub imports: store.Table<Text, Import, store.InMemory, ImportIndexes> = store.Table(),
   pub files: store.Table<Text, Text> = store.Table(),  // by import, until it's committed
+  pub verdicts: store.Table<(Text, Int), Verdict> = store.Table(),  // by import and row number
 
   // The height of the latest layer. Stacks are ordered by this, since a clock can go back.
   pub height: Int = 0,
