@@ -11,12 +11,14 @@ import ./access { Role }
 import ./accounts
 import ./contact_routes
 import ./import_routes
+import ./report_routes
 import ./state { database }
 
 fn add_routes(edit router: http.Router<Text>) {
   accounts.add_routes(edit router)
   contact_routes.add_routes(edit router)
   import_routes.add_routes(edit router)
+  report_routes.add_routes(edit router)
   router.health("/healthz", () => true)
 }
 

@@ -60,6 +60,12 @@ fn find_only(columns: [Text], heading: Str) -> Int? {
 // What a valid row says about one contact. A blank cell says nothing, so it isn't in `details`.
 pub data Entry { email: Value, details: List<(Field, Value)> }
 
+pub fn Entry.values(self) -> List<(Field, Value)> {
+  var values: List<(Field, Value)> = [(:email, @email)]
+  values.extend(@details)
+  values
+}
+
 pub type Problem = bad_cell(Field, Flaw) | wrong_cell_count | same_email_as_row(Int)
 pub type Content = valid(Entry) | invalid(List<Problem>)
 
