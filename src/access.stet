@@ -15,6 +15,11 @@ pub Role is Json
 
 pub fn is_administrator(tx: Tx) -> Bool { tx.role >= Role.administrator.rank }
 
+// Fails unless the member who is making the change may commit or undo an import.
+pub fn permit_administering(tx: Tx) {
+  if not is_administrator(tx) { fail error.forbidden() }
+}
+
 // Fails unless the member who is making the change may map or discard this import.
 pub fn permit_preparing(tx: Tx, record: Import) {
   if record.uploaded.by != tx.user_id and not is_administrator(tx) {

@@ -27,17 +27,18 @@ pub fn add_layer(edit state: State, id: Str, field: Field, take layer: Layer) {
   state.layers.insert((id, field.name, state.height), layer)
 }
 
+// Adds a contact that has no layers yet, and returns its id.
+pub fn insert(edit state: State, edit tx: Tx, email: Value, created_by: Source) -> Text {
+  id = tx.new_id()
+  state.contacts.insert(id, Contact { email, created_by, created_at: tx.now })
+  id
+}
+
 // Adds a contact for the member who is making the change, and returns its id.
 pub fn create(edit state: State, edit tx: Tx, edits: Edits) -> Text {
   email = error.check_field("fields.email", edits.get(:email) else none, "is needed")
-  id = tx.new_id()
-  check_email_is_free(state, id, email)
-  state.contacts.insert(id, Contact {
-    email,
-    created_by: :by_member(tx.user_id),
-    created_at: tx.now,
-  })
-
+  if find_by_email(state, email) is not none { fail email_taken() }
+  id = insert(edit state, edit tx, email, :by_member(tx.user_id))
   add_edits(edit state, tx, id, edits)
   id
 }
@@ -46,17 +47,15 @@ pub fn create(edit state: State, edit tx: Tx, edits: Edits) -> Text {
 pub fn update(edit state: State, tx: Tx, id: Str, edits: Edits) {
   contact = error.found(state.contacts.get(id))
   if edits.get(:email) is some(some(email)) {
-    check_email_is_free(state, id, email)
+    if find_by_email(state, email) is some(holder) and holder != id { fail email_taken() }
     state.contacts.put(id, Contact { ..contact, email })
   }
 
   add_edits(edit state, tx, id, edits)
 }
 
-fn check_email_is_free(state: State, id: Str, email: Str) {
-  if find_by_email(state, email) is some(holder) and holder != id {
-    fail error.conflict("another contact has that address", code: "email_taken")
-  }
+fn email_taken() -> error.Error {
+  error.conflict("another contact has that address", code: "email_taken")
 }
 
 // A value that the field already shows gets a layer too. The person has vouched for it, so it has

@@ -1,7 +1,7 @@
 // The routes for imports.
 import error
 import json { Json }
-import server/http { Request, Response, SignedIn }
+import server/http { Request, Response, SignedIn, Staff }
 import server/jobs
 import server/verbs { Verbs }
 import ./imports
@@ -16,6 +16,7 @@ pub fn add_routes(edit router: http.Router<Text>) {
   router.read("GET /imports/:id", show)
   router.write("DELETE /imports/:id", discard)
   router.write("PUT /imports/:id/mapping", map_columns)
+  router.write("POST /imports/:id/commit", commit)
   router.background(() => {
     jobs.when_due(
       database,
@@ -37,14 +38,24 @@ data ImportReply {
   columns: List<Text>,
   row_count: Int,
   dry_run: DryRun?,
+  committed: Stamp?,
 }
 
 ImportReply is Json { writes_null = true }
 
 fn import_reply(state: State, id: Str) -> ImportReply {
   record = error.found(state.imports.get(id))
-  Import { name, uploaded, columns, row_count, dry_run } = record
-  ImportReply { id, name, status: record.status(), uploaded, columns, row_count, dry_run }
+  Import { name, uploaded, columns, row_count, dry_run, committed } = record
+  ImportReply {
+    id,
+    name,
+    status: record.status(),
+    uploaded,
+    columns,
+    row_count,
+    dry_run,
+    committed,
+  }
 }
 
 // The newest is first.
@@ -76,6 +87,16 @@ fn map_columns(caller: SignedIn<Text>, request: Request, id: Str, new: NewMappin
   database.write(request, caller, (state, tx) => {
     imports.map_columns(edit state, tx, id, new.columns)
     http.json_of(202, import_reply(state, id))
+  })
+}
+
+// The number of the dry run that the administrator has read.
+data Approval is Json { dry_run: Int }
+
+fn commit(caller: Staff<Text>, request: Request, id: Str, approval: Approval) -> Response {
+  database.write(request, caller, (state, tx) => {
+    imports.commit(edit state, edit tx, id, approval.dry_run)
+    http.json_of(200, import_reply(state, id))
   })
 }
 

@@ -1,5 +1,8 @@
 import server/scenarios { anonymous, kill, start }
-import ./scenes { await_dry_run, hire, send_mapping, prepare, send_file, with_server }
+import ./scenes {
+  add_contact, await_dry_run, contact, load, send_commit, set_field, shown, hire, send_mapping,
+  prepare, send_file, with_server,
+}
 
 with scenarios
 
@@ -65,5 +68,60 @@ test "a new mapping replaces the dry run, and a refused one doesn't" {
     expect mel.put("/imports/{id}/mapping", `{"columns":{"email":"Firm"}}`).status() == 202
     second = await_dry_run(mel, id)
     expect second.int_at("dry_run.number") == 2 and second.int_at("dry_run.counts.rejected") == 1
+  })
+}
+
+test "an administrator commits a member's import, and each value remembers it" {
+  with_server(() => {
+    (ada, mel) = (hire("ada", "administrator"), hire("mel"))
+    _ = set_field(mel, add_contact(mel, "ann@x.com").text_at("id"), "phone", "1")
+    id = prepare(mel, ["ann@x.com,Acme,", "bo@x.com,Bolt,2", "cy,Core,3"])
+    expect send_commit(mel, id).status() == 403
+    expect send_commit(ada, id).text_at("status") == "committed"
+
+    expect mel.get("/contacts").int_at("items.size") == 2
+    expect shown(mel, "ann@x.com", "phone") == "1"
+    expect shown(mel, "ann@x.com", "company") == "Acme"
+    expect contact(mel, "ann@x.com").text_at("fields.company.source.import") == id
+    expect contact(mel, "bo@x.com").text_at("created_by.import") == id
+  })
+}
+
+test "an import is committed once, after its dry run, and is then fixed" {
+  with_server(() => {
+    ada = hire("ada", "administrator")
+    unmapped = send_file(ada, "Email\nann@x.com").text_at("id")
+    expect send_commit(ada, unmapped).text_at("error") == "not_ready"
+
+    id = load(ada, ["ann@x.com,Acme,1"])
+    for reply in [send_commit(ada, id), send_mapping(ada, id), ada.delete("/imports/{id}")] {
+      expect reply.text_at("error") == "already_committed"
+    }
+  })
+}
+
+test "a mapping that was changed after the administrator's review isn't committed" {
+  with_server(() => {
+    (ada, mel) = (hire("ada", "administrator"), hire("mel"))
+    id = prepare(mel, ["ann@x.com,Acme,1"])
+    _ = mel.put("/imports/{id}/mapping", `{"columns":{"email":"Email","company":"Tel"}}`)
+    _ = await_dry_run(mel, id)
+    expect send_commit(ada, id, dry_run: 1).text_at("error") == "wrong_dry_run"
+  })
+}
+
+test "a commit doesn't cover an edit that its dry run never showed" {
+  with_server(() => {
+    ada = hire("ada", "administrator")
+    ann = add_contact(ada, "ann@x.com").text_at("id")
+    id = prepare(ada, ["bo@x.com,Bolt,2", "ann@x.com,Acme,"])
+    _ = set_field(ada, ann, "company", "Core")
+    expect send_commit(ada, id).text_at("error") == "stale_dry_run"
+    expect ada.get("/contacts").int_at("items.size") == 1
+
+    _ = send_mapping(ada, id)
+    _ = await_dry_run(ada, id)
+    _ = set_field(ada, ann, "phone", "1")  // The file doesn't write this, so it's no obstacle.
+    expect send_commit(ada, id, dry_run: 2).status() == 200
   })
 }

@@ -2,9 +2,10 @@
 import error
 import server/saved_state { Tx }
 import ./access
-import ./plan
-import ./sheet { Mapping, Outline }
-import ./state { DryRun, FileName, Import, stamp, State }
+import ./contacts
+import ./plan { Effect }
+import ./sheet { Entry, Mapping, Outline }
+import ./state { DryRun, FileName, Import, Layer, Source, stamp, State }
 
 const max_drafts_per_member = 20
 
@@ -53,9 +54,60 @@ pub fn discard(edit state: State, tx: Tx, id: Str) {
   _ = state.verdicts.remove_range(:under(id))
 }
 
+// Does what dry run number `approved` listed. If that's no longer what the file would do, this
+// refuses, so that nothing is covered up that the administrator didn't see.
+pub fn commit(edit state: State, edit tx: Tx, id: Str, approved: Int) {
+  access.permit_administering(tx)
+  var record = error.found(state.imports.get(id))
+  if record.committed is not none { fail already_committed() }
+  if record.status() is not :ready { fail not_ready() }
+  if record.dry_run?.number != some(approved) {
+    fail error.conflict("that isn't the import's latest dry run", code: "wrong_dry_run")
+  }
+
+  verdicts = state.verdicts.all().under(id).values()
+  if not verdicts.all(verdict => plan.still_holds(state, verdict)) {
+    fail error.conflict(
+      "contacts have changed since the dry run, so send the mapping again",
+      code: "stale_dry_run",
+    )
+  }
+
+  for verdict in verdicts {
+    if verdict is :accept(entry, effect) { write_entry(edit state, edit tx, id, entry, effect) }
+  }
+
+  record.committed = stamp(tx)
+  state.imports.put(id, record)
+  state.files.remove(id)
+}
+
+// A value that the contact already shows gets a layer too, and so does the address. This import
+// now relies on them, so they have to outlast an undo of the one beneath.
+fn write_entry(edit state: State, edit tx: Tx, import_id: Str, entry: Entry, effect: Effect) {
+  source = Source.by_import(import_id)
+  id: Text = match effect {
+    :matches(id, _) => id
+    :new_contact => contacts.insert(edit state, edit tx, entry.email, source)
+  }
+
+  for (field, value) in entry.values() {
+    contacts.add_layer(edit state, id, field, Layer { value, source, written_at: tx.now })
+  }
+}
+
 // Returns an import that the member who is making the change may still prepare.
 fn own_draft(state: State, tx: Tx, id: Str) -> Import {
   record = error.found(state.imports.get(id))
   access.permit_preparing(tx, record)
+  if record.committed is not none { fail already_committed() }
   record
+}
+
+fn already_committed() -> error.Error {
+  error.conflict("the import has been committed", code: "already_committed")
+}
+
+pub fn not_ready() -> error.Error {
+  error.conflict("the import has no finished dry run", code: "not_ready")
 }

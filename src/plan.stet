@@ -24,7 +24,7 @@ pub fn Verdict.outcome(self) -> Outcome {
   }
 }
 
-pub fn effect_of(state: State, entry: Entry) -> Effect {
+fn effect_of(state: State, entry: Entry) -> Effect {
   id = contacts.find_by_email(state, entry.email) else return :new_contact
   var changes = List<Change>()
   for (field, value) in entry.details {
@@ -44,6 +44,14 @@ pub fn judge(state: State, rows: [Row]) -> List<Verdict> {
     :valid(entry) => Verdict.accept(entry, effect_of(state, entry))
     :invalid(problems) => Verdict.reject(problems)
   })
+}
+
+// Returns whether a row would still do just what its verdict says.
+pub fn still_holds(state: State, verdict: Verdict) -> Bool {
+  match verdict {
+    :accept(entry, effect) => effect_of(state, entry) == effect
+    :reject(_) => true
+  }
 }
 
 pub data Counts is Json { created: Size, updated: Size, unchanged: Size, rejected: Size }

@@ -4,6 +4,7 @@ import json { Json }
 import server/http { Request, SignedIn }
 import server/verbs { Verbs }
 import ./fields { Field, Value }
+import ./imports
 import ./paging { Page, PageSize }
 import ./plan { Change, Outcome, Verdict }
 import ./sheet { Problem }
@@ -64,9 +65,7 @@ data WantedRows is http.Query {
 fn list_rows(_: SignedIn<Text>, request: Request, id: Str, wanted: WantedRows) -> Page<RowReply> {
   database.read(request, state => {
     // An empty list would look like a file with no errors.
-    if error.found(state.imports.get(id)).dry_run?.counts is none {
-      fail error.conflict("the import has no finished dry run", code: "not_ready")
-    }
+    if error.found(state.imports.get(id)).dry_run?.counts is none { fail imports.not_ready() }
 
     rows = state.verdicts.all().under(id)
     paging.reply(rows.page(wanted.from, wanted.limit, ((_, row), verdict) => {

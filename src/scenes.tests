@@ -55,3 +55,24 @@ pub fn prepare(by: TestClient, rows: [Str]) -> Text {
   _ = await_dry_run(by, id)
   id
 }
+
+pub fn send_commit(by: TestClient, id: Str, dry_run: Int = 1) -> Reply {
+  by.post("/imports/{id}/commit", json.object().put("dry_run", dry_run).finish())
+}
+
+// Like `prepare`, but commits the import too.
+pub fn load(by: TestClient, rows: [Str]) -> Text {
+  id = prepare(by, rows)
+  expect send_commit(by, id).status() == 200
+  id
+}
+
+pub fn contact(by: TestClient, email: Str) -> Reply {
+  id = by.get("/contacts?email={email}").text_at("items.0.id")
+  by.get("/contacts/{id}")
+}
+
+// Returns what one field of a contact shows, or none if it's empty.
+pub fn shown(by: TestClient, email: Str, field: Str) -> Text? {
+  try json.parse(contact(by, email).body).at("fields").at(field).at("value").opt_text()
+}

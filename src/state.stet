@@ -51,12 +51,14 @@ pub data Import {
   columns: List<Text>,
   row_count: Size,
   dry_run: DryRun? = none,
+  committed: Stamp? = none,
 }
 
-pub type Status = unmapped | checking | ready
+pub type Status = unmapped | checking | ready | committed
 pub Status is Json
 
 pub fn Import.status(self) -> Status {
+  if @committed is not none { return :committed }
   dry_run = @dry_run else return :unmapped
   if dry_run.counts is none { :checking } else { :ready }
 }
@@ -66,7 +68,7 @@ pub data ImportIndexes { drafts: store.Index<Text>, dry_runs: store.Due }
 
 pub ImportIndexes is store.Indexes<Text, Import> {
   fn add_keys(edit self, _id: Text, record: Import) {
-    @drafts.add(record.uploaded.by)
+    if record.committed is none { @drafts.add(record.uploaded.by) }
     if record.status() is :checking { @dry_runs.add(record.dry_run?.asked.at) }
   }
 }
