@@ -14,7 +14,11 @@ pub fn find_by_email(state: State, email: Str) -> Text? {
 
 pub fn top_layer(state: State, id: Str, field: Field) -> Layer? {
   for row in state.layers.all().under((id, field.name)).reversed() { return row.value() }
-  none
+  if field is not :email { return none }
+
+  // A contact that outlasts the import that created it is still known by that import's address.
+  contact = try state.contacts.get(id)
+  Layer { value: contact.email, source: contact.created_by, written_at: contact.created_at }
 }
 
 pub fn shown_value(state: State, id: Str, field: Field) -> Value? {

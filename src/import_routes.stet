@@ -8,6 +8,7 @@ import ./imports
 import ./paging { Page }
 import ./sheet { Mapping }
 import ./state { database, DryRun, FileName, Import, Stamp, State, Status }
+import ./undo
 
 const max_file_bytes = 10 << 20
 
@@ -17,6 +18,7 @@ pub fn add_routes(edit router: http.Router<Text>) {
   router.write("DELETE /imports/:id", discard)
   router.write("PUT /imports/:id/mapping", map_columns)
   router.write("POST /imports/:id/commit", commit)
+  router.write("POST /imports/:id/undo", withdraw)
   router.background(() => {
     jobs.when_due(
       database,
@@ -39,13 +41,14 @@ data ImportReply {
   row_count: Int,
   dry_run: DryRun?,
   committed: Stamp?,
+  undone: Stamp?,
 }
 
 ImportReply is Json { writes_null = true }
 
 fn import_reply(state: State, id: Str) -> ImportReply {
   record = error.found(state.imports.get(id))
-  Import { name, uploaded, columns, row_count, dry_run, committed } = record
+  Import { name, uploaded, columns, row_count, dry_run, committed, undone } = record
   ImportReply {
     id,
     name,
@@ -55,6 +58,7 @@ fn import_reply(state: State, id: Str) -> ImportReply {
     row_count,
     dry_run,
     committed,
+    undone,
   }
 }
 
@@ -96,6 +100,14 @@ data Approval is Json { dry_run: Int }
 fn commit(caller: Staff<Text>, request: Request, id: Str, approval: Approval) -> Response {
   database.write(request, caller, (state, tx) => {
     imports.commit(edit state, edit tx, id, approval.dry_run)
+    http.json_of(200, import_reply(state, id))
+  })
+}
+
+fn withdraw(caller: Staff<Text>, request: Request, id: Str) -> Response {
+  database.write(request, caller, (state, tx) => {
+    tx.allow_when_full()  // The import that filled the server may be the one to withdraw.
+    undo.undo(edit state, tx, id)
     http.json_of(200, import_reply(state, id))
   })
 }

@@ -8,7 +8,17 @@ pub fn keep_all(before: State, after: State, edit tx: Tx) {
   // A new table won't compile until it's listed here.
   State { contacts, layers, notes, imports, files: _, verdicts, height: _ } = after
 
-  tx.guard_rule("no value is erased", layers.all_old_rows(before.layers, _ => false))
+  only_withdrawn = layers.all_old_rows(before.layers, layer => {
+    layer.source is :by_import(id) and status_of(after, id) == :undone
+  })
+
+  tx.guard_rule("a value is erased only if its own import is undone", only_withdrawn)
+
+  none_left = imports.all_changes(before.imports, (id, _, record) => {
+    record?.undone is none or layers.count_by(it => it.of_import, id) == 0
+  })
+
+  tx.guard_rule("an undone import leaves no value behind", none_left)
 
   tx.guard_rule("no note is erased", notes.all_old_rows(before.notes, _ => false))
 
@@ -22,8 +32,11 @@ pub fn keep_all(before: State, after: State, edit tx: Tx) {
   )
   tx.guard_rule("a value names who wrote it", is_signed)
 
-  none_removed = contacts.all_changes(before.contacts, (_, _, contact) => contact is not none)
-  tx.guard_rule("no contact is removed", none_removed)
+  only_unused = contacts.all_changes(before.contacts, (id, _, contact) => {
+    contact is not none or (layers.count_under(id) == 0 and notes.count_under(id) == 0)
+  })
+
+  tx.guard_rule("a contact is removed only if it has no value or note left", only_unused)
 
   rows_add_up = imports.all_changes(before.imports, (id, _, record) => {
     counts = record?.dry_run?.counts else return true
@@ -36,7 +49,7 @@ pub fn keep_all(before: State, after: State, edit tx: Tx) {
     may_move(old_record?.status(), new_record?.status(), access.is_administrator(tx))
   })
 
-  tx.guard_rule("only an administrator commits an import, and only once", moves_forward)
+  tx.guard_rule("only an administrator commits or undoes an import, and only once", moves_forward)
 }
 
 fn status_of(state: State, id: Str) -> Status? { state.imports.get(id)?.status() }
@@ -44,8 +57,8 @@ fn status_of(state: State, id: Str) -> Status? { state.imports.get(id)?.status()
 // None stands for an import that isn't stored.
 fn may_move(from: Status?, to: Status?, is_administrator: Bool) -> Bool {
   match (from, to) {
-    (some(:ready), some(:committed)) => is_administrator
-    (some(:committed), _) | (_, some(:committed)) => false
+    (some(:ready), some(:committed)) | (some(:committed), some(:undone)) => is_administrator
+    (some(:committed | :undone), _) | (_, some(:committed | :undone)) => false
     else => true
   }
 }

@@ -76,3 +76,7 @@ pub fn contact(by: TestClient, email: Str) -> Reply {
 pub fn shown(by: TestClient, email: Str, field: Str) -> Text? {
   try json.parse(contact(by, email).body).at("fields").at(field).at("value").opt_text()
 }
+
+pub fn send_undo(by: TestClient, id: Str) -> Reply { by.post("/imports/{id}/undo", "") }
+
+pub fn contact_count(by: TestClient) -> Int { by.get("/contacts").int_at("items.size") }

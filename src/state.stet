@@ -31,6 +31,14 @@ pub data Layer { value: Value?, source: Source, written_at: Moment }
 // The contact's id, the field's name, and the layer's height.
 pub type LayerKey = (Text, Text, Int)
 
+pub data LayerIndexes { of_import: store.Index<Text> }
+
+pub LayerIndexes is store.Indexes<LayerKey, Layer> {
+  fn add_keys(edit self, _key: LayerKey, layer: Layer) {
+    if layer.source is :by_import(id) { @of_import.add(id) }
+  }
+}
+
 // Which member did something, and when.
 pub data Stamp is Json { by: Text, at: Moment }
 
@@ -52,12 +60,14 @@ pub data Import {
   row_count: Size,
   dry_run: DryRun? = none,
   committed: Stamp? = none,
+  undone: Stamp? = none,
 }
 
-pub type Status = unmapped | checking | ready | committed
+pub type Status = unmapped | checking | ready | committed | undone
 pub Status is Json
 
 pub fn Import.status(self) -> Status {
+  if @undone is not none { return :undone }
   if @committed is not none { return :committed }
   dry_run = @dry_run else return :unmapped
   if dry_run.counts is none { :checking } else { :ready }
@@ -75,7 +85,7 @@ pub ImportIndexes is store.Indexes<Text, Import> {
 
 pub type State {
   pub contacts: store.Table<Text, Contact, store.InMemory, ContactIndexes> = store.Table(),
-  pub layers: store.Table<LayerKey, Layer> = store.Table(),
+  pub layers: store.Table<LayerKey, Layer, store.InMemory, LayerIndexes> = store.Table(),
   pub notes: store.Table<(Text, Text), Note> = store.Table(),  // by contact and id
 
   pub imports: store.Table<Text, Import, store.InMemory, ImportIndexes> = store.Table(),
