@@ -9,6 +9,7 @@ import ./paging { Page }
 import ./sheet { Mapping }
 import ./state { database, DryRun, FileName, Import, Stamp, State, Status }
 import ./undo
+import ./undo_report { Totals }
 
 const max_file_bytes = 10 << 20
 
@@ -42,13 +43,14 @@ data ImportReply {
   dry_run: DryRun?,
   committed: Stamp?,
   undone: Stamp?,
+  undo_counts: Totals?,
 }
 
 ImportReply is Json { writes_null = true }
 
 fn import_reply(state: State, id: Str) -> ImportReply {
   record = error.found(state.imports.get(id))
-  Import { name, uploaded, columns, row_count, dry_run, committed, undone } = record
+  Import { name, uploaded, columns, row_count, dry_run, committed, undone, undo_counts } = record
   ImportReply {
     id,
     name,
@@ -59,6 +61,7 @@ fn import_reply(state: State, id: Str) -> ImportReply {
     dry_run,
     committed,
     undone,
+    undo_counts,
   }
 }
 

@@ -1,4 +1,4 @@
-// The routes that list what an import would do, or did, to each row.
+// The routes that list what an import would do, or did, to each row, and what its undo did.
 import error
 import json { Json }
 import server/http { Request, SignedIn }
@@ -9,9 +9,11 @@ import ./paging { Page, PageSize }
 import ./plan { Change, Outcome, Verdict }
 import ./sheet { Problem }
 import ./state { database }
+import ./undo_report { Fate, Line, Reason }
 
 pub fn add_routes(edit router: http.Router<Text>) {
   router.read("GET /imports/:id/rows", list_rows)
+  router.read("GET /imports/:id/undo", list_undone)
 }
 
 data ProblemReply is Json { field: Field? = none, error: Text, message: Text }
@@ -71,6 +73,40 @@ fn list_rows(_: SignedIn<Text>, request: Request, id: Str, wanted: WantedRows) -
     paging.reply(rows.page(wanted.from, wanted.limit, ((_, row), verdict) => {
       if wanted.outcome is some(outcome) and verdict.outcome() != outcome { return none }
       some(row_reply(row, verdict))
+    }))
+  })
+}
+
+data UndoneReply is Json {
+  contact: Text,
+  email: Text,
+  outcome: Fate,
+  changes: List<Change>,
+  kept_because: List<Reason>,
+}
+
+data WantedLines is http.Query {
+  outcome: Fate? = none,
+  from: Text = "",
+  limit: PageSize = paging.usual_size,
+}
+
+fn list_undone(
+  _: SignedIn<Text>,
+  request: Request,
+  id: Str,
+  wanted: WantedLines,
+) -> Page<UndoneReply> {
+  database.read(request, state => {
+    if error.found(state.imports.get(id)).undone is none {
+      fail error.conflict("the import hasn't been undone", code: "not_undone")
+    }
+
+    lines = state.undo_lines.all().under(id)
+    paging.reply(lines.page(wanted.from, wanted.limit, ((_, contact), line) => {
+      Line { email, fate, changes, kept_because } = line
+      if wanted.outcome is some(outcome) and fate != outcome { return none }
+      some(UndoneReply { contact, email, outcome: fate, changes, kept_because })
     }))
   })
 }

@@ -1,5 +1,8 @@
 import server/scenarios
-import ./scenes { add_contact, hire, prepare, send_file, set_field, with_server }
+import ./scenes {
+  add_contact, contact, hire, load, logged_in, prepare, send_file, send_undo, set_field,
+  with_server,
+}
 
 with scenarios
 
@@ -33,5 +36,35 @@ test "there are no rows to list before a dry run" {
     id = send_file(mel, "Email\nann@x.com").text_at("id")
     expect mel.get("/imports/{id}/rows").text_at("error") == "not_ready"
     expect mel.get("/imports/nothing/rows").status() == 404
+  })
+}
+
+test "an undo reports the contacts that had to stay, and why" {
+  with_server(() => {
+    owner = logged_in("owner")
+    _ = load(owner, ["a@x.com,Acme,", "b@x.com,Bolt,"])
+    id = load(owner, [
+      "a@x.com,Wrong,", "b@x.com,Bolt,", "c@x.com,,", "d@x.com,,", "e@x.com,,", "f@x.com,,",
+    ])
+    _ = set_field(owner, contact(owner, "d@x.com").text_at("id"), "phone", "1")
+    _ = owner.post("/contacts/{contact(owner, "e@x.com").text_at("id")}/notes", `{"text":"Met"}`)
+    _ = load(owner, ["d@x.com,,", "f@x.com,,"])
+    expect owner.get("/imports/{id}/undo").text_at("error") == "not_undone"
+
+    expect send_undo(owner, id).json_at("undo_counts")
+      == `{"removed":1,"kept":3,"reverted":1,"unchanged":1}`
+    kept = owner.get("/imports/{id}/undo?outcome=kept")
+    expect [0, 1, 2].map(
+      i => kept.text_at("items.{i}.email") + kept.json_at("items.{i}.kept_because")
+    )
+      == [
+        `d@x.com["edited","in_other_import"]`,
+        `e@x.com["has_notes"]`,
+        `f@x.com["in_other_import"]`,
+      ]
+
+    expect owner.get("/imports/{id}/undo?outcome=removed").text_at("items.0.email") == "c@x.com"
+    reverted = owner.get("/imports/{id}/undo?outcome=reverted")
+    expect reverted.json_at("items.0.changes") == `[{"field":"company","from":"Wrong","to":"Acme"}]`
   })
 }

@@ -6,10 +6,10 @@ import ./state { State, Status }
 
 pub fn keep_all(before: State, after: State, edit tx: Tx) {
   // A new table won't compile until it's listed here.
-  State { contacts, layers, notes, imports, files: _, verdicts, height: _ } = after
+  State { contacts, layers, notes, imports, files: _, verdicts, undo_lines: _, height: _ } = after
 
   only_withdrawn = layers.all_old_rows(before.layers, layer => {
-    layer.source is :by_import(id) and status_of(after, id) == :undone
+    layer.source is :by_import(id) and after.is_undone(id)
   })
 
   tx.guard_rule("a value is erased only if its own import is undone", only_withdrawn)

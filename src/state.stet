@@ -7,6 +7,7 @@ import ./fields { Value }
 import ./plan { Counts, Verdict }
 import ./rules
 import ./sheet { Mapping }
+import ./undo_report { Line, Totals }
 
 // Who wrote something, by the id of an account or of an import.
 pub type Source = by_member(Text) | by_import(Text)
@@ -31,11 +32,15 @@ pub data Layer { value: Value?, source: Source, written_at: Moment }
 // The contact's id, the field's name, and the layer's height.
 pub type LayerKey = (Text, Text, Int)
 
-pub data LayerIndexes { of_import: store.Index<Text> }
+// `edits` has the layers that people wrote, by contact.
+pub data LayerIndexes { of_import: store.Index<Text>, edits: store.Index<Text> }
 
 pub LayerIndexes is store.Indexes<LayerKey, Layer> {
-  fn add_keys(edit self, _key: LayerKey, layer: Layer) {
-    if layer.source is :by_import(id) { @of_import.add(id) }
+  fn add_keys(edit self, key: LayerKey, layer: Layer) {
+    match layer.source {
+      :by_import(id) => @of_import.add(id)
+      :by_member(_) => @edits.add(key.0)
+    }
   }
 }
 
@@ -61,6 +66,7 @@ pub data Import {
   dry_run: DryRun? = none,
   committed: Stamp? = none,
   undone: Stamp? = none,
+  undo_counts: Totals? = none,
 }
 
 pub type Status = unmapped | checking | ready | committed | undone
@@ -91,12 +97,15 @@ pub type State {
   pub imports: store.Table<Text, Import, store.InMemory, ImportIndexes> = store.Table(),
   pub files: store.Table<Text, Text> = store.Table(),  // by import, until it's committed
   pub verdicts: store.Table<(Text, Int), Verdict> = store.Table(),  // by import and row number
+  pub undo_lines: store.Table<(Text, Text), Line> = store.Table(),  // by import and contact
 
   // The height of the latest layer. Stacks are ordered by this, since a clock can go back.
   pub height: Int = 0,
 }
 
 pub State is store.Tables
+
+pub fn State.is_undone(self, import_id: Str) -> Bool { @imports.get(import_id)?.undone is not none }
 
 pub State is saved_state.Stored {
   keeps_members = true

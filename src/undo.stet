@@ -2,7 +2,8 @@
 import error
 import server/saved_state { Tx }
 import ./access
-import ./state { LayerKey, stamp, State }
+import ./state { stamp, State }
+import ./undo_report { Totals }
 
 pub fn undo(edit state: State, tx: Tx, id: Str) {
   access.permit_administering(tx)
@@ -16,15 +17,26 @@ pub fn undo(edit state: State, tx: Tx, id: Str) {
 
   record.undone = stamp(tx)
   state.imports.put(id, record)
-  withdrawn = withdraw_layers(edit state, id)
-  for keys in withdrawn.chunks_by(key => key.0) { remove_if_unused(edit state, keys[0].0) }
+  before = copy state
+  var totals = Totals {}
+  for contact_id in withdraw_layers(edit state, id) {
+    remove_if_unused(edit state, contact_id)
+    line = undo_report.describe(before, state, contact_id)
+    totals.add(line.fate)
+    state.undo_lines.insert((id, contact_id), line)
+  }
+
+  record.undo_counts = totals
+  state.imports.put(id, record)
 }
 
-// Takes an import's layers out of their stacks, at whatever height. Returns their keys, in order.
-fn withdraw_layers(edit state: State, import_id: Str) -> List<LayerKey> {
+// Takes an import's layers out of their stacks, at whatever height. Returns their contacts' ids.
+fn withdraw_layers(edit state: State, import_id: Str) -> List<Text> {
   keys = state.layers.all_with_key(it => it.of_import, import_id).keys()
   for key in keys { state.layers.remove(key) }
-  keys
+  var contact_ids: List<Text> = keys.map(key => key.0)
+  contact_ids.dedup()  // The keys are in order, so each contact's are together.
+  contact_ids
 }
 
 // Every edit leaves a layer, and so does every row of an import that's still committed.
