@@ -18,8 +18,6 @@ pub fn add_routes(edit router: http.Router<Text>) {
   router.read("GET /imports/:id", show)
   router.write("DELETE /imports/:id", discard)
   router.write("PUT /imports/:id/mapping", map_columns)
-  router.write("POST /imports/:id/commit", commit)
-  router.write("POST /imports/:id/undo", withdraw)
   router.background(() => {
     jobs.when_due(
       database,
@@ -30,6 +28,13 @@ pub fn add_routes(edit router: http.Router<Text>) {
 
   router.with(http.Options { max_body: max_file_bytes }, group => {
     group.write("POST /imports", upload)
+  })
+
+  // The largest import takes about a second, which is all that a change usually gets. It mustn't
+  // become impossible to undo on a slower machine.
+  router.with(http.Options { cpu: 30s, time_limit: 120s }, group => {
+    group.write("POST /imports/:id/commit", commit)
+    group.write("POST /imports/:id/undo", withdraw)
   })
 }
 

@@ -1,11 +1,19 @@
-// Runs the built server, for what a simulation can't show: real sockets and files.
+// Takes the largest imports that the limits allow through the built server, on real sockets and
+// files.
 import exec
 import json { Json }
 import settings
+import tasks
 import web
 
 data Login is Json { name: Text, password: Text }
 data Session is Json { token: Text }
+data Counts is Json { created: Int, updated: Int }
+data DryRun is Json { counts: Counts? }
+data UndoCounts is Json { removed: Int, kept: Int }
+data Import is Json { id: Text, dry_run: DryRun?, undo_counts: UndoCounts? }
+
+const rows = 10_000
 
 // Starts the server, and waits until it says that it's ready.
 fn start() -> exec.Child {
@@ -25,15 +33,78 @@ fn start() -> exec.Child {
   server
 }
 
+// Returns a file of almost 10 MiB, with the most rows and columns, and the longest values.
+fn largest_file(letter: Str) -> Text {
+  var file = "Email,Text" + ",".repeat(198) + "\n"
+  domain = "{"d".repeat(60)}.".repeat(3) + "com"
+  for row in 0..rows {
+    file.add(
+      "{row.zero_pad(64)}@{domain},{letter.repeat(255)}{",x".repeat(197)},{"x".repeat(140)}\n"
+    )
+  }
+
+  file
+}
+
+fn timed<T: Owned, E>(step: Literal, action: fn() -> T fails E) -> T fails E {
+  began = Clock.monotonic()
+  answer = action()
+  Log.line("{step}: {Clock.monotonic() - began}")
+  answer
+}
+
+// One column fills every field, which makes the most data of a file.
+fn dry_run(api: web.Client, id: Str) -> Counts {
+  var columns = json.object().put("email", "Email")
+  for field in ["first_name", "last_name", "company", "job_title", "phone"] {
+    columns = columns.put(field, "Text")
+  }
+
+  body = json.object().object("columns", columns).finish()
+  _ = api.request("/imports/{id}/mapping", web.Request { method: "PUT", body: :json(body) })
+  for _ in 0..600 {
+    if api.get_json<Import>("/imports/{id}").dry_run?.counts is some(counts) { return counts }
+    _ = tasks.sleep(100ms)
+  }
+
+  panic("the dry run didn't end")
+}
+
+fn load(api: web.Client, file: Str, expected: Counts) -> Text {
+  uploaded = timed("upload", () => api.post("/imports", :bytes("text/csv", file)))
+  id = json.decode<Import>(uploaded.body).id
+  for _ in 0..2 {
+    if timed("dry run", () => dry_run(api, id)) != expected { panic("the counts are wrong") }
+  }
+
+  approval = json.object().put("dry_run", 2).finish()
+  _ = timed("commit", () => api.post("/imports/{id}/commit", :json(approval)))
+  id
+}
+
+fn undo(api: web.Client, id: Str, expected: UndoCounts) {
+  reply = timed("undo", () => api.post("/imports/{id}/undo", :empty))
+  if json.decode<Import>(reply.body).undo_counts != expected {
+    panic("the undo's counts are wrong")
+  }
+}
+
 fn main() {
   url = settings.url("URL") else panic("URL isn't set")
-  var api = web.Client { site: web.site(url) }, server = start()
+  var api = web.Client { site: web.site(url), timeout: 60s }, server = start()
   login = Login { name: "owner", password: "a long password" }
   token = api.post_json<Session>("/login", json.encode(login)).token
   api.auth = web.bearer_from_secret(copy token, url)
-  _ = api.post(
-    "/contacts",
-    :json(json.object().object("fields", json.object().put("email", "ann@example.com")).finish()),
-  )
-  if exec.stop(server, :term, 10s) is not :exited(0) { panic("the server didn't stop cleanly") }
+  first = load(api, largest_file("a"), Counts { created: rows, updated: 0 })
+  second = load(api, largest_file("b"), Counts { created: 0, updated: rows })
+  third = load(api, largest_file("c"), Counts { created: 0, updated: rows })
+
+  // The imports are really on the disk.
+  _ = exec.stop(server, :kill, 0s)
+  server = timed("restart", start)
+  undo(api, third, UndoCounts { removed: 0, kept: 0 })
+  undo(api, first, UndoCounts { removed: 0, kept: rows })
+  _ = timed("list", () => api.get("/imports/{first}/undo?outcome=kept&limit=500"))
+  undo(api, second, UndoCounts { removed: rows, kept: 0 })
+  if exec.stop(server, :term, 30s) is not :exited(0) { panic("the server didn't stop cleanly") }
 }
