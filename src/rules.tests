@@ -1,0 +1,104 @@
+// These tests break each rule on purpose. The routes never do, so nothing else would notice if a
+// rule were weakened.
+import error
+import server/saved_state
+import ./contacts
+import ./fields { Field }
+import ./imports
+import ./sheet
+import ./state { Layer, Note, Source, stamp }
+import ./undo
+
+// Ann was created by the committed import, and has a note. The other import is ready to commit.
+data World { state: State, committed: Text, ready: Text, ann: Text }
+
+fn prepared(edit state: State, edit tx: Tx, email: Str) -> Text {
+  file = "Email\n{email}"
+  id = imports.upload(edit state, edit tx, "", file, sheet.outline(file))
+  imports.map_columns(edit state, tx, id, Map<Field, Text>.of_pairs([(:email, "Email")]))
+  imports.finish_dry_run(edit state, id)
+  id
+}
+
+fn new_world(edit tx: Tx) -> World {
+  var state = State {}
+  committed = prepared(edit state, edit tx, "ann@x.com")
+  imports.commit(edit state, edit tx, committed, 1)
+  ann = contacts.find_by_email(state, "ann@x.com") else panic("the import created her")
+  state.notes.insert((ann, "1"), Note { text: "Met", written: stamp(tx) })
+  ready = prepared(edit state, edit tx, "bo@x.com")
+  World { state, committed, ready, ann }
+}
+
+// Returns the rule that an administrator's edit breaks, when it's saved by someone with `role`.
+fn broken_by(role: Int, make_edit: fn(edit State, edit Tx, World) fails error.Error) -> Text {
+  var tx = saved_state.fake_tx("ada", Moment.epoch(), role: 1)
+  world = new_world(edit tx)
+  var after = copy world.state, saving = saved_state.fake_tx("ada", Moment.epoch(), role)
+  make_edit(edit after, edit tx, world)
+  saved_state.run_rules(world.state, after, edit saving)
+  saving.broken_rule.map(rule => "{rule}") else "none"
+}
+
+fn add_phone(edit state: State, id: Str, source: Source) {
+  contacts.add_layer(edit state, id, :phone, Layer {
+    value: "1",
+    source,
+    written_at: Moment.epoch(),
+  })
+}
+
+test "a value is neither removed nor overwritten" {
+  rule = "a value is erased only if its own import is undone"
+  expect broken_by(1, (state, _, world) => { _ = state.layers.remove_range(:under(world.ann)) })
+    .contains(rule)
+  expect broken_by(1, (state, _, world) => {
+    _ = state.layers.update((world.ann, "email", 1), layer => { layer.value = none })
+  }).contains(rule)
+}
+
+test "an undone import leaves no value behind" {
+  expect broken_by(1, (state, tx, world) => {
+    _ = state.imports.update(world.committed, record => { record.undone = stamp(tx) })
+  }).contains("leaves no value behind")
+}
+
+test "a note isn't erased, and keeps its contact" {
+  expect broken_by(1, (state, _, world) => state.notes.remove((world.ann, "1")))
+    .contains("no note is erased")
+  expect broken_by(1, (state, tx, world) => {
+    undo.undo(edit state, tx, world.committed)
+    state.contacts.remove(world.ann)
+  }).contains("a contact is removed only if")
+}
+
+test "a value can't be put down to another member, or to an import that isn't being committed" {
+  expect broken_by(0, (state, _, world) => add_phone(edit state, world.ann, :by_member("ada")))
+    == "none"
+  choice = each(0..3)
+  expect broken_by(1, (state, _, world) => {
+    sources: List<Source> = [
+      :by_member("mel"),
+      :by_import(world.ready),
+      :by_import(world.committed),
+    ]
+    add_phone(edit state, world.ann, sources[choice])
+  }).contains("names who wrote it")
+}
+
+test "an import's outcomes add up to its rows" {
+  expect broken_by(1, (state, _, world) => {
+    _ = state.imports.update(world.ready, record => { record.row_count += 1 })
+  }).contains("add up")
+}
+
+test "only an administrator commits or undoes an import, which then can't go back" {
+  role = each(0, 1)
+  expected = if role == 1 { "none" } else { "only an administrator" }
+  expect broken_by(role, (state, tx, world) => imports.commit(edit state, edit tx, world.ready, 1))
+    .contains(expected)
+  expect broken_by(role, (state, tx, world) => undo.undo(edit state, tx, world.committed))
+    .contains(expected)
+  expect broken_by(role, (state, _, world) => state.imports.remove(world.committed))
+    .contains("only once")
+}
