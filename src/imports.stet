@@ -3,9 +3,9 @@ import error
 import server/saved_state { Tx }
 import ./access
 import ./contacts
-import ./plan { Effect }
+import ./plan { Effect, Verdict }
 import ./sheet { Entry, Mapping, Outline }
-import ./state { DryRun, FileName, Import, Layer, Source, stamp, State }
+import ./state { DryRun, FileName, Import, Layer, LayerKey, Source, stamp, State }
 
 const max_drafts_per_member = 20
 
@@ -37,6 +37,7 @@ pub fn map_columns(edit state: State, tx: Tx, id: Str, mapping: Mapping) {
 // Makes the dry run that was asked for. The server does this in the background.
 pub fn finish_dry_run(edit state: State, id: Str) {
   var record = state.imports.get(id) else panic("an import that's due is there")
+  if record.status() is not :checking { panic("an import that's due is waiting for its dry run") }
   var dry_run = record.dry_run else panic("an import that's due has been mapped")
   file = state.files.get(id) else panic("a draft has its file")
   rows = sheet.read_rows(file, record.columns, dry_run.mapping)
@@ -73,18 +74,46 @@ pub fn commit(edit state: State, edit tx: Tx, id: Str, approved: Int) {
     )
   }
 
-  for verdict in verdicts {
-    if verdict is :accept(entry, effect) { write_entry(edit state, edit tx, id, entry, effect) }
-  }
-
+  write_entries(edit state, edit tx, id, verdicts)
   record.committed = stamp(tx)
   state.imports.put(id, record)
   state.files.remove(id)
 }
 
+fn write_entries(edit state: State, edit tx: Tx, import_id: Str, verdicts: [Verdict]) {
+  claim only_adds(old state, state, import_id)
+
+  for verdict in verdicts {
+    invariant only_adds(old state, state, import_id)
+
+    if verdict is :accept(entry, effect) {
+      write_entry(edit state, edit tx, import_id, entry, effect)
+    }
+  }
+}
+
+// Every contact and layer is still there, and each new layer is this import's.
+spec fn only_adds(before: State, after: State, import_id: Str) -> Bool {
+  (every id: Text {
+    if before.contacts.row(id) is not none { after.contacts.row(id) is not none }
+  })
+    and every key: LayerKey {
+      if before.layers.row(key) is some(layer) {
+        after.layers.row(key) == some(layer)
+      } else {
+        after.layers.row(key) is none
+          or (after.layers.row(key) is some(added)
+            and added.source is :by_import(id)
+            and id == import_id)
+      }
+    }
+}
+
 // A value that the contact already shows gets a layer too, and so does the address. This import
 // now relies on them, so they have to outlast an undo of the one beneath.
 fn write_entry(edit state: State, edit tx: Tx, import_id: Str, entry: Entry, effect: Effect) {
+  claim only_adds(old state, state, import_id)
+
   source = Source.by_import(import_id)
   id: Text = match effect {
     :matches(id, _) => id
@@ -92,6 +121,8 @@ fn write_entry(edit state: State, edit tx: Tx, import_id: Str, entry: Entry, eff
   }
 
   for (field, value) in entry.values() {
+    invariant only_adds(old state, state, import_id)
+
     contacts.add_layer(edit state, id, field, Layer { value, source, written_at: tx.now })
   }
 }

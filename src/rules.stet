@@ -1,55 +1,69 @@
 // The rules about stored data. They run after every change, whichever route or job made it, and
 // nothing is saved if one is broken.
-import server/saved_state { Tx }
-import ./access
-import ./state { State, Status }
+part of state
 
-pub fn keep_all(before: State, after: State, edit tx: Tx) {
-  // A new table won't compile until it's listed here.
-  State { contacts, layers, notes, imports, files: _, verdicts, undo_lines: _, height: _ } = after
+pub State is saved_state.Stored {
+  keeps_members = true
 
-  only_withdrawn = layers.all_old_rows(before.layers, layer => {
-    layer.source is :by_import(id) and after.is_undone(id)
-  })
+  fn rules(before: State, after: State, edit tx: Tx) {
+    // A new table won't compile until it's listed here.
+    State { contacts, layers, notes, imports, files: _, verdicts, undo_lines: _, height: _ } = after
 
-  tx.guard_rule("a value is erased only if its own import is undone", only_withdrawn)
+    only_withdrawn = layers.all_old_rows(before.layers, layer => {
+      layer.source is :by_import(id) and after.is_undone(id)
+    })
 
-  none_left = imports.all_changes(before.imports, (id, _, record) => {
-    record?.undone is none or layers.count_by(it => it.of_import, id) == 0
-  })
+    kept_only_withdrawn =
+      tx.keeps_rule("a value is erased only if its own import is undone", only_withdrawn)
+    proved require kept_only_withdrawn
 
-  tx.guard_rule("an undone import leaves no value behind", none_left)
+    none_left = imports.all_changes(before.imports, (id, _, record) => {
+      record?.undone is none or layers.count_by(it => it.of_import, id) == 0
+    })
 
-  tx.guard_rule("no note is erased", notes.all_old_rows(before.notes, _ => false))
+    kept_none_left = tx.keeps_rule("an undone import leaves no value behind", none_left)
+    proved require kept_none_left
 
-  is_signed = layers.all_new_values(
-    before.layers,
-    layer => layer.source,
-    source => match source {
-      :by_member(id) => id == tx.user_id
-      :by_import(id) => status_of(before, id) == :ready and status_of(after, id) == :committed
-    },
-  )
-  tx.guard_rule("a value names who wrote it", is_signed)
+    kept_notes = tx.keeps_rule("no note is erased", notes.all_old_rows(before.notes, _ => false))
+    proved require kept_notes
 
-  only_unused = contacts.all_changes(before.contacts, (id, _, contact) => {
-    contact is not none or (layers.count_under(id) == 0 and notes.count_under(id) == 0)
-  })
+    is_signed = layers.all_new_values(
+      before.layers,
+      layer => layer.source,
+      source => match source {
+        :by_member(id) => id == tx.user_id
+        :by_import(id) => status_of(before, id) == :ready and status_of(after, id) == :committed
+      },
+    )
+    kept_is_signed = tx.keeps_rule("a value names who wrote it", is_signed)
+    proved require kept_is_signed
 
-  tx.guard_rule("a contact is removed only if it has no value or note left", only_unused)
+    only_unused = contacts.all_changes(before.contacts, (id, _, contact) => {
+      contact is not none or (layers.count_under(id) == 0 and notes.count_under(id) == 0)
+    })
 
-  rows_add_up = imports.all_changes(before.imports, (id, _, record) => {
-    counts = record?.dry_run?.counts else return true
-    record?.row_count == some(counts.total()) and verdicts.count_under(id) == counts.total()
-  })
+    kept_only_unused =
+      tx.keeps_rule("a contact is removed only if it has no value or note left", only_unused)
+    proved require kept_only_unused
 
-  tx.guard_rule("an import's outcomes add up to its rows", rows_add_up)
+    rows_add_up = imports.all_changes(before.imports, (id, _, record) => {
+      counts = record?.dry_run?.counts else return true
+      record?.row_count == some(counts.total()) and verdicts.count_under(id) == counts.total()
+    })
 
-  moves_forward = imports.all_changes(before.imports, (_, old_record, new_record) => {
-    may_move(old_record?.status(), new_record?.status(), access.is_administrator(tx))
-  })
+    // This isn't proved, since `row_count` comes from an earlier reading of the file.
+    tx.guard_rule("an import's outcomes add up to its rows", rows_add_up)
 
-  tx.guard_rule("only an administrator commits or undoes an import, and only once", moves_forward)
+    moves_forward = imports.all_changes(before.imports, (_, old_record, new_record) => {
+      may_move(old_record?.status(), new_record?.status(), access.is_administrator(tx))
+    })
+
+    kept_moves_forward = tx.keeps_rule(
+      "only an administrator commits or undoes an import, and only once",
+      moves_forward,
+    )
+    proved require kept_moves_forward
+  }
 }
 
 fn status_of(state: State, id: Str) -> Status? { state.imports.get(id)?.status() }

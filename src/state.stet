@@ -1,11 +1,13 @@
 // The stored data. Rows are kept in memory, and each change is synced to disk before its response.
 // rules.stet has the rules that every change has to follow.
+part rules
+
 import json { Json }
 import server/saved_state { Tx }
 import server/store
+import ./access
 import ./fields { Value }
 import ./plan { Counts, Verdict }
-import ./rules
 import ./sheet { Mapping }
 import ./undo_report { Line, Totals }
 
@@ -67,7 +69,7 @@ pub data Import {
   committed: Stamp? = none,
   undone: Stamp? = none,
   undo_counts: Totals? = none,
-}
+} where undone is none or committed is not none
 
 pub type Status = unmapped | checking | ready | committed | undone
 pub Status is Json
@@ -106,11 +108,5 @@ pub type State {
 pub State is store.Tables
 
 pub fn State.is_undone(self, import_id: Str) -> Bool { @imports.get(import_id)?.undone is not none }
-
-pub State is saved_state.Stored {
-  keeps_members = true
-
-  fn rules(before: State, after: State, edit tx: Tx) { rules.keep_all(before, after, edit tx) }
-}
 
 pub const database = saved_state.Database<State>.new()

@@ -2,10 +2,28 @@
 import error
 import server/saved_state { Tx }
 import ./access
-import ./state { stamp, State }
+import ./state { Layer, LayerKey, stamp, State }
 import ./undo_report { Totals }
 
 pub fn undo(edit state: State, tx: Tx, id: Str) {
+  // The import's layers go, and every other layer stays just as it was.
+  claim if succeeds { is_without_import(old state, state, id) }
+
+  // A contact goes only if it had no note, and this import had written all of its layers.
+  claim if succeeds {
+    every contact_id: Text {
+      if (old state).contacts.row(contact_id) is not none
+          and state.contacts.row(contact_id) is none {
+        (every note_id: Text { (old state).notes.row((contact_id, note_id)) is none })
+          and every key: LayerKey {
+            if key.0 == contact_id and (old state).layers.row(key) is some(layer) {
+              is_from(layer, id)
+            }
+          }
+      }
+    }
+  }
+
   access.permit_administering(tx)
   var record = error.found(state.imports.get(id))
   match record.status() {
@@ -30,10 +48,34 @@ pub fn undo(edit state: State, tx: Tx, id: Str) {
   state.imports.put(id, record)
 }
 
+spec fn is_from(layer: Layer, import_id: Str) -> Bool {
+  layer.source is :by_import(id) and id == import_id
+}
+
+spec fn is_without_import(before: State, after: State, import_id: Str) -> Bool {
+  every key: LayerKey {
+    if before.layers.row(key) is some(layer) and is_from(layer, import_id) {
+      after.layers.row(key) is none
+    } else {
+      after.layers.row(key) == before.layers.row(key)
+    }
+  }
+}
+
 // Takes an import's layers out of their stacks, at whatever height. Returns their contacts' ids.
 fn withdraw_layers(edit state: State, import_id: Str) -> List<Text> {
+  claim is_without_import(old state, state, import_id)
+
   keys = state.layers.all_with_key(it => it.of_import, import_id).keys()
-  for key in keys { state.layers.remove(key) }
+  for done, key in keys {
+    invariant every other: LayerKey {
+      state.layers.row(other)
+        == if keys[..done].has(other) { none } else { (old state).layers.row(other) }
+    }
+
+    state.layers.remove(key)
+  }
+
   var contact_ids: List<Text> = keys.map(key => key.0)
   contact_ids.dedup()  // The keys are in order, so each contact's are together.
   contact_ids

@@ -6,7 +6,6 @@ import ./contacts
 import ./fields { Field }
 import ./imports
 import ./sheet
-import ./state { Layer, Note, Source, stamp }
 import ./undo
 
 // Ann was created by the committed import, and has a note. The other import is ready to commit.
