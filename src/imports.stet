@@ -84,8 +84,6 @@ fn write_entries(edit state: State, edit tx: Tx, import_id: Str, verdicts: [Verd
   claim only_adds(old state, state, import_id)
 
   for verdict in verdicts {
-    invariant only_adds(old state, state, import_id)
-
     if verdict is :accept(entry, effect) {
       write_entry(edit state, edit tx, import_id, entry, effect)
     }
@@ -121,8 +119,6 @@ fn write_entry(edit state: State, edit tx: Tx, import_id: Str, entry: Entry, eff
   }
 
   for (field, value) in entry.values() {
-    invariant only_adds(old state, state, import_id)
-
     contacts.add_layer(edit state, id, field, Layer { value, source, written_at: tx.now })
   }
 }
