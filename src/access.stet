@@ -13,7 +13,7 @@ pub table Role  | rank: Int {
 
 pub Role is Json
 
-pub fn is_administrator(tx: Tx) -> Bool { tx.role >= Role.administrator.rank }
+fn is_administrator(tx: Tx) -> Bool { tx.role >= Role.administrator.rank }
 
 // Fails unless the member who is making the change may commit or undo an import.
 pub fn permit_administering(tx: Tx) {

@@ -54,8 +54,11 @@ pub State is saved_state.Stored {
     // This isn't proved, since `row_count` comes from an earlier reading of the file.
     tx.guard_rule("an import's outcomes add up to its rows", rows_add_up)
 
+    // This doesn't ask access.stet, so that a mistake there would break the proof. A member's role
+    // is 0.
+    is_administrator = tx.role > 0
     moves_forward = imports.all_changes(before.imports, (_, old_record, new_record) => {
-      may_move(old_record?.status(), new_record?.status(), access.is_administrator(tx))
+      may_move(old_record?.status(), new_record?.status(), is_administrator)
     })
 
     kept_moves_forward = tx.keeps_rule(

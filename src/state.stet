@@ -5,7 +5,6 @@ part rules
 import json { Json }
 import server/saved_state { Tx }
 import server/store
-import ./access
 import ./fields { Value }
 import ./plan { Counts, Verdict }
 import ./sheet { Mapping }
@@ -75,6 +74,10 @@ pub type Status = unmapped | checking | ready | committed | undone
 pub Status is Json
 
 pub fn Import.status(self) -> Status {
+  // The rules and the code both call this, so only these claims would notice a mistake in it.
+  claim (result is :undone) == (@undone is not none)
+  claim (result is :committed) == (@committed is not none and @undone is none)
+
   if @undone is not none { return :undone }
   if @committed is not none { return :committed }
   dry_run = @dry_run else return :unmapped
