@@ -19,3 +19,41 @@
 5. Every value names the person or the import that wrote it.
 6. Only an administrator commits or undoes an import, and each happens once, in full or not at all.
 7. A commit does just what the dry run that the administrator approved had listed.
+
+## Other rules that a user would notice
+
+Files
+- A file is UTF-8, and its separator is guessed: a comma, a semicolon, a tab or a bar.
+- A file that can't be split into rows, has no rows or passes a limit is refused whole, with `bad_file`.
+- An empty line isn't a row. A row of blank cells is one, and is rejected for having no address.
+- Rows have the numbers that a spreadsheet shows, so the first below the header is 2.
+- A row is rejected whole if any mapped cell is bad, or if it doesn't have one cell for each heading.
+- Of the rows that share an address, the first valid one is used, and the later ones are rejected.
+- A mapping needs `email`, and can't use a heading that's in the file twice. A heading has at most 1,000 bytes.
+- A member may have 20 imports that aren't committed. An import's file is dropped once it's committed.
+
+Values
+- A value is trimmed, and has at most 255 bytes and no ASCII control character, such as a line break.
+  A note has at most 4,000 bytes.
+- An address is kept in lower case and belongs to one contact. A person can change it, but not clear it.
+- A blank cell leaves its field alone, so only a person can clear a field.
+- An import covers whatever a field shows, even a person's edit. Its dry run lists that as an update.
+- Imports are stacked in the order that they're committed, and not uploaded.
+- Repeating a value counts as writing it. So an `unchanged` row, or an edit that changes nothing,
+  becomes the value's source, and keeps the value and the contact when an earlier import is undone.
+
+Committing and undoing
+- A commit skips the rejected rows.
+- A commit gets `stale_dry_run` if any row would now do something other than what was listed, and
+  `wrong_dry_run` if the import was mapped again. Sending the mapping again makes a new dry run.
+- An undo is final. To get the values back, upload the file again.
+- An import's rows and its undo's report are kept for good, and show things as they were at the time.
+- A contact that was kept only for another import is removed when that one is undone too.
+- A kept contact's address may still name the undone import as its source.
+- Only an undo removes a contact. A note can't be edited or removed.
+
+Accounts
+- Nobody signs up by themselves. An administrator adds accounts up to their own role, and disables
+  those below it. So only an owner can disable an administrator.
+- A disabled account can't be enabled again. Its values and imports stay, and still name it.
+- A forgotten password can't be reset. Its member needs a new account.
