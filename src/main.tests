@@ -134,5 +134,5 @@ test "each route refuses strangers, disabled members and those without its role"
 
 test "no sequence of requests breaks a rule or causes a panic" (seed: request_search.Seed) {
   set_time_limit(5m)
-  request_search.run(with_server, seed, set_up_people, requests: 200)
+  request_search.run(with_server, seed, set_up_people)
 }
