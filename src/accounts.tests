@@ -1,5 +1,5 @@
 import server/scenarios { anonymous }
-import ./scenes { add_member, hire, logged_in, with_server }
+import ./scenes { add_member, hire, logged_in, prepare, send_commit, send_undo, with_server }
 
 with scenarios
 
@@ -25,6 +25,36 @@ test "a disabled member is shut out, but is still listed" {
     expect mel.get("/members").status() == 401
     expect ada.get("/members").json_at("members.2.is_disabled") == "true"
     expect logged_in("owner").delete("/members/{ids[1]}").status() == 204
+  })
+}
+
+test "an owner can add another, who has an owner's powers" {
+  with_server(() => {
+    expect add_member(logged_in("owner"), "oz", "owner").text_at("role") == "owner"
+    oz = logged_in("oz")
+    expect oz.get("/members").text_at("members.1.role") == "owner"
+    expect add_member(oz, "pat", "owner").status() == 201
+    expect oz.delete("/members/{add_member(oz, "ada", "administrator").text_at("id")}").status()
+      == 204
+
+    id = prepare(hire("mel"), ["ann@x.com,Acme,1"])
+    expect send_commit(oz, id).status() == 200 and send_undo(oz, id).status() == 200
+  })
+}
+
+test "nobody disables themselves or an equal, so an owner is never disabled" {
+  with_server(() => {
+    role = each("administrator", "owner")
+    clients = [hire("ada", role), hire("bo", role)]
+    listed = clients[0].get("/members")
+    for client in clients {
+      for i in 0..3 {
+        reply = client.delete("/members/{listed.text_at("members.{i}.id")}")
+        expect reply.status() == 403 and reply.text_at("error") == "outranked"
+      }
+    }
+
+    for client in clients { expect client.get("/members").body == listed.body }
   })
 }
 

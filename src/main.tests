@@ -97,8 +97,9 @@ test "whatever fails, an undo happens in full or not at all" {
   })
 }
 
-// Adds an administrator and a member, who take imports to each of their stages.
+// Adds an owner, an administrator and a member, and takes imports to each of their stages.
 fn set_up_people(name: Str) -> Customer {
+  owner = hire("{name}owner", "owner")
   (admin, member) = (hire("{name}admin", "administrator"), hire(name))
   spare = add_member(admin, "{name}spare", "member").text_at("id")
   spare_client = logged_in("{name}spare")
@@ -117,7 +118,7 @@ fn set_up_people(name: Str) -> Customer {
   _ = prepare(member, ["{name}@z.com,{name},3"])
 
   Customer {
-    people: [admin, member],
+    people: [owner, admin, member],
     refused: [
       (member, "POST /imports/:id/commit"),
       (member, "POST /imports/:id/undo"),
