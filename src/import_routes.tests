@@ -1,7 +1,7 @@
 import server/scenarios { anonymous, kill, start }
 import ./scenes {
   add_contact, await_dry_run, contact, load, send_commit, set_field, shown, hire, send_mapping,
-  prepare, send_file, with_server,
+  prepare, send_file, send_undo, with_server,
 }
 
 with scenarios
@@ -123,5 +123,47 @@ test "a commit doesn't cover an edit that its dry run never showed" {
     _ = await_dry_run(ada, id)
     _ = set_field(ada, ann, "phone", "1")  // The file doesn't write this, so it's no obstacle.
     expect send_commit(ada, id, dry_run: 2).status() == 200
+  })
+}
+
+test "a dry run is stale once an undo has removed its contact, or uncovered another value" {
+  with_server(() => {
+    ada = hire("ada", "administrator")
+    _ = load(ada, ["ann@x.com,Acme,"])
+    bad = load(ada, ["ann@x.com,Wrong,", "bo@x.com,Wrong,"])
+    id = prepare(ada, [each("ann@x.com,Wrong,", "ann@x.com,Core,", "bo@x.com,,")])
+    _ = send_undo(ada, bad)
+    before = ada.get("/contacts").body
+    expect send_commit(ada, id).text_at("error") == "stale_dry_run"
+    expect ada.get("/contacts").body == before
+  })
+}
+
+test "an undo that leaves a row's effect as it was doesn't stop the commit" {
+  with_server(() => {
+    ada = hire("ada", "administrator")
+    bad = load(ada, ["ann@x.com,Acme,0"])
+    _ = set_field(ada, contact(ada, "ann@x.com").text_at("id"), "company", "Acme")
+    id = prepare(ada, ["ann@x.com,Bolt,"])
+    _ = send_undo(ada, bad)
+    expect send_commit(ada, id).status() == 200
+    expect shown(ada, "ann@x.com", "company") == "Bolt" and shown(ada, "ann@x.com", "phone") is none
+  })
+}
+
+test "a dry run is stale once an address has left its contact, or gone to another" {
+  with_server(() => {
+    ada = hire("ada", "administrator")
+    ann = add_contact(ada, "ann@x.com").text_at("id")
+    ids = [prepare(ada, ["ann@x.com,Acme,"]), prepare(ada, ["ann@y.com,Acme,"])]
+    _ = set_field(ada, ann, "email", "ann@y.com")
+    for id in ids {
+      expect send_commit(ada, id).text_at("error") == "stale_dry_run"
+    }
+
+    // This contact has the listed address and values, but isn't the one that was listed.
+    _ = add_contact(ada, "ann@x.com")
+    expect send_commit(ada, ids[0]).text_at("error") == "stale_dry_run"
+    for email in ["ann@x.com", "ann@y.com"] { expect shown(ada, email, "company") is none }
   })
 }

@@ -2,7 +2,10 @@
 // model is a log of what was done, and an undo crosses one import out of it.
 import json
 import server/scenarios { TestClient, kill, start }
-import ./scenes { add_contact, contact, load, logged_in, send_undo, set_field, with_server }
+import ./scenes {
+  add_contact, await_dry_run, contact, logged_in, prepare, send_commit, send_mapping, send_undo,
+  set_field, with_server,
+}
 
 type Person = ann | bo | cy
 type Column = company | phone
@@ -12,6 +15,9 @@ type File = List<Line> where 1 <= it.size <= 4
 
 type Action =
   | load_file(File)
+  | draft(File)  // This stops at the dry run, so that other actions can come before the commit.
+  | commit(u8)
+  | remap(u8)
   | undo(u8)
   | add(Person)
   | set(Person, Column, Cell)
@@ -30,9 +36,17 @@ fn Cell.typed(self) -> Text {
 // `import_id` is none for what a person did. `wrote` is none if it left both columns alone.
 data Event { contact_id: Text, import_id: Text?, wrote: (Column, Cell)? = none }
 
+data Change { column: Column, from: Cell, to: Cell }
+
+// What a dry run lists for one line.
+data Listed { outcome: Text, contact_id: Text? = none, changes: List<Change> = [] }
+
+data Draft { id: Text, file: File, dry_run: Int, listed: List<Listed> }
+
 type Model {
   ids: Map<Person, Text> = Map(),
   log: List<Event> = [],
+  drafts: List<Draft> = [],
   imports: List<Text> = [],
   origins: Map<Text, Text> = Map(),  // the import that created each contact, if one did
 }
@@ -48,49 +62,98 @@ fn Model.shows(self, id: Str, column: Column) -> (Cell, Text?) {
   (:blank, none)
 }
 
-fn Model.load_file(edit self, client: TestClient, file: File) {
-  rows = file.map(
-    line => "{line.person.map(address) else "nobody"},{line.company.typed()},{line.phone.typed()}"
-  )
-  import_id = load(client, rows.map(row => row[..]))
-  @imports.push(import_id)
+fn Line.filled_cells(self) -> List<(Column, Cell)> {
+  [(Column.company, @company), (Column.phone, @phone)].filter(((_, cell)) => cell is not :blank)
+}
 
-  var outcomes = List<Str>(), seen = Set<Person>()
+// Returns what each line would do if the file were committed now.
+fn Model.plan(self, file: File) -> List<Listed> {
+  var listed = List<Listed>(), seen = Set<Person>()
   for line in file {
     if line.person is some(person) and seen.add(person) {
-      outcomes.push(@load_line(client, import_id, person, line))
+      listed.push(@plan_line(person, line))
     } else {
-      outcomes.push("rejected")
+      listed.push(Listed { outcome: "rejected" })
     }
   }
 
-  (summary, listed) = (client.get("/imports/{import_id}"), client.get("/imports/{import_id}/rows"))
-  for i, outcome in outcomes { expect listed.text_at("items.{i}.outcome") == outcome }
+  listed
+}
+
+fn Model.plan_line(self, person: Person, line: Line) -> Listed {
+  contact_id = @ids.get(person) else return Listed { outcome: "created" }
+  changes = line.filled_cells()
+    .map(((column, to)) => Change { column, from: @shows(contact_id, column).0, to })
+    .filter(change => change.from != change.to)
+  Listed { outcome: if changes.is_empty() { "unchanged" } else { "updated" }, contact_id, changes }
+}
+
+fn changes_in(item: json.Node) -> List<Change> {
+  item.at("changes").items().list().map(change => Change {
+    column: Column.from_name(change.at("field").text()) else panic("only columns change"),
+    from: Cell.from_name(change.at("from").opt_text() else "blank") else panic("it's a Cell"),
+    to: Cell.from_name(change.at("to").opt_text() else "blank") else panic("it's a Cell"),
+  })
+}
+
+fn expect_dry_run(client: TestClient, draft: Draft) {
+  summary = client.get("/imports/{draft.id}")
   for kind in ["created", "updated", "unchanged", "rejected"] {
-    expect summary.int_at("dry_run.counts.{kind}") == outcomes.count(outcome => outcome == kind)
+    expect summary.int_at("dry_run.counts.{kind}") == draft.listed.count(row => row.outcome == kind)
+  }
+
+  rows = json.parse(client.get("/imports/{draft.id}/rows").body)
+  expect rows.at("items").items().count() == draft.listed.size
+  for i, expected in draft.listed {
+    row = rows.at("items").item(i)
+    expect row.at("outcome").text() == expected.outcome
+    expect row.at("contact").opt_text() == expected.contact_id
+    if expected.contact_id is not none { expect changes_in(row) == expected.changes }
   }
 }
 
-fn Model.load_line(
-  edit self,
-  client: TestClient,
-  import_id: Str,
-  person: Person,
-  line: Line,
-) -> Literal {
+fn Model.draft(edit self, client: TestClient, file: File) {
+  rows = file.map(
+    line => "{line.person.map(address) else "nobody"},{line.company.typed()},{line.phone.typed()}"
+  )
+  id = prepare(client, rows.map(row => row[..]))
+  @drafts.push(Draft { id, file, dry_run: 1, listed: @plan(file) })
+}
+
+fn Model.remap(edit self, client: TestClient, at: Int) {
+  Draft { id, file, dry_run, .. } = @drafts[at]
+  expect send_mapping(client, id).status() == 202
+  _ = await_dry_run(client, id)
+  expect send_commit(client, id, dry_run).text_at("error") == "wrong_dry_run"
+  @drafts[at] = Draft { id, file, dry_run: dry_run + 1, listed: @plan(file) }
+}
+
+// A draft is committed just when its file would still do what was listed. Otherwise it stays.
+fn Model.commit(edit self, client: TestClient, at: Int) {
+  draft = @drafts[at]
+  expect_dry_run(client, draft)
+  reply = send_commit(client, draft.id, draft.dry_run)
+  if @plan(draft.file) != draft.listed {
+    expect reply.text_at("error") == "stale_dry_run"
+    return
+  }
+
+  expect reply.status() == 200
+  for i, line in draft.file {
+    if line.person is some(person) and draft.listed[i].outcome != "rejected" {
+      @write_line(client, draft.id, person, line)
+    }
+  }
+
+  @imports.push(@drafts.remove(at).id)
+}
+
+fn Model.write_line(edit self, client: TestClient, import_id: Str, person: Person, line: Line) {
   is_new = not @ids.has(person)
   contact_id = copy @ids.get_or_insert(person, contact(client, address(person)).text_at("id"))
   if is_new { @origins[contact_id] = import_id }
   @log.push(Event { contact_id, import_id })
-
-  var differs = false
-  for (column, cell) in [(Column.company, line.company), (Column.phone, line.phone)] {
-    if cell is :blank { continue }
-    if @shows(contact_id, column).0 != cell { differs = true }
-    @log.push(Event { contact_id, import_id, wrote: (column, cell) })
-  }
-
-  if is_new { "created" } else if differs { "updated" } else { "unchanged" }
+  for wrote in line.filled_cells() { @log.push(Event { contact_id, import_id, wrote }) }
 }
 
 fn Model.undo(edit self, client: TestClient, import_id: Str) {
@@ -125,7 +188,13 @@ fn Model.undo(edit self, client: TestClient, import_id: Str) {
 
 fn Model.act(edit self, client: TestClient, action: Action) {
   match action {
-    :load_file(file) => @load_file(client, file)
+    :load_file(file) => {
+      @draft(client, file)
+      @commit(client, @drafts.size - 1)
+    }
+    :draft(file) => @draft(client, file)
+    :commit(pick) => if not @drafts.is_empty() { @commit(client, pick % @drafts.size) }
+    :remap(pick) => if not @drafts.is_empty() { @remap(client, pick % @drafts.size) }
     :undo(pick) => if not @imports.is_empty() {
       @undo(client, @imports.remove(pick % @imports.size))
     }
@@ -178,26 +247,36 @@ fn Model.expect_agreement(self, client: TestClient) {
   }
 }
 
-// Random actions seldom undo much, so this ends by undoing every import, in a random order.
+fn Model.step(edit self, client: TestClient, action: Action) {
+  @act(client, action)
+  @expect_agreement(client)
+}
+
+// Random actions seldom commit or undo much. So this begins with a draft that waits through them,
+// and ends by committing every draft and then undoing every import, in a random order.
 test "the server agrees with a log that imports are crossed out of" (
   first: File,
+  waiting: File,
   actions: Actions,
-  picks: [u8; 15],
+  picks: [u8; 16],
 ) with scenarios {
   set_time_limit(120s)
   with_server(() => {
     client = logged_in("owner")
     var model = Model {}
-    model.load_file(client, first)
-    for action in actions {
-      model.act(client, action)
-      model.expect_agreement(client)
+    model.step(client, :load_file(first))
+    model.step(client, :draft(waiting))
+    for action in actions { model.step(client, action) }
+
+    while not model.drafts.is_empty() {
+      left = model.drafts.size
+      model.step(client, :commit(0))
+      if model.drafts.size == left { model.step(client, :remap(0)) }
     }
 
     for pick in picks {
       if model.imports.is_empty() { break }
-      model.act(client, :undo(pick))
-      model.expect_agreement(client)
+      model.step(client, :undo(pick))
     }
   })
 }
