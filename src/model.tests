@@ -29,17 +29,27 @@ type Actions = List<Action> where it.size <= 14
 
 fn address(person: Person) -> Text { "{person.name}@x.com" }
 
-fn Cell.typed(self) -> Text {
-  if self is :blank { "" } else { @name }
+fn Cell.value(self) -> Text? {
+  if self is :blank { none } else { @name }
 }
 
-// `import_id` is none for what a person did. `wrote` is none if it left both columns alone.
-data Event { contact_id: Text, import_id: Text?, wrote: (Column, Cell)? = none }
+fn Cell.typed(self) -> Text { @value() else "" }
 
-data Change { column: Column, from: Cell, to: Cell }
+// `import_id` is none for what a person did. `wrote` is none if it left both columns alone.
+data Event {
+  contact_id: Text,
+  import_id: Text?,
+  wrote: (Column, Cell)? = none,
+  is_note: Bool = false,
+}
+
+data Change { field: Text, from: Text?, to: Text? }
 
 // What a dry run lists for one line.
 data Listed { outcome: Text, contact_id: Text? = none, changes: List<Change> = [] }
+
+// What an undo reports of one contact.
+data Reported { email: Text, outcome: Text, changes: List<Change>, kept_because: List<Text> }
 
 data Draft { id: Text, file: File, dry_run: Int, listed: List<Listed> }
 
@@ -49,6 +59,7 @@ type Model {
   drafts: List<Draft> = [],
   imports: List<Text> = [],
   origins: Map<Text, Text> = Map(),  // the import that created each contact, if one did
+  reports: Map<Text, Text> = Map(),  // the first reply from each path that must never change
 }
 
 // Returns what a column shows, and the import that wrote it.
@@ -61,6 +72,8 @@ fn Model.shows(self, id: Str, column: Column) -> (Cell, Text?) {
 
   (:blank, none)
 }
+
+fn Model.value(self, id: Str, column: Column) -> Text? { @shows(id, column).0.value() }
 
 fn Line.filled_cells(self) -> List<(Column, Cell)> {
   [(Column.company, @company), (Column.phone, @phone)].filter(((_, cell)) => cell is not :blank)
@@ -83,16 +96,20 @@ fn Model.plan(self, file: File) -> List<Listed> {
 fn Model.plan_line(self, person: Person, line: Line) -> Listed {
   contact_id = @ids.get(person) else return Listed { outcome: "created" }
   changes = line.filled_cells()
-    .map(((column, to)) => Change { column, from: @shows(contact_id, column).0, to })
+    .map(((column, to)) => Change {
+      field: column.name,
+      from: @value(contact_id, column),
+      to: to.value(),
+    })
     .filter(change => change.from != change.to)
   Listed { outcome: if changes.is_empty() { "unchanged" } else { "updated" }, contact_id, changes }
 }
 
 fn changes_in(item: json.Node) -> List<Change> {
   item.at("changes").items().list().map(change => Change {
-    column: Column.from_name(change.at("field").text()) else panic("only columns change"),
-    from: Cell.from_name(change.at("from").opt_text() else "blank") else panic("it's a Cell"),
-    to: Cell.from_name(change.at("to").opt_text() else "blank") else panic("it's a Cell"),
+    field: change.at("field").text(),
+    from: change.at("from").opt_text(),
+    to: change.at("to").opt_text(),
   })
 }
 
@@ -139,12 +156,14 @@ fn Model.commit(edit self, client: TestClient, at: Int) {
   }
 
   expect reply.status() == 200
+  expect_dry_run(client, draft)
   for i, line in draft.file {
     if line.person is some(person) and draft.listed[i].outcome != "rejected" {
       @write_line(client, draft.id, person, line)
     }
   }
 
+  @keep_report(client, "/imports/{draft.id}/rows")
   @imports.push(@drafts.remove(at).id)
 }
 
@@ -161,29 +180,74 @@ fn Model.undo(edit self, client: TestClient, import_id: Str) {
   @log.retain(event => event.import_id != some(import_id))
   @ids.retain((_, id) => @log.any(event => event.contact_id == id))
 
-  var fates = List<Str>()
-  for _, id in before.ids {
-    if not before.log.any(event => event.contact_id == id and event.import_id == some(import_id)) {
-      continue
+  var expected = Map<Text, Reported>()
+  for person, id in before.ids {
+    if before.log.any(event => event.contact_id == id and event.import_id == some(import_id)) {
+      expected[id] = @reported(before, person, id)
     }
-
-    fates.push(
-      if not @log.any(event => event.contact_id == id) {
-        "removed"
-      } else if @origins.get(id) is some(origin) and not @imports.has(origin) {
-        "kept"
-      } else if Column.all.any(column => @shows(id, column).0 != before.shows(id, column).0) {
-        "reverted"
-      } else {
-        "unchanged"
-      }
-    )
   }
 
   reply = send_undo(client, import_id)
   for kind in ["removed", "kept", "reverted", "unchanged"] {
-    expect reply.int_at("undo_counts.{kind}") == fates.count(fate => fate == kind)
+    expect reply.int_at("undo_counts.{kind}") == expected.count((_, line) => line.outcome == kind)
   }
+
+  expect report_in(client.get("/imports/{import_id}/undo").body) == expected
+  @keep_report(client, "/imports/{import_id}/undo")
+  @keep_report(client, "/imports/{import_id}")
+}
+
+// Compares one contact with what it was before an undo.
+fn Model.reported(self, before: Model, person: Person, id: Str) -> Reported {
+  email = address(person)
+  var changes = Column.all
+    .map(column => Change {
+      field: column.name,
+      from: before.value(id, column),
+      to: @value(id, column),
+    })
+    .filter(change => change.from != change.to)
+  left = @log.filter(event => event.contact_id == id)
+  var kept_because = List<Text>()
+  outcome = if left.is_empty() {
+    changes.insert(0, Change { field: "email", from: email, to: none })
+    "removed"
+  } else if @origins.get(id) is some(origin) and not @imports.has(origin) {
+    if left.any(event => event.import_id is none and not event.is_note) {
+      kept_because.push("edited")
+    }
+
+    if left.any(event => event.is_note) { kept_because.push("has_notes") }
+    if left.any(event => event.import_id is not none) { kept_because.push("in_other_import") }
+    "kept"
+  } else if changes.is_empty() {
+    "unchanged"
+  } else {
+    "reverted"
+  }
+
+  Reported { email, outcome, changes, kept_because }
+}
+
+// Returns an undo's lines by contact.
+fn report_in(body: Str) -> Map<Text, Reported> {
+  report = json.parse(body)
+  var lines = Map<Text, Reported>()
+  for item in report.at("items").items() {
+    expect not lines.has(item.at("contact").text())
+    lines[item.at("contact").text()] = Reported {
+      email: item.at("email").text(),
+      outcome: item.at("outcome").text(),
+      changes: changes_in(item),
+      kept_because: item.at("kept_because").items().list().map(reason => reason.text()),
+    }
+  }
+
+  lines
+}
+
+fn Model.keep_report(edit self, client: TestClient, path: Str) {
+  @reports[path] = client.get(path).body
 }
 
 fn Model.act(edit self, client: TestClient, action: Action) {
@@ -220,7 +284,7 @@ fn Model.act(edit self, client: TestClient, action: Action) {
     }
     :note(person) => if @ids.get(person) is some(id) {
       expect client.post("/contacts/{id}/notes", `{"text":"Met"}`).status() == 201
-      @log.push(Event { contact_id: id, import_id: none })
+      @log.push(Event { contact_id: id, import_id: none, is_note: true })
     }
     :crash => {
       kill()
@@ -278,5 +342,8 @@ test "the server agrees with a log that imports are crossed out of" (
       if model.imports.is_empty() { break }
       model.step(client, :undo(pick))
     }
+
+    model.step(client, :crash)
+    for path, body in model.reports { expect client.get(path).body == body }
   })
 }
