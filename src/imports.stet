@@ -81,6 +81,10 @@ pub fn commit(edit state: State, edit tx: Tx, id: Str, approved: Int) {
 }
 
 fn write_entries(edit state: State, edit tx: Tx, import_id: Str, verdicts: [Verdict]) {
+  proved require every verdict in verdicts {
+    if verdict is :accept(entry, effect) { has_its_contact(state, entry, effect) }
+  }
+
   claim only_adds(old state, state, import_id)
 
   for verdict in verdicts {
@@ -90,10 +94,15 @@ fn write_entries(edit state: State, edit tx: Tx, import_id: Str, verdicts: [Verd
   }
 }
 
-// Every contact and layer is still there, and each new layer is this import's.
+// The contact that an entry was matched to is there, and has the entry's address.
+spec fn has_its_contact(state: State, entry: Entry, effect: Effect) -> Bool {
+  if effect is :matches(id, _) { state.contacts.row(id)?.email == some(entry.email) }
+}
+
+// Every contact and layer is as it was, and each new layer is this import's and has a contact.
 spec fn only_adds(before: State, after: State, import_id: Str) -> Bool {
   (every id: Text {
-    if before.contacts.row(id) is not none { after.contacts.row(id) is not none }
+    if before.contacts.row(id) is some(contact) { after.contacts.row(id) == some(contact) }
   })
     and every key: LayerKey {
       if before.layers.row(key) is some(layer) {
@@ -102,7 +111,8 @@ spec fn only_adds(before: State, after: State, import_id: Str) -> Bool {
         after.layers.row(key) is none
           or (after.layers.row(key) is some(added)
             and added.source is :by_import(id)
-            and id == import_id)
+            and id == import_id
+            and after.contacts.row(key.0) is not none)
       }
     }
 }
@@ -110,6 +120,7 @@ spec fn only_adds(before: State, after: State, import_id: Str) -> Bool {
 // A value that the contact already shows gets a layer too, and so does the address. This import
 // now relies on them, so they have to outlast an undo of the one beneath.
 fn write_entry(edit state: State, edit tx: Tx, import_id: Str, entry: Entry, effect: Effect) {
+  proved require has_its_contact(state, entry, effect)
   claim only_adds(old state, state, import_id)
 
   source = Source.by_import(import_id)

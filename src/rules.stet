@@ -46,6 +46,13 @@ pub State is saved_state.Stored {
       tx.keeps_rule("a contact is removed only if it has no value or note left", only_unused)
     proved require kept_only_unused
 
+    has_contact = layers.all_changes(before.layers, (key, _, layer) => {
+      layer is none or contacts.has(key.0)
+    }) and notes.all_changes(before.notes, (key, _, note) => note is none or contacts.has(key.0))
+
+    kept_has_contact = tx.keeps_rule("a value or a note belongs to a contact", has_contact)
+    proved require kept_has_contact
+
     rows_add_up = imports.all_changes(before.imports, (id, _, record) => {
       counts = record?.dry_run?.counts else return true
       record?.row_count == some(counts.total()) and verdicts.count_under(id) == counts.total()

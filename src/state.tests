@@ -71,6 +71,15 @@ test "a note isn't erased, and keeps its contact" {
   }).contains("a contact is removed only if")
 }
 
+test "a value or a note can't be left with a contact that isn't there" {
+  rule = "belongs to a contact"
+  expect broken_by(1, (state, _, _) => add_phone(edit state, "nobody", :by_member("ada")))
+    .contains(rule)
+  expect broken_by(1, (state, tx, _) => {
+    state.notes.insert(("nobody", "1"), Note { text: "Met", written: stamp(tx) })
+  }).contains(rule)
+}
+
 test "a value can't be put down to another member, or to an import that isn't being committed" {
   expect broken_by(0, (state, _, world) => add_phone(edit state, world.ann, :by_member("ada")))
     == "none"
