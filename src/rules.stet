@@ -7,7 +7,7 @@ pub State is saved_state.Stored {
 
   fn rules(before: State, after: State, edit tx: Tx) {
     // A new table won't compile until it's listed here.
-    State { contacts, layers, notes, imports, files: _, verdicts, undo_lines: _, height: _ } = after
+    State { contacts, layers, notes, imports, files, verdicts, undo_lines, height: _ } = after
 
     only_withdrawn = layers.all_old_rows(before.layers, layer => {
       layer.source is :by_import(id) and after.is_undone(id)
@@ -73,10 +73,67 @@ pub State is saved_state.Stored {
       moves_forward,
     )
     proved require kept_moves_forward
+
+    records_stand = imports.all_changes(before.imports, (_, old_record, new_record) => {
+      keeps_its_past(old_record else return true, new_record else return true)
+    })
+
+    kept_records_stand = tx.keeps_rule("an import's past isn't rewritten", records_stand)
+    proved require kept_records_stand
+
+    files_stand = files.all_changes(before.files, (id, _, file) => {
+      if file is none { not is_draft(after, id) } else { not before.imports.has(id) }
+    })
+
+    kept_files_stand = tx.keeps_rule("a draft's file stays as it was uploaded", files_stand)
+    proved require kept_files_stand
+
+    rows_stand = verdicts.all_changes(before.verdicts, (key, _, verdict) => {
+      (from, to) = (status_of(before, key.0), status_of(after, key.0))
+      if verdict is none {
+        is_draft(before, key.0) and (to is none or to == :checking)
+      } else {
+        from == :checking and to == :ready
+      }
+    })
+
+    kept_rows_stand =
+      tx.keeps_rule("a dry run's rows stay as listed, and for good once committed", rows_stand)
+    proved require kept_rows_stand
+
+    reports_stand = undo_lines.all_changes(before.undo_lines, (key, old_line, _) => {
+      old_line is none and status_of(before, key.0) == :committed and after.is_undone(key.0)
+    })
+
+    kept_reports_stand =
+      tx.keeps_rule("an undo's report is written once, by that undo", reports_stand)
+    proved require kept_reports_stand
   }
 }
 
 fn status_of(state: State, id: Str) -> Status? { state.imports.get(id)?.status() }
+
+fn is_draft(state: State, id: Str) -> Bool {
+  state.imports.get(id) is some(record) and record.committed is none
+}
+
+fn keeps_its_past(was: Import, now: Import) -> Bool {
+  // A new field won't compile until it's listed here. Nothing changes once an import is undone.
+  Import { name, uploaded, columns, row_count, dry_run, committed, undone: _, undo_counts: _ } = was
+  now.name == name
+    and now.uploaded == uploaded
+    and now.columns == columns
+    and now.row_count == row_count
+    and (committed is none or now.committed == committed)
+    and (now.dry_run == dry_run or (now.committed is none and may_follow(dry_run, now.dry_run)))
+}
+
+// An administrator approves a dry run by its number, so a number is never used for another.
+fn may_follow(earlier: DryRun?, later: DryRun?) -> Bool {
+  was = earlier else return true
+  now = later else return false
+  now.number > was.number or was == DryRun { ..now, counts: none }
+}
 
 // None stands for an import that isn't stored.
 fn may_move(from: Status?, to: Status?, is_administrator: Bool) -> Bool {

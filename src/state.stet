@@ -77,6 +77,8 @@ pub fn Import.status(self) -> Status {
   // The rules and the code both call this, so only these claims would notice a mistake in it.
   claim (result is :undone) == (@undone is not none)
   claim (result is :committed) == (@committed is not none and @undone is none)
+  claim (result is :ready) == (@committed is none and @dry_run?.counts is not none)
+  claim (result is :unmapped) == (@committed is none and @dry_run is none)
 
   if @undone is not none { return :undone }
   if @committed is not none { return :committed }

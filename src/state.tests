@@ -7,9 +7,11 @@ import ./fields { Field }
 import ./imports
 import ./sheet
 import ./undo
+import ./undo_report { Line }
 
-// Ann was created by the committed import, and has a note. The other import is ready to commit.
-data World { state: State, committed: Text, ready: Text, ann: Text }
+// Ann was created by the committed import, and has a note. Another import is ready to commit,
+// and a third, which also had her address, is undone.
+data World { state: State, committed: Text, ready: Text, undone: Text, ann: Text }
 
 fn prepared(edit state: State, edit tx: Tx, email: Str) -> Text {
   file = "Email\n{email}"
@@ -26,7 +28,10 @@ fn new_world(edit tx: Tx) -> World {
   ann = contacts.find_by_email(state, "ann@x.com") else panic("the import created her")
   state.notes.insert((ann, "1"), Note { text: "Met", written: stamp(tx) })
   ready = prepared(edit state, edit tx, "bo@x.com")
-  World { state, committed, ready, ann }
+  undone = prepared(edit state, edit tx, "ann@x.com")
+  imports.commit(edit state, edit tx, undone, 1)
+  undo.undo(edit state, tx, undone)
+  World { state, committed, ready, undone, ann }
 }
 
 // Returns the rule that an administrator's edit breaks, when it's saved by someone with `role`.
@@ -98,6 +103,10 @@ test "an import's outcomes add up to its rows" {
   expect broken_by(1, (state, _, world) => {
     _ = state.imports.update(world.ready, record => { record.row_count += 1 })
   }).contains("add up")
+
+  expect broken_by(1, (state, tx, _) => {
+    state.verdicts.remove((prepared(edit state, edit tx, "cy@x.com"), 2))
+  }).contains("add up")
 }
 
 test "only an administrator commits or undoes an import, which then can't go back" {
@@ -109,4 +118,63 @@ test "only an administrator commits or undoes an import, which then can't go bac
     .contains(expected)
   expect broken_by(role, (state, _, world) => state.imports.remove(world.committed))
     .contains("only once")
+}
+
+test "an undo doesn't rewrite what was uploaded, approved or committed" {
+  choice = each(0..5)
+  expect broken_by(1, (state, tx, world) => {
+    undo.undo(edit state, tx, world.committed)
+    _ = state.imports.update(world.committed, record => match choice {
+      0 => record.name = "other.csv"
+      1 => record.uploaded.by = "mel"
+      2 => record.columns = []
+      3 => record.committed = Stamp { by: "mel", at: tx.now }
+      else => record.dry_run = record.dry_run.map(run => DryRun { ..run, number: 2 })
+    })
+  }).contains("past isn't rewritten")
+}
+
+test "a dry run's number isn't used again" {
+  choice = each(0..3)
+  expect broken_by(1, (state, _, world) => {
+    _ = state.imports.update(world.ready, record => {
+      run = record.dry_run else panic("it's ready")
+      record.dry_run = match choice {
+        0 => none
+        1 => some(DryRun { ..run, counts: none })
+        else => some(DryRun { ..run, mapping: Map() })
+      }
+    })
+  }).contains("past isn't rewritten")
+}
+
+test "a draft's file is neither replaced nor dropped" {
+  rule = "stays as it was uploaded"
+  expect broken_by(1, (state, _, world) => state.files.put(world.ready, "Email")).contains(rule)
+  expect broken_by(1, (state, _, world) => state.files.remove(world.ready)).contains(rule)
+}
+
+test "a finished dry run's rows aren't changed, added to or erased" {
+  (stage, rule) = (each(0..3), "rows stay as listed")
+  row = each(2, 3)
+  expect broken_by(1, (state, _, world) => {
+    state.verdicts.put(([world.ready, world.committed, world.undone][stage], row), :reject([]))
+  }).contains(rule)
+
+  expect broken_by(1, (state, _, world) => {
+    state.verdicts.remove(([world.ready, world.committed, world.undone][stage], 2))
+  }).contains(rule)
+}
+
+test "an undo's report isn't changed, added to or erased" {
+  rule = "report is written once"
+  line = Line { email: "cy@x.com", fate: :removed, changes: [] }
+  expect broken_by(1, (state, _, world) => state.undo_lines.put((world.undone, world.ann), line))
+    .contains(rule)
+  expect broken_by(1, (state, _, world) => state.undo_lines.put((world.undone, "cy"), line))
+    .contains(rule)
+  expect broken_by(1, (state, _, world) => state.undo_lines.put((world.committed, "cy"), line))
+    .contains(rule)
+  expect broken_by(1, (state, _, world) => state.undo_lines.remove((world.undone, world.ann)))
+    .contains(rule)
 }
