@@ -2,7 +2,7 @@
 import error
 import server/saved_state { Tx }
 import ./fields { Field, Value }
-import ./state { Contact, Layer, Source, State }
+import ./state { Contact, Layer, LayerKey, Source, State }
 
 // What a person writes. None clears a field.
 pub type Edits = Map<Field, Value?>
@@ -12,8 +12,48 @@ pub fn find_by_email(state: State, email: Str) -> Text? {
   id
 }
 
+// Whether there's a layer at this key, and none above it.
+pub spec fn is_top(state: State, key: LayerKey) -> Bool {
+  state.layers.row(key) is not none and every above: Int {
+    if above > key.2 { state.layers.row((key.0, key.1, above)) is none }
+  }
+}
+
+pub spec fn has_on_top(state: State, id: Str, field: Field, layer: Layer) -> Bool {
+  any height: Int {
+    is_top(state, (id, field.name, height))
+      and state.layers.row((id, field.name, height)) == some(layer)
+  }
+}
+
+pub spec fn has_no_layer(state: State, id: Str, field: Field) -> Bool {
+  every height: Int { state.layers.row((id, field.name, height)) is none }
+}
+
 pub fn top_layer(state: State, id: Str, field: Field) -> Layer? {
-  for row in state.layers.all().under((id, field.name)).reversed() { return row.value() }
+  claim has_no_layer(state, id, field)
+    or (result is some(layer) and has_on_top(state, id, field, layer))
+  claim if has_no_layer(state, id, field) {
+    if field is :email and state.contacts.row(id) is some(contact) {
+      result is some(layer)
+        and layer.value == some(contact.email)
+        and layer.source == contact.created_by
+        and layer.written_at == contact.created_at
+    } else {
+      result is none
+    }
+  }
+
+  for row in state.layers.all().under((id, field.name)).reversed() {
+    spec key = row.key()
+    prove key.0 == id and key.1 == field.name
+    prove state.layers.row(key) == some(row.value())
+    prove state.layers.row((id, field.name, key.2)) == some(row.value())
+    prove is_top(state, (id, field.name, key.2))
+    return row.value()
+  }
+
+  prove has_no_layer(state, id, field)
   if field is not :email { return none }
 
   // A contact that outlasts the import that created it is still known by that import's address.
@@ -23,6 +63,15 @@ pub fn top_layer(state: State, id: Str, field: Field) -> Layer? {
 
 pub fn shown_value(state: State, id: Str, field: Field) -> Value? {
   (try top_layer(state, id, field)).value
+}
+
+// Each new layer is higher than the latest one before it.
+pub spec fn is_stacked_on(before: State, after: State) -> Bool {
+  before.height <= after.height and every key: LayerKey {
+    if before.layers.row(key) is none and after.layers.row(key) is not none {
+      before.height < key.2 <= after.height
+    }
+  }
 }
 
 // Puts a layer on top of one field.
@@ -40,6 +89,8 @@ pub fn insert(edit state: State, edit tx: Tx, email: Value, created_by: Source) 
 
 // Adds a contact for the member who is making the change, and returns its id.
 pub fn create(edit state: State, edit tx: Tx, edits: Edits) -> Text {
+  claim if succeeds { has_just_edits(old state, state, result, edits, tx) }
+
   email = error.check_field("fields.email", edits.get(:email) else none, "is needed")
   if find_by_email(state, email) is not none { fail email_taken() }
   id = insert(edit state, edit tx, email, :by_member(tx.user_id))
@@ -49,6 +100,8 @@ pub fn create(edit state: State, edit tx: Tx, edits: Edits) -> Text {
 
 // Writes fields for the member who is making the change.
 pub fn update(edit state: State, tx: Tx, id: Str, edits: Edits) {
+  claim if succeeds { has_just_edits(old state, state, id, edits, tx) }
+
   contact = error.found(state.contacts.get(id))
   if edits.get(:email) is some(some(email)) {
     if find_by_email(state, email) is some(holder) and holder != id { fail email_taken() }
@@ -58,6 +111,29 @@ pub fn update(edit state: State, tx: Tx, id: Str, edits: Edits) {
   add_edits(edit state, tx, id, edits)
 }
 
+// Each edit is a new layer that names the member, and there's no other new layer.
+spec fn has_just_edits(before: State, after: State, id: Str, edits: Edits, tx: Tx) -> Bool {
+  (every field, value in edits {
+    any height: Int {
+      is_new_edit(before, after, (id, field.name, height), value, tx)
+    }
+  })
+    and every key: LayerKey {
+      after.layers.row(key) == before.layers.row(key)
+        or (key.0 == id and any field, value in edits {
+          key.1 == field.name and is_new_edit(before, after, key, value, tx)
+        })
+    }
+}
+
+spec fn is_new_edit(before: State, after: State, key: LayerKey, value: Value?, tx: Tx) -> Bool {
+  before.layers.row(key) is none
+    and after.layers.row(key) is some(layer)
+    and layer.value == value
+    and layer.source is :by_member(member)
+    and member == tx.user_id
+}
+
 fn email_taken() -> error.Error {
   error.conflict("another contact has that address", code: "email_taken")
 }
@@ -65,6 +141,9 @@ fn email_taken() -> error.Error {
 // A value that the field already shows gets a layer too. The person has vouched for it, so it has
 // to outlast the import beneath it.
 fn add_edits(edit state: State, tx: Tx, id: Str, edits: Edits) {
+  claim has_just_edits(old state, state, id, edits, tx)
+  claim is_stacked_on(old state, state)
+
   for field, value in edits {
     add_layer(edit state, id, field, Layer {
       value,

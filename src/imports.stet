@@ -86,6 +86,7 @@ fn write_entries(edit state: State, edit tx: Tx, import_id: Str, verdicts: [Verd
   }
 
   claim only_adds(old state, state, import_id)
+  claim contacts.is_stacked_on(old state, state)
 
   for verdict in verdicts {
     if verdict is :accept(entry, effect) {
@@ -122,6 +123,7 @@ spec fn only_adds(before: State, after: State, import_id: Str) -> Bool {
 fn write_entry(edit state: State, edit tx: Tx, import_id: Str, entry: Entry, effect: Effect) {
   proved require has_its_contact(state, entry, effect)
   claim only_adds(old state, state, import_id)
+  claim contacts.is_stacked_on(old state, state)
 
   source = Source.by_import(import_id)
   id: Text = match effect {

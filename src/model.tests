@@ -62,18 +62,24 @@ type Model {
   reports: Map<Text, Text> = Map(),  // the first reply from each path that must never change
 }
 
-// Returns what a column shows, and the import that wrote it.
-fn Model.shows(self, id: Str, column: Column) -> (Cell, Text?) {
+// Returns each value that a column was given and the import that wrote it, latest first.
+fn Model.history(self, id: Str, column: Column) -> List<(Text?, Text?)> {
+  var values = List<(Text?, Text?)>()
   for _, event in reverse @log {
     if event.contact_id == id and event.wrote is some((written, cell)) and written == column {
-      return (cell, event.import_id)
+      values.push((cell.value(), event.import_id))
     }
   }
 
-  (:blank, none)
+  values
 }
 
-fn Model.value(self, id: Str, column: Column) -> Text? { @shows(id, column).0.value() }
+// Returns what a column shows, and the import that wrote it.
+fn Model.shows(self, id: Str, column: Column) -> (Text?, Text?) {
+  @history(id, column).first() else (none, none)
+}
+
+fn Model.value(self, id: Str, column: Column) -> Text? { @shows(id, column).0 }
 
 fn Line.filled_cells(self) -> List<(Column, Cell)> {
   [(Column.company, @company), (Column.phone, @phone)].filter(((_, cell)) => cell is not :blank)
@@ -293,6 +299,14 @@ fn Model.act(edit self, client: TestClient, action: Action) {
   }
 }
 
+fn history_of(client: TestClient, id: Str, column: Column) -> List<(Text?, Text?)> {
+  history = json.parse(client.get("/contacts/{id}/history/{column.name}").body)
+  history.at("items")
+    .items()
+    .list()
+    .map(item => (item.at("value").opt_text(), item.at("source").at("import").opt_text()))
+}
+
 fn Model.expect_agreement(self, client: TestClient) {
   listed = json.parse(client.get("/contacts").body)
   people = Person.all.filter(person => @ids.has(person))
@@ -303,10 +317,11 @@ fn Model.expect_agreement(self, client: TestClient) {
     expect @ids.get(person) == some(id)
     expect found.at("fields").at("email").at("value").text() == address(person)
     for column in Column.all {
-      (cell, import_id) = @shows(id, column)
+      (value, import_id) = @shows(id, column)
       field = found.at("fields").at(column.name)
-      expect (field.at("value").opt_text() else "") == cell.typed()
+      expect field.at("value").opt_text() == value
       expect field.at("source").at("import").opt_text() == import_id
+      expect history_of(client, id, column) == @history(id, column)
     }
   }
 }

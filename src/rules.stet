@@ -7,7 +7,7 @@ pub State is saved_state.Stored {
 
   fn rules(before: State, after: State, edit tx: Tx) {
     // A new table won't compile until it's listed here.
-    State { contacts, layers, notes, imports, files, verdicts, undo_lines, height: _ } = after
+    State { contacts, layers, notes, imports, files, verdicts, undo_lines, height } = after
 
     only_withdrawn = layers.all_old_rows(before.layers, layer => {
       layer.source is :by_import(id) and after.is_undone(id)
@@ -37,6 +37,14 @@ pub State is saved_state.Stored {
     )
     kept_is_signed = tx.keeps_rule("a value names who wrote it", is_signed)
     proved require kept_is_signed
+
+    goes_on_top = before.height <= height
+      and layers.all_changes(before.layers, (key, old_layer, _) => {
+        old_layer is not none or before.height < key.2 <= height
+      })
+
+    kept_goes_on_top = tx.keeps_rule("a new value goes on top", goes_on_top)
+    proved require kept_goes_on_top
 
     only_unused = contacts.all_changes(before.contacts, (id, _, contact) => {
       contact is not none or (layers.count_under(id) == 0 and notes.count_under(id) == 0)
@@ -108,6 +116,31 @@ pub State is saved_state.Stored {
     kept_reports_stand =
       tx.keeps_rule("an undo's report is written once, by that undo", reports_stand)
     proved require kept_reports_stand
+
+    // The rules above only see the rows that changed. These lines never run, and cover all rows.
+    if not tx.skips_proof {
+      proved require if before.is_valid() { after.is_valid() }
+      proved require if before.is_valid() { new_layers_are_highest(before, after) }
+    }
+  }
+}
+
+// What's true of a new server's data, and after every change.
+pub spec fn State.is_valid(self) -> Bool {
+  every key: LayerKey {
+    if @layers.row(key) is not none { key.2 <= @height }
+  }
+}
+
+pub proof fn new_state_is_valid() { claim State {}.is_valid() }
+
+spec fn new_layers_are_highest(before: State, after: State) -> Bool {
+  every added: LayerKey {
+    if before.layers.row(added) is none and after.layers.row(added) is not none {
+      every earlier: LayerKey {
+        if before.layers.row(earlier) is not none { earlier.2 < added.2 }
+      }
+    }
   }
 }
 

@@ -76,6 +76,17 @@ test "a note isn't erased, and keeps its contact" {
   }).contains("a contact is removed only if")
 }
 
+test "a new value goes on top, now and later" {
+  rule = "goes on top"
+  height = each(0, 1_000)
+  expect broken_by(1, (state, tx, world) => {
+    layer = Layer { value: "1", source: :by_member("ada"), written_at: tx.now }
+    state.layers.insert((world.ann, "phone", height), layer)
+  }).contains(rule)
+
+  expect broken_by(1, (state, _, _) => state.height -= 1).contains(rule)
+}
+
 test "a value or a note can't be left with a contact that isn't there" {
   rule = "belongs to a contact"
   expect broken_by(1, (state, _, _) => add_phone(edit state, "nobody", :by_member("ada")))

@@ -2,12 +2,21 @@
 import error
 import server/saved_state { Tx }
 import ./access
+import ./contacts
 import ./state { Layer, LayerKey, stamp, State }
 import ./undo_report { Totals }
 
 pub fn undo(edit state: State, tx: Tx, id: Str) {
   // The import's layers go, and every other layer stays just as it was.
   claim if succeeds { is_without_import(old state, state, id) }
+
+  // Each field's top layer is then the highest that isn't the import's. So a later value is still
+  // shown, and an earlier one is uncovered.
+  claim if succeeds {
+    every key: LayerKey {
+      if is_highest_survivor(old state, key, id) { contacts.is_top(state, key) }
+    }
+  }
 
   // A contact goes only if it had no note, and this import had written all of its layers.
   claim if succeeds {
@@ -50,6 +59,15 @@ pub fn undo(edit state: State, tx: Tx, id: Str) {
 
 spec fn is_from(layer: Layer, import_id: Str) -> Bool {
   layer.source is :by_import(id) and id == import_id
+}
+
+// Whether a layer isn't the import's, and all of those above it are.
+spec fn is_highest_survivor(state: State, key: LayerKey, import_id: Str) -> Bool {
+  state.layers.row(key) is some(layer) and not is_from(layer, import_id) and every height: Int {
+    if height > key.2 and state.layers.row((key.0, key.1, height)) is some(above) {
+      is_from(above, import_id)
+    }
+  }
 }
 
 spec fn is_without_import(before: State, after: State, import_id: Str) -> Bool {
