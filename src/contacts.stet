@@ -62,6 +62,9 @@ pub fn top_layer(state: State, id: Str, field: Field) -> Layer? {
 }
 
 pub fn shown_value(state: State, id: Str, field: Field) -> Value? {
+  // The address that a contact shows is the one that it's found by.
+  claim if state.is_valid() and field is :email { result == state.contacts.row(id)?.email }
+
   (try top_layer(state, id, field)).value
 }
 
@@ -103,7 +106,8 @@ pub fn update(edit state: State, tx: Tx, id: Str, edits: Edits) {
   claim if succeeds { has_just_edits(old state, state, id, edits, tx) }
 
   contact = error.found(state.contacts.get(id))
-  if edits.get(:email) is some(some(email)) {
+  if edits.get(:email) is some(typed) {
+    email = error.check_field("fields.email", typed, "is needed")
     if find_by_email(state, email) is some(holder) and holder != id { fail email_taken() }
     state.contacts.put(id, Contact { ..contact, email })
   }

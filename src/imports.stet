@@ -3,6 +3,7 @@ import error
 import server/saved_state { Tx }
 import ./access
 import ./contacts
+import ./fields { Field }
 import ./plan { Effect, Verdict }
 import ./sheet { Entry, Mapping, Outline }
 import ./state { DryRun, FileName, Import, Layer, LayerKey, Source, stamp, State }
@@ -103,7 +104,13 @@ spec fn has_its_contact(state: State, entry: Entry, effect: Effect) -> Bool {
 // Every contact and layer is as it was, and each new layer is this import's and has a contact.
 spec fn only_adds(before: State, after: State, import_id: Str) -> Bool {
   (every id: Text {
-    if before.contacts.row(id) is some(contact) { after.contacts.row(id) == some(contact) }
+    if before.contacts.row(id) is some(contact) {
+      after.contacts.row(id) == some(contact)
+    } else {
+      after.contacts.row(id) is none
+        or (after.contacts.row(id)?.created_by is some(:by_import(creator))
+          and creator == import_id)
+    }
   })
     and every key: LayerKey {
       if before.layers.row(key) is some(layer) {
@@ -113,7 +120,8 @@ spec fn only_adds(before: State, after: State, import_id: Str) -> Bool {
           or (after.layers.row(key) is some(added)
             and added.source is :by_import(id)
             and id == import_id
-            and after.contacts.row(key.0) is not none)
+            and after.contacts.row(key.0) is some(contact)
+            and (key.1 != Field.email.name or added.value == some(contact.email)))
       }
     }
 }
@@ -121,6 +129,7 @@ spec fn only_adds(before: State, after: State, import_id: Str) -> Bool {
 // A value that the contact already shows gets a layer too, and so does the address. This import
 // now relies on them, so they have to outlast an undo of the one beneath.
 fn write_entry(edit state: State, edit tx: Tx, import_id: Str, entry: Entry, effect: Effect) {
+  require entry.details.all(((field, _)) => field is not :email)
   proved require has_its_contact(state, entry, effect)
   claim only_adds(old state, state, import_id)
   claim contacts.is_stacked_on(old state, state)

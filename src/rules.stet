@@ -30,11 +30,13 @@ pub State is saved_state.Stored {
     is_signed = layers.all_new_values(
       before.layers,
       layer => layer.source,
-      source => match source {
-        :by_member(id) => id == tx.user_id
-        :by_import(id) => status_of(before, id) == :ready and status_of(after, id) == :committed
-      },
+      source => is_writing(before, after, tx, source),
     )
+      and contacts.all_new_values(
+        before.contacts,
+        contact => contact.created_by,
+        source => is_writing(before, after, tx, source),
+      )
     kept_is_signed = tx.keeps_rule("a value names who wrote it", is_signed)
     proved require kept_is_signed
 
@@ -60,6 +62,28 @@ pub State is saved_state.Stored {
 
     kept_has_contact = tx.keeps_rule("a value or a note belongs to a contact", has_contact)
     proved require kept_has_contact
+
+    // A contact that has no layer for its address shows this record's address, source and time.
+    contacts_stand = contacts.all_changes(before.contacts, (id, old_contact, new_contact) => {
+      (was, now) = (old_contact else return true, new_contact else return true)
+      was == Contact { ..now, email: was.email } and has_new_address_edit(before, after, id)
+    })
+
+    kept_contacts_stand = tx.keeps_rule(
+      "a contact's record changes only by a person's edit of its address",
+      contacts_stand,
+    )
+    proved require kept_contacts_stand
+
+    addresses_match = layers.all_changes(before.layers, (key, _, new_layer) => {
+      layer = new_layer else return true
+      key.1 != Field.email.name
+        or (layer.value is not none and layer.value == contacts.get(key.0)?.email)
+    })
+
+    kept_addresses_match =
+      tx.keeps_rule("a new address is also in its contact's record", addresses_match)
+    proved require kept_addresses_match
 
     rows_add_up = imports.all_changes(before.imports, (id, _, record) => {
       counts = record?.dry_run?.counts else return true
@@ -128,7 +152,20 @@ pub State is saved_state.Stored {
 // What's true of a new server's data, and after every change.
 pub spec fn State.is_valid(self) -> Bool {
   every key: LayerKey {
-    if @layers.row(key) is not none { key.2 <= @height }
+    if @layers.row(key) is some(layer) {
+      key.2 <= @height
+        and @contacts.row(key.0) is some(contact)
+        and (key.1 != Field.email.name
+          or layer.value == some(contact.email)
+          or has_edit_above(self, key))
+    }
+  }
+}
+
+// An earlier address lies under a person's edit, so no undo can uncover it.
+spec fn has_edit_above(state: State, key: LayerKey) -> Bool {
+  any height: Int {
+    height > key.2 and state.layers.row((key.0, key.1, height))?.source is some(:by_member(_))
   }
 }
 
@@ -145,6 +182,29 @@ spec fn new_layers_are_highest(before: State, after: State) -> Bool {
 }
 
 fn status_of(state: State, id: Str) -> Status? { state.imports.get(id)?.status() }
+
+// Whether this change is being made by that member, or commits that import.
+fn is_writing(before: State, after: State, tx: Tx, source: Source) -> Bool {
+  match source {
+    :by_member(id) => id == tx.user_id
+    :by_import(id) => status_of(before, id) == :ready and status_of(after, id) == :committed
+  }
+}
+
+fn has_new_address_edit(before: State, after: State, id: Str) -> Bool {
+  claim result == any height: Int {
+    before.height < height <= after.height
+      and after.layers.row((id, Field.email.name, height))?.source is some(:by_member(_))
+  }
+
+  for height in before.height..after.height {
+    if after.layers.get((id, Field.email.name, height + 1))?.source is some(:by_member(_)) {
+      return true
+    }
+  }
+
+  false
+}
 
 fn is_draft(state: State, id: Str) -> Bool {
   state.imports.get(id) is some(record) and record.committed is none

@@ -5,7 +5,7 @@ part rules
 import json { Json }
 import server/saved_state { Tx }
 import server/store
-import ./fields { Value }
+import ./fields { Field, Value }
 import ./plan { Counts, Verdict }
 import ./sheet { Mapping }
 import ./undo_report { Line, Totals }

@@ -108,6 +108,47 @@ test "a value can't be put down to another member, or to an import that isn't be
     ]
     add_phone(edit state, world.ann, sources[choice])
   }).contains("names who wrote it")
+
+  expect broken_by(1, (state, tx, world) => {
+    _ = contacts.insert(edit state, edit tx, "cy@x.com", :by_import(world.committed))
+  }).contains("names who wrote it")
+}
+
+test "a contact's record isn't overwritten, even if a note is all that keeps it" {
+  (is_kept_by_note, choice) = (each(false, true), each(0..3))
+  expect broken_by(1, (state, tx, world) => {
+    if is_kept_by_note { undo.undo(edit state, tx, world.committed) }
+    _ = state.contacts.update(world.ann, contact => match choice {
+      0 => contact.email = "ann@y.com"
+      1 => contact.created_by = :by_member("ada")
+      else => contact.created_at += 1s
+    })
+  }).contains("record changes only by")
+}
+
+test "an address changes in a contact's record and its stack together, and is never cleared" {
+  expect broken_by(0, (state, tx, world) => {
+    contacts.update(edit state, tx, world.ann, Map.of_pairs([(:email, some("ann@y.com"))]))
+  }) == "none"
+
+  expect broken_by(0, (state, tx, world) => {
+    contacts.update(edit state, tx, world.ann, Map.of_pairs([(:email, none)]))
+  }) fails error.Error { status: 400, .. }
+
+  value: Value? = each(some("ann@y.com"), none)
+  expect broken_by(0, (state, tx, world) => {
+    layer = Layer { value, source: :by_member("ada"), written_at: tx.now }
+    contacts.add_layer(edit state, world.ann, :email, layer)
+  }).contains("also in its contact's record")
+}
+
+test "an import doesn't change an address, since its undo couldn't change it back" {
+  expect broken_by(1, (state, tx, world) => {
+    imports.commit(edit state, edit tx, world.ready, 1)
+    _ = state.contacts.update(world.ann, contact => { contact.email = "ann@y.com" })
+    layer = Layer { value: "ann@y.com", source: :by_import(world.ready), written_at: tx.now }
+    contacts.add_layer(edit state, world.ann, :email, layer)
+  }).contains("record changes only by")
 }
 
 test "an import's outcomes add up to its rows" {

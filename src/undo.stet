@@ -33,6 +33,12 @@ pub fn undo(edit state: State, tx: Tx, id: Str) {
     }
   }
 
+  // A contact that stays has the record that it had.
+  claim every contact_id: Text {
+    state.contacts.row(contact_id) is none
+      or state.contacts.row(contact_id) == (old state).contacts.row(contact_id)
+  }
+
   access.permit_administering(tx)
   var record = error.found(state.imports.get(id))
   match record.status() {

@@ -98,3 +98,24 @@ test "an undo follows a contact whose address changed, and spares the new holder
     expect shown(owner, "ann@x.com", "company") == "Acme"
   })
 }
+
+test "a contact that only a note keeps can be imported into, readdressed and found again" {
+  with_server(() => {
+    owner = logged_in("owner")
+    first = load(owner, ["ann@x.com,Acme,1"])
+    ann = contact(owner, "ann@x.com").text_at("id")
+    _ = owner.post("/contacts/{ann}/notes", `{"text":"Called"}`)
+    _ = send_undo(owner, first)
+    kept = contact(owner, "ann@x.com").body
+
+    _ = send_undo(owner, load(owner, ["ann@x.com,Bolt,2"]))
+    expect contact(owner, "ann@x.com").body == kept
+
+    before_move = load(owner, ["ann@x.com,Core,3"])
+    _ = set_field(owner, ann, "email", "ann@y.com")
+    for id in [load(owner, ["ann@y.com,Dart,4"]), before_move] {
+      _ = send_undo(owner, id)
+      expect contact_count(owner) == 1 and shown(owner, "ann@y.com", "email") == "ann@y.com"
+    }
+  })
+}
