@@ -4,6 +4,36 @@ part of imports
 // Does what dry run number `approved` listed. If that's no longer what the file would do, this
 // refuses, so that nothing is covered up that the administrator didn't see.
 pub fn commit(edit state: State, edit tx: Tx, id: Str, approved: Int) {
+  claim if succeeds {
+    (old state).imports.row(id)?.dry_run?.number == some(approved)
+  }
+
+  // What was listed of each row is still true, and each of its values is written.
+  claim if succeeds {
+    every row: Int {
+      if (old state).verdicts.row((id, row)) is some(:accept(entry, effect)) {
+        plan.is_effect(old state, entry, effect) and has_written(old state, state, entry, effect)
+      }
+    }
+  }
+
+  // Nothing else is written.
+  claim if succeeds {
+    only_adds(old state, state, id) and adds_no_empty_contact(old state, state)
+  }
+
+  claim if succeeds {
+    every key: LayerKey {
+      if is_new(old state, state, key) {
+        any row: (Text, Int) {
+          row.0 == id
+            and (old state).verdicts.row(row) is some(:accept(entry, effect))
+            and is_listed(old state, state, key, entry, effect)
+        }
+      }
+    }
+  }
+
   access.permit_administering(tx)
   var record = error.found(state.imports.get(id))
   if record.committed is not none { fail already_committed() }
@@ -13,6 +43,10 @@ pub fn commit(edit state: State, edit tx: Tx, id: Str, approved: Int) {
   }
 
   verdicts = state.verdicts.all().under(id).values()
+  prove every verdict in verdicts {
+    any row: (Text, Int) { row.0 == id and state.verdicts.row(row) == some(verdict) }
+  }
+
   if not verdicts.all(verdict => plan.still_holds(state, verdict)) {
     fail error.conflict(
       "contacts have changed since the dry run, so send the mapping again",
@@ -33,12 +67,83 @@ fn write_entries(edit state: State, edit tx: Tx, import_id: Str, verdicts: [Verd
 
   claim only_adds(old state, state, import_id)
   claim contacts.is_stacked_on(old state, state)
+  claim adds_no_empty_contact(old state, state)
+  claim has_written_just(old state, state, verdicts)
 
-  for verdict in verdicts {
+  for done, verdict in verdicts {
+    invariant only_adds(old state, state, import_id)
+    invariant contacts.is_stacked_on(old state, state)
+    invariant adds_no_empty_contact(old state, state)
+    invariant has_written_just(old state, state, verdicts[..done])
+
     if verdict is :accept(entry, effect) {
       write_entry(edit state, edit tx, import_id, entry, effect)
     }
   }
+}
+
+spec fn has_written_just(before: State, after: State, verdicts: [Verdict]) -> Bool {
+  (every verdict in verdicts {
+    if verdict is :accept(entry, effect) { has_written(before, after, entry, effect) }
+  })
+    and every key: LayerKey {
+      if is_new(before, after, key) {
+        any verdict in verdicts {
+          verdict is :accept(entry, effect) and is_listed(before, after, key, entry, effect)
+        }
+      }
+    }
+}
+
+// Each of an entry's values is in a new layer.
+spec fn has_written(before: State, after: State, entry: Entry, effect: Effect) -> Bool {
+  (any key: LayerKey {
+    is_for(before, after, key, entry, effect) and holds(after, key, :email, entry.email)
+  })
+    and every (field, value) in entry.details {
+      any key: LayerKey {
+        is_for(before, after, key, entry, effect) and holds(after, key, field, value)
+      }
+    }
+}
+
+// A layer has one of an entry's values.
+spec fn is_listed(
+  before: State,
+  after: State,
+  key: LayerKey,
+  entry: Entry,
+  effect: Effect,
+) -> Bool {
+  is_for(before, after, key, entry, effect)
+    and (holds(after, key, :email, entry.email)
+      or any (field, value) in entry.details { holds(after, key, field, value) })
+}
+
+// A layer is new, and is on the contact that was listed for an entry.
+spec fn is_for(before: State, after: State, key: LayerKey, entry: Entry, effect: Effect) -> Bool {
+  is_new(before, after, key)
+    and after.contacts.row(key.0)?.email == some(entry.email)
+    and match effect {
+      :new_contact => before.contacts.row(key.0) is none
+      :matches(id, _) => key.0 == id
+    }
+}
+
+spec fn adds_no_empty_contact(before: State, after: State) -> Bool {
+  every id: Text {
+    if before.contacts.row(id) is none and after.contacts.row(id) is not none {
+      any key: LayerKey { key.0 == id and is_new(before, after, key) }
+    }
+  }
+}
+
+spec fn is_new(before: State, after: State, key: LayerKey) -> Bool {
+  before.layers.row(key) is none and after.layers.row(key) is not none
+}
+
+spec fn holds(state: State, key: LayerKey, field: Field, value: Value) -> Bool {
+  key.1 == field.name and state.layers.row(key) is some(layer) and layer.value == some(value)
 }
 
 // The contact that an entry was matched to is there, and has the entry's address.
@@ -78,6 +183,11 @@ fn write_entry(edit state: State, edit tx: Tx, import_id: Str, entry: Entry, eff
   proved require has_its_contact(state, entry, effect)
   claim only_adds(old state, state, import_id)
   claim contacts.is_stacked_on(old state, state)
+  claim adds_no_empty_contact(old state, state)
+  claim has_written(old state, state, entry, effect)
+  claim every key: LayerKey {
+    if is_new(old state, state, key) { is_listed(old state, state, key, entry, effect) }
+  }
 
   source = Source.by_import(import_id)
   id: Text = match effect {

@@ -61,7 +61,21 @@ pub fn top_layer(state: State, id: Str, field: Field) -> Layer? {
   Layer { value: contact.email, source: contact.created_by, written_at: contact.created_at }
 }
 
+pub spec fn shows(state: State, id: Str, field: Field, value: Value?) -> Bool {
+  if has_no_layer(state, id, field) {
+    value == if field is :email { state.contacts.row(id)?.email } else { none }
+  } else {
+    any height: Int {
+      is_top(state, (id, field.name, height))
+        and state.layers.row((id, field.name, height)) is some(layer)
+        and layer.value == value
+    }
+  }
+}
+
 pub fn shown_value(state: State, id: Str, field: Field) -> Value? {
+  claim shows(state, id, field, result)
+
   // The address that a contact shows is the one that it's found by.
   claim if state.is_valid() and field is :email { result == state.contacts.row(id)?.email }
 

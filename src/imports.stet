@@ -5,7 +5,7 @@ import error
 import server/saved_state { Tx }
 import ./access
 import ./contacts
-import ./fields { Field }
+import ./fields { Field, Value }
 import ./plan { Effect, Verdict }
 import ./sheet { Entry, Mapping, Outline }
 import ./state { DryRun, FileName, Import, Layer, LayerKey, Source, stamp, State }

@@ -24,10 +24,37 @@ pub fn Verdict.outcome(self) -> Outcome {
   }
 }
 
+// A new contact's address is free. A match has the entry's address, and its changes are just the
+// fields that don't show the entry's values.
+pub spec fn is_effect(state: State, entry: Entry, effect: Effect) -> Bool {
+  match effect {
+    :new_contact => every id: Text { state.contacts.row(id)?.email != some(entry.email) }
+    :matches(id, changes) => state.contacts.row(id)?.email == some(entry.email)
+      and are_changes(state, id, entry.details, changes)
+  }
+}
+
+spec fn are_changes(state: State, id: Str, details: [(Field, Value)], changes: [Change]) -> Bool {
+  (every change in changes {
+    contacts.shows(state, id, change.field, change.from)
+      and change.from != change.to
+      and change.to is some(value)
+      and details.has((change.field, value))
+  })
+    and every (field, value) in details {
+      contacts.shows(state, id, field, some(value))
+        or any change in changes { change.field == field and change.to == some(value) }
+    }
+}
+
 fn effect_of(state: State, entry: Entry) -> Effect {
+  claim is_effect(state, entry, result)
+
   id = contacts.find_by_email(state, entry.email) else return :new_contact
   var changes = List<Change>()
-  for (field, value) in entry.details {
+  for done, (field, value) in entry.details {
+    invariant are_changes(state, id, entry.details[..done], changes)
+
     shown = contacts.shown_value(state, id, field)
     if shown != some(value) { changes.push(Change { field, from: shown, to: value }) }
   }
@@ -48,6 +75,8 @@ pub fn judge(state: State, rows: [Row]) -> List<Verdict> {
 
 // Returns whether a row would still do just what its verdict says.
 pub fn still_holds(state: State, verdict: Verdict) -> Bool {
+  claim if result and verdict is :accept(entry, effect) { is_effect(state, entry, effect) }
+
   match verdict {
     :accept(entry, effect) => effect_of(state, entry) == effect
     :reject(_) => true

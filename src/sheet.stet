@@ -61,6 +61,10 @@ fn find_only(columns: [Text], heading: Str) -> Int? {
 pub data Entry { email: Value, details: List<(Field, Value)> }
 
 pub fn Entry.values(self) -> List<(Field, Value)> {
+  claim result.size == @details.size + 1
+    and result[0] == (Field.email, @email)
+    and result[1..] == @details
+
   var values: List<(Field, Value)> = [(:email, @email)]
   values.extend(@details)
   values
