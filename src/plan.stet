@@ -66,6 +66,14 @@ fn effect_of(state: State, entry: Entry) -> Effect {
 // same address.
 pub fn judge(state: State, rows: [Row]) -> List<Verdict> {
   claim result.size == rows.size
+  claim every i, row in rows {
+    match row.content {
+      :valid(entry) => result[i] is :accept(accepted, effect)
+        and accepted == entry
+        and is_effect(state, entry, effect)
+      :invalid(_) => result[i] is :reject(_)
+    }
+  }
 
   rows.map(row => match row.content {
     :valid(entry) => Verdict.accept(entry, effect_of(state, entry))
@@ -89,6 +97,10 @@ pub fn Counts.total(self) -> Int { @created + @updated + @unchanged + @rejected 
 
 pub fn count(verdicts: [Verdict]) -> Counts {
   claim result.created + result.updated + result.unchanged + result.rejected == verdicts.size
+  claim result.created == verdicts.count(verdict => verdict is :accept(_, :new_contact))
+  claim result.unchanged
+    == verdicts.count(verdict => verdict is :accept(_, :matches(_, changes)) and changes.size == 0)
+  claim result.rejected == verdicts.count(verdict => verdict is :reject(_))
 
   Counts {
     created: verdicts.count(verdict => verdict.outcome() is :created),

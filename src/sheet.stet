@@ -76,11 +76,28 @@ pub type Content = valid(Entry) | invalid(List<Problem>)
 // `number` is the one that a spreadsheet shows beside the row.
 pub data Row { number: Int, content: Content }
 
-// Returns every row below the header. No two of the valid ones have the same address.
+spec fn has_no_address_twice(rows: [Row]) -> Bool {
+  every i, row in rows {
+    every earlier in rows[..i] {
+      if row.content is :valid(entry) and earlier.content is :valid(other) {
+        entry.email != other.email
+      }
+    }
+  }
+}
+
+// Returns every row below the header.
 pub fn read_rows(file: Str, columns: [Text], mapping: Mapping) -> List<Row> {
+  claim if succeeds { has_no_address_twice(result) }
+
   positions = locate(mapping, columns)
   var rows = List<Row>(), first_rows = Map<Text, Int>()
   _ = each_row(file, (number, cells) => {
+    invariant has_no_address_twice(rows)
+    invariant every row in rows {
+      if row.content is :valid(entry) { first_rows.has(entry.email) }
+    }
+
     // A row of another length has probably slipped, and would put values in the wrong fields.
     var content: Content = if cells.size == columns.size {
       read_cells(cells, positions)
@@ -89,8 +106,11 @@ pub fn read_rows(file: Str, columns: [Text], mapping: Mapping) -> List<Row> {
     }
 
     if content is :valid(entry) {
-      first = first_rows.get_or_insert(entry.email, number)
-      if first != number { content = :invalid([:same_email_as_row(first)]) }
+      if first_rows.get(entry.email) is some(first) {
+        content = :invalid([:same_email_as_row(first)])
+      } else {
+        first_rows[entry.email] = number
+      }
     }
 
     rows.push(Row { number, content })
