@@ -7,6 +7,9 @@ import ./state { Layer, LayerKey, stamp, State }
 import ./undo_report { Totals }
 
 pub fn undo(edit state: State, tx: Tx, id: Str) {
+  // An administrator can always undo a committed import. A member's role is 0.
+  claim succeeds == (tx.role > 0 and (old state).imports.row(id)?.status() == :committed)
+
   // The import's layers go, and every other layer stays just as it was.
   claim if succeeds { is_without_import(old state, state, id) }
 
@@ -39,6 +42,23 @@ pub fn undo(edit state: State, tx: Tx, id: Str) {
       or state.contacts.row(contact_id) == (old state).contacts.row(contact_id)
   }
 
+  // Each contact that the import wrote to is gone if nothing else needs it, and is truly reported.
+  claim if succeeds {
+    every key: LayerKey {
+      if (old state).layers.row(key) is some(layer) and is_from(layer, id) {
+        is_reported(old state, state, id, key.0)
+          and if is_unused(state, key.0) { state.contacts.row(key.0) is none }
+      }
+    }
+  }
+
+  // No other contact is reported.
+  claim every line: (Text, Text) {
+    if state.undo_lines.row(line) != (old state).undo_lines.row(line) {
+      line.0 == id and has_layer_from(old state, line.1, id)
+    }
+  }
+
   access.permit_administering(tx)
   var record = error.found(state.imports.get(id))
   match record.status() {
@@ -51,16 +71,25 @@ pub fn undo(edit state: State, tx: Tx, id: Str) {
   record.undone = stamp(tx)
   state.imports.put(id, record)
   before = copy state
-  var totals = Totals {}
-  for contact_id in withdraw_layers(edit state, id) {
-    remove_if_unused(edit state, contact_id)
-    line = undo_report.describe(before, state, contact_id)
-    totals.add(line.fate)
-    state.undo_lines.insert((id, contact_id), line)
-  }
-
-  record.undo_counts = totals
+  contact_ids = withdraw_layers(edit state, id)
+  remove_unused(edit state, contact_ids)
+  record.undo_counts = write_report(before, edit state, id, contact_ids)
   state.imports.put(id, record)
+}
+
+spec fn is_unused(state: State, id: Str) -> Bool {
+  state.layers.count_in(:under(id)) == 0 and state.notes.count_in(:under(id)) == 0
+}
+
+spec fn is_reported(before: State, after: State, import_id: Str, contact_id: Str) -> Bool {
+  after.undo_lines.row((import_id, contact_id)) is some(line)
+    and undo_report.is_true(before, after, contact_id, line)
+}
+
+spec fn has_layer_from(state: State, contact_id: Str, import_id: Str) -> Bool {
+  any key: LayerKey {
+    key.0 == contact_id and state.layers.row(key) is some(layer) and is_from(layer, import_id)
+  }
 }
 
 spec fn is_from(layer: Layer, import_id: Str) -> Bool {
@@ -89,6 +118,12 @@ spec fn is_without_import(before: State, after: State, import_id: Str) -> Bool {
 // Takes an import's layers out of their stacks, at whatever height. Returns their contacts' ids.
 fn withdraw_layers(edit state: State, import_id: Str) -> List<Text> {
   claim is_without_import(old state, state, import_id)
+  claim every contact_id in result { has_layer_from(old state, contact_id, import_id) }
+  claim every key: LayerKey {
+    if (old state).layers.row(key) is some(layer) and is_from(layer, import_id) {
+      result.has(key.0)
+    }
+  }
 
   keys = state.layers.all_with_key(it => it.of_import, import_id).keys()
   for done, key in keys {
@@ -106,8 +141,36 @@ fn withdraw_layers(edit state: State, import_id: Str) -> List<Text> {
 }
 
 // Every edit leaves a layer, and so does every row of an import that's still committed.
-fn remove_if_unused(edit state: State, id: Str) {
-  if state.layers.count_under(id) == 0 and state.notes.count_under(id) == 0 {
-    state.contacts.remove(id)
+fn remove_unused(edit state: State, ids: [Text]) {
+  claim every id: Text {
+    state.contacts.row(id)
+      == if ids.has(id) and is_unused(state, id) { none } else { (old state).contacts.row(id) }
   }
+
+  for id in ids {
+    if state.layers.count_under(id) == 0 and state.notes.count_under(id) == 0 {
+      state.contacts.remove(id)
+    }
+  }
+}
+
+fn write_report(before: State, edit state: State, import_id: Str, contact_ids: [Text]) -> Totals {
+  claim every contact_id in contact_ids {
+    state.undo_lines.row((import_id, contact_id)) is some(line)
+      and undo_report.is_true(before, old state, contact_id, line)
+  }
+
+  claim every key: (Text, Text) {
+    state.undo_lines.row(key) == (old state).undo_lines.row(key)
+      or ((old state).undo_lines.row(key) is none and key.0 == import_id and contact_ids.has(key.1))
+  }
+
+  lines = contact_ids.map(contact_id => undo_report.describe(before, state, contact_id))
+  var totals = Totals {}
+  for i, line in take lines {
+    totals.add(line.fate)
+    state.undo_lines.insert((import_id, contact_ids[i]), line)
+  }
+
+  totals
 }
