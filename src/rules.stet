@@ -40,13 +40,18 @@ pub State is saved_state.Stored {
     kept_is_signed = tx.keeps_rule("a value names who wrote it", is_signed)
     proved require kept_is_signed
 
-    goes_on_top = before.height <= height
-      and layers.all_changes(before.layers, (key, old_layer, _) => {
-        old_layer is not none or before.height < key.2 <= height
+    // These share one pass, since a commit may add 60,000 layers.
+    layers_fit = before.height <= height
+      and layers.all_changes(before.layers, (key, _, new_layer) => {
+        layer = new_layer else return true
+        before.height < key.2 <= height and fits_its_contact(after, key, layer)
       })
 
-    kept_goes_on_top = tx.keeps_rule("a new value goes on top", goes_on_top)
-    proved require kept_goes_on_top
+    kept_layers_fit = tx.keeps_rule(
+      "a new value goes on top, on a contact that's there, and an address is in its record",
+      layers_fit,
+    )
+    proved require kept_layers_fit
 
     only_unused = contacts.all_changes(before.contacts, (id, _, contact) => {
       contact is not none or (layers.count_under(id) == 0 and notes.count_under(id) == 0)
@@ -56,11 +61,9 @@ pub State is saved_state.Stored {
       tx.keeps_rule("a contact is removed only if it has no value or note left", only_unused)
     proved require kept_only_unused
 
-    has_contact = layers.all_changes(before.layers, (key, _, layer) => {
-      layer is none or contacts.has(key.0)
-    }) and notes.all_changes(before.notes, (key, _, note) => note is none or contacts.has(key.0))
-
-    kept_has_contact = tx.keeps_rule("a value or a note belongs to a contact", has_contact)
+    has_contact =
+      notes.all_changes(before.notes, (key, _, note) => note is none or contacts.has(key.0))
+    kept_has_contact = tx.keeps_rule("a note belongs to a contact", has_contact)
     proved require kept_has_contact
 
     // A contact that has no layer for its address shows this record's address, source and time.
@@ -74,16 +77,6 @@ pub State is saved_state.Stored {
       contacts_stand,
     )
     proved require kept_contacts_stand
-
-    addresses_match = layers.all_changes(before.layers, (key, _, new_layer) => {
-      layer = new_layer else return true
-      key.1 != Field.email.name
-        or (layer.value is not none and layer.value == contacts.get(key.0)?.email)
-    })
-
-    kept_addresses_match =
-      tx.keeps_rule("a new address is also in its contact's record", addresses_match)
-    proved require kept_addresses_match
 
     rows_add_up = imports.all_changes(before.imports, (id, _, record) => {
       counts = record?.dry_run?.counts else return true
@@ -181,7 +174,7 @@ spec fn new_layers_are_highest(before: State, after: State) -> Bool {
   }
 }
 
-fn status_of(state: State, id: Str) -> Status? { state.imports.get(id)?.status() }
+fn status_of(state: State, id: Str) -> Status? { state.imports.read(id, record => record.status()) }
 
 // Whether this change is being made by that member, or commits that import.
 fn is_writing(before: State, after: State, tx: Tx, source: Source) -> Bool {
@@ -189,6 +182,13 @@ fn is_writing(before: State, after: State, tx: Tx, source: Source) -> Bool {
     :by_member(id) => id == tx.user_id
     :by_import(id) => status_of(before, id) == :ready and status_of(after, id) == :committed
   }
+}
+
+fn fits_its_contact(state: State, key: LayerKey, layer: Layer) -> Bool {
+  state.contacts.read(
+    key.0,
+    contact => key.1 != Field.email.name or layer.value == some(contact.email),
+  ) else false
 }
 
 fn has_new_address_edit(before: State, after: State, id: Str) -> Bool {
@@ -207,7 +207,7 @@ fn has_new_address_edit(before: State, after: State, id: Str) -> Bool {
 }
 
 fn is_draft(state: State, id: Str) -> Bool {
-  state.imports.get(id) is some(record) and record.committed is none
+  state.imports.read(id, record => record.committed is none) else false
 }
 
 fn keeps_its_past(was: Import, now: Import) -> Bool {

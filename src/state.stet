@@ -112,6 +112,8 @@ pub type State {
 
 pub State is store.Tables
 
-pub fn State.is_undone(self, import_id: Str) -> Bool { @imports.get(import_id)?.undone is not none }
+pub fn State.is_undone(self, import_id: Str) -> Bool {
+  @imports.read(import_id, record => record.undone is not none) else false
+}
 
 pub const database = saved_state.Database<State>.new()

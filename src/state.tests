@@ -88,12 +88,11 @@ test "a new value goes on top, now and later" {
 }
 
 test "a value or a note can't be left with a contact that isn't there" {
-  rule = "belongs to a contact"
   expect broken_by(1, (state, _, _) => add_phone(edit state, "nobody", :by_member("ada")))
-    .contains(rule)
+    .contains("on a contact that's there")
   expect broken_by(1, (state, tx, _) => {
     state.notes.insert(("nobody", "1"), Note { text: "Met", written: stamp(tx) })
-  }).contains(rule)
+  }).contains("a note belongs to a contact")
 }
 
 test "a value can't be put down to another member, or to an import that isn't being committed" {
@@ -139,7 +138,7 @@ test "an address changes in a contact's record and its stack together, and is ne
   expect broken_by(0, (state, tx, world) => {
     layer = Layer { value, source: :by_member("ada"), written_at: tx.now }
     contacts.add_layer(edit state, world.ann, :email, layer)
-  }).contains("also in its contact's record")
+  }).contains("an address is in its record")
 }
 
 test "an import doesn't change an address, since its undo couldn't change it back" {
