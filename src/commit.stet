@@ -4,8 +4,9 @@ part of imports
 // Does what dry run number `approved` listed. If that's no longer what the file would do, this
 // refuses, so that nothing is covered up that the administrator didn't see.
 pub fn commit(edit state: State, edit tx: Tx, id: Str, approved: Int) {
+  // An administrator approved the latest dry run. A member's role is 0.
   claim if succeeds {
-    (old state).imports.row(id)?.dry_run?.number == some(approved)
+    (old tx).role > 0 and is_marked_committed(old state, state, id, approved)
   }
 
   // What was listed of each row is still true, and each of its values is written.
@@ -16,6 +17,8 @@ pub fn commit(edit state: State, edit tx: Tx, id: Str, approved: Int) {
       }
     }
   }
+
+  claim if succeeds { contacts.is_stacked_on(old state, state) }
 
   // Nothing else is written.
   claim if succeeds {
@@ -60,6 +63,19 @@ pub fn commit(edit state: State, edit tx: Tx, id: Str, approved: Int) {
   state.files.remove(id)
 }
 
+// A ready import gets its stamp and loses its file, and no other import is touched.
+spec fn is_marked_committed(before: State, after: State, id: Str, approved: Int) -> Bool {
+  before.imports.row(id) is some(was)
+    and was.status() is :ready
+    and was.dry_run?.number == some(approved)
+    and after.imports.row(id) is some(now)
+    and now.committed is not none
+    and identical(now, Import { ..was, committed: now.committed })
+    and after.imports.differs_only_at(before.imports, id)
+    and after.files.row(id) is none
+    and after.files.differs_only_at(before.files, id)
+}
+
 fn write_entries(edit state: State, edit tx: Tx, import_id: Str, verdicts: [Verdict]) {
   proved require every verdict in verdicts {
     if verdict is :accept(entry, effect) { has_its_contact(state, entry, effect) }
@@ -72,8 +88,6 @@ fn write_entries(edit state: State, edit tx: Tx, import_id: Str, verdicts: [Verd
 
   for done, verdict in verdicts {
     invariant only_adds(old state, state, import_id)
-    invariant contacts.is_stacked_on(old state, state)
-    invariant adds_no_empty_contact(old state, state)
     invariant has_written_just(old state, state, verdicts[..done])
 
     if verdict is :accept(entry, effect) {

@@ -93,7 +93,6 @@ pub fn read_rows(file: Str, columns: [Text], mapping: Mapping) -> List<Row> {
   positions = locate(mapping, columns)
   var rows = List<Row>(), first_rows = Map<Text, Int>()
   _ = each_row(file, (number, cells) => {
-    invariant has_no_address_twice(rows)
     invariant every row in rows {
       if row.content is :valid(entry) { first_rows.has(entry.email) }
     }

@@ -75,6 +75,9 @@ pub fn undo(edit state: State, tx: Tx, id: Str) {
   remove_unused(edit state, contact_ids)
   record.undo_counts = write_report(before, edit state, id, contact_ids)
   state.imports.put(id, record)
+
+  // Saving the report and its totals changes nothing that the report describes.
+  prove every contact_id in contact_ids { is_reported(before, state, id, contact_id) }
 }
 
 spec fn is_unused(state: State, id: Str) -> Bool {

@@ -112,13 +112,10 @@ fn reasons_to_stay(state: State, id: Str) -> List<Reason> {
 
   edits = state.layers.count_by(it => it.edits, id)
   spec edited = state.layers.rows_with(it => it.edits, id)
-  prove edits == min(edited.size(), 1 << 50)
   prove every key: LayerKey {
     edited.has(key) == (key.0 == id and state.layers.row(key)?.source is some(:by_member(_)))
   }
 
-  prove every key in edited.keys() { edited.has(key) }
-  prove edited.keys().size == edited.size()
   prove if edits > 0 { edited.has(edited.keys()[0]) }
   prove (edits > 0) == (any key: LayerKey {
     key.0 == id and state.layers.row(key)?.source is some(:by_member(_))
