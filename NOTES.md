@@ -19,6 +19,11 @@
 5. Every value names the person or the import that wrote it.
 6. Only an administrator commits or undoes an import, and each happens once, in full or not at all.
 7. A commit does just what the dry run that the administrator approved had listed.
+8. A field shows the latest of the values that it still has.
+9. Every value and note belongs to a contact that exists.
+10. A contact is found by the address that it shows, and only a person changes that. Who created the
+    contact, and when, never changes.
+11. A committed import's rows and its undo's report are never changed or erased.
 
 ## Other rules that a user would notice
 
@@ -47,13 +52,13 @@ Committing and undoing
 - A commit gets `stale_dry_run` if any row would now do something other than what was listed, and
   `wrong_dry_run` if the import was mapped again. Sending the mapping again makes a new dry run.
 - An undo is final. To get the values back, upload the file again.
-- An import's rows and its undo's report are kept for good, and show things as they were at the time.
+- An import's rows and its undo's report show things as they were at the time.
 - A contact that was kept only for another import is removed when that one is undone too.
 - A kept contact's address may still name the undone import as its source.
 - Only an undo removes a contact. A note can't be edited or removed.
 
 Accounts
 - Nobody signs up by themselves. An administrator adds accounts up to their own role, and disables
-  those below it. So only an owner can disable an administrator.
+  those below it. So only an owner can disable an administrator, and nobody can disable an owner.
 - A disabled account can't be enabled again. Its values and imports stay, and still name it.
 - A forgotten password can't be reset. Its member needs a new account.

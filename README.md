@@ -66,20 +66,62 @@ for each committed import of 10,000 full rows.
 
 ## What's proved
 
-These are proved of the stored data, taking the store's own code on trust.
+The proofs are about the stored data, and take the store's own code on trust.
 
-- An undo removes all of its import's values, and leaves every other value as it was. No other
-  change removes or overwrites a value, and none erases a note.
-- An undo removes a contact only if it has no note, and that import wrote all the values that it
-  still has. No change removes a contact that has a value or a note left.
-- A new value names the member who is making the change, or the import that's being committed.
+Of every change, whichever route or job makes it (src/rules.stet):
+
+- No value is removed or overwritten, except by the undo of its own import, and no note is erased.
+- A new value goes above all the earlier ones, and names the member who is making the change, or
+  the import that's being committed. A new contact names its creator in the same way.
+- Every value and note belongs to a contact, which isn't removed while it has either.
+- A contact's record changes only when a person edits its address, and then only the address does.
+  That's always the address that the contact shows.
 - Only an administrator commits or undoes an import, and each happens at most once.
-- A dry run's created, updated, unchanged and rejected rows add up to the rows that it read.
+- A finished dry run's rows stay as they are until the import is mapped again, under a higher
+  number, or discarded. A committed import's rows and record, and its undo's report, are never
+  changed or erased, but for marking the import as undone.
 
-That the rows which a dry run read are as many as were uploaded is checked on every change.
+Of each step:
 
-The rest is only tested: reading the file, each row's outcome, that a commit writes just what its
-dry run listed, that edits and commits store every value that they're given, which value a field
-shows, that an untouched contact does get removed, the undo's report, and signing in. The tests
-compare the server with a plain model over random histories, race its writes, crash it and fail its
-disk during each step of an import, and run the largest files through the built program.
+- **Reading.** A field shows its top value. An address with no value left is the record's.
+- **An edit** stores each value that it's given, and no other.
+- **A dry run** accepts no two rows with the same address. An accepted row is `created` just when
+  its address is free, and otherwise lists just the fields that differ. The four counts count the
+  rows with each outcome, and add up to the rows that were read.
+- **A commit** goes through only for the latest dry run, and only if what that listed of each
+  accepted row is still true. It writes every listed value to the listed contact, or to a new one if
+  that's what was listed, and adds no other value or contact.
+- **An undo** of a committed import is never refused to an administrator by the service's own
+  checks. It removes all of that import's values and no others, so each field then shows the
+  highest value that's left. It removes just those of the import's contacts that have no other
+  value and no note.
+- **An undo's report** has a line for just the contacts that the import wrote to. Each has the right
+  address, outcome and changes, and for a kept contact, says rightly whether it's `edited` or
+  `has_notes`.
+
+### Where the proofs stop
+
+- They cover calls that return. A change that panics or passes a limit saves nothing.
+- That a new value is above all the earlier ones, and that the shown address is the record's, are
+  proved of a new server and kept by each change. Nothing checks them of data that's already saved.
+- A claim about a step doesn't see the route that calls it, or the reply.
+
+### Checked as the server runs
+
+- The rows that a dry run read and stored are as many as were uploaded.
+- No two contacts have the same address.
+- A row that's being committed has no second address.
+
+### Only tested
+
+- Reading the file, and which rows are rejected and why.
+- That the rows which a dry run stores are the ones that it judged.
+- That a valid upload, mapping, edit or commit is accepted.
+- An undo's totals, and the reason `in_other_import`.
+- Reading requests and writing replies, paging, signing in, and who may add or disable an account.
+
+The tests compare the server with a plain model over random histories, in which edits, changes of
+address and undos come between a dry run and its commit. That checks each row's outcome and changes,
+the history of two fields, and every line of each undo's report. Other tests break each rule about
+stored data on purpose, race the server's writes, crash it and fail its disk during each step of an
+import, and run the largest files through the built program.
