@@ -41,6 +41,8 @@ Values
 - A value is trimmed, and has at most 255 bytes and no ASCII control character, such as a line break.
   A note has at most 4,000 bytes.
 - An address is kept in lower case and belongs to one contact. A person can change it, but not clear it.
+- Two addresses are the same if they differ only in case, or in how an accent is encoded. An import
+  leaves a contact's spelling as it is. `müller.de` and its `xn--` form count as different domains.
 - A blank cell leaves its field alone, so only a person can clear a field.
 - An import covers whatever a field shows, even a person's edit. Its dry run lists that as an update.
 - Imports are stacked in the order that they're committed, and not uploaded.

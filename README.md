@@ -90,7 +90,8 @@ Of each step:
   rows with each outcome, and add up to the rows that were read.
 - **A commit** goes through only for the latest dry run, and only if what that listed of each
   accepted row is still true. It writes every listed value to the listed contact, or to a new one if
-  that's what was listed, and adds no other value or contact.
+  that's what was listed, and adds no other value or contact. A listed contact keeps its own
+  spelling of the address.
 - **An undo** of a committed import is never refused to an administrator by the service's own
   checks. It removes all of that import's values and no others, so each field then shows the
   highest value that's left. It removes just those of the import's contacts that have no other
@@ -115,6 +116,7 @@ Of each step:
 ### Only tested
 
 - Reading the file, and which rows are rejected and why.
+- Which spellings are the same address. The claims use the code's own `address_key`.
 - That the rows which a dry run stores are the ones that it judged.
 - That a valid upload, mapping, edit or commit is accepted.
 - An undo's totals, and the reason `in_other_import`.

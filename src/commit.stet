@@ -112,7 +112,7 @@ spec fn has_written_just(before: State, after: State, verdicts: [Verdict]) -> Bo
 // Each of an entry's values is in a new layer.
 spec fn has_written(before: State, after: State, entry: Entry, effect: Effect) -> Bool {
   (any key: LayerKey {
-    is_for(before, after, key, entry, effect) and holds(after, key, :email, entry.email)
+    is_for(before, after, key, entry, effect) and holds_its_address(after, key)
   })
     and every (field, value) in entry.details {
       any key: LayerKey {
@@ -130,18 +130,17 @@ spec fn is_listed(
   effect: Effect,
 ) -> Bool {
   is_for(before, after, key, entry, effect)
-    and (holds(after, key, :email, entry.email)
+    and (holds_its_address(after, key)
       or any (field, value) in entry.details { holds(after, key, field, value) })
 }
 
 // A layer is new, and is on the contact that was listed for an entry.
 spec fn is_for(before: State, after: State, key: LayerKey, entry: Entry, effect: Effect) -> Bool {
-  is_new(before, after, key)
-    and after.contacts.row(key.0)?.email == some(entry.email)
-    and match effect {
-      :new_contact => before.contacts.row(key.0) is none
-      :matches(id, _) => key.0 == id
-    }
+  is_new(before, after, key) and match effect {
+    :new_contact =>
+      before.contacts.row(key.0) is none and after.contacts.row(key.0)?.email == some(entry.email)
+    :matches(id, _) => key.0 == id and contacts.has_address(after, id, entry.email)
+  }
 }
 
 spec fn adds_no_empty_contact(before: State, after: State) -> Bool {
@@ -160,9 +159,13 @@ spec fn holds(state: State, key: LayerKey, field: Field, value: Value) -> Bool {
   key.1 == field.name and state.layers.row(key) is some(layer) and layer.value == some(value)
 }
 
+spec fn holds_its_address(state: State, key: LayerKey) -> Bool {
+  state.contacts.row(key.0) is some(contact) and holds(state, key, :email, contact.email)
+}
+
 // The contact that an entry was matched to is there, and has the entry's address.
 spec fn has_its_contact(state: State, entry: Entry, effect: Effect) -> Bool {
-  if effect is :matches(id, _) { state.contacts.row(id)?.email == some(entry.email) }
+  if effect is :matches(id, _) { contacts.has_address(state, id, entry.email) }
 }
 
 // Every contact and layer is as it was, and each new layer is this import's and has a contact.
@@ -209,7 +212,9 @@ fn write_entry(edit state: State, edit tx: Tx, import_id: Str, entry: Entry, eff
     :new_contact => contacts.insert(edit state, edit tx, entry.email, source)
   }
 
-  for (field, value) in entry.values() {
+  // The file may spell the address in another way, and only a person changes it.
+  contact = state.contacts.get(id) else panic("it was matched, or has just been added")
+  for (field, value) in (Entry { ..entry, email: contact.email }).values() {
     contacts.add_layer(edit state, id, field, Layer { value, source, written_at: tx.now })
   }
 }

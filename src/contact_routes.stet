@@ -51,7 +51,7 @@ data Search is http.Query { email: Text = "", from: Text = "", limit: PageSize =
 
 // Lists the contacts whose addresses begin with `email`, in the order of those addresses.
 fn list(_: SignedIn<Text>, request: Request, search: Search) -> Page<ContactReply> {
-  prefix = unicode.lower(unicode.trim(search.email))
+  prefix = fields.address_key(unicode.lower(unicode.trim(search.email)))
   database.read(request, state => {
     found = state.contacts.all_by(it => it.email).with_prefix(prefix)
     paging.reply(found.page(search.from, search.limit, (id, _) => contact_reply(state, id)))

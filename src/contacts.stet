@@ -1,15 +1,20 @@
 // Reading and writing contacts, whose fields are stacks of layers.
 import error
 import server/saved_state { Tx }
-import ./fields { Field, Value }
+import ./fields { address_key, Field, Value }
 import ./state { Contact, Layer, LayerKey, Source, State }
 
 // What a person writes. None clears a field.
 pub type Edits = Map<Field, Value?>
 
 pub fn find_by_email(state: State, email: Str) -> Text? {
-  (id, _) = try state.contacts.find(it => it.email, email)
+  (id, _) = try state.contacts.find(it => it.email, address_key(email))
   id
+}
+
+// Whether a contact is there, and has this address in any spelling.
+pub spec fn has_address(state: State, id: Str, email: Str) -> Bool {
+  state.contacts.row(id) is some(contact) and address_key(contact.email) == address_key(email)
 }
 
 // Whether there's a layer at this key, and none above it.

@@ -26,7 +26,7 @@ pub table Flaw      | message: Literal {
 }
 
 // Returns what was typed in the form that's stored, or none if it's blank. An address is put in
-// lower case, so that two spellings of it are one contact.
+// lower case.
 pub fn read_value(field: Field, typed: Str) -> Value? {
   text = unicode.trim(typed)
   if text.is_empty() {
@@ -39,6 +39,10 @@ pub fn read_value(field: Field, typed: Str) -> Value? {
   if value.bytes.any(byte => byte < ' ' or byte == 0x7f) { fail Flaw.control_character }
   value
 }
+
+// Addresses are compared by this, which ignores case and how an accent is encoded. It isn't
+// `unicode.name_key`, since straße.de and strasse.de are different domains.
+pub fn address_key(email: Str) -> Text { unicode.nfc(unicode.fold_simple(unicode.nfd(email))) }
 
 expect read_value(:email, " Ann@Example.COM\u{a0}") == "ann@example.com"
 expect read_value(:email, each("ann", "ann@", "a@b.com, c@d.com", "a b@c.com")) fails :bad_email

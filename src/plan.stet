@@ -28,8 +28,8 @@ pub fn Verdict.outcome(self) -> Outcome {
 // fields that don't show the entry's values.
 pub spec fn is_effect(state: State, entry: Entry, effect: Effect) -> Bool {
   match effect {
-    :new_contact => every id: Text { state.contacts.row(id)?.email != some(entry.email) }
-    :matches(id, changes) => state.contacts.row(id)?.email == some(entry.email)
+    :new_contact => every id: Text { not contacts.has_address(state, id, entry.email) }
+    :matches(id, changes) => contacts.has_address(state, id, entry.email)
       and are_changes(state, id, entry.details, changes)
   }
 }

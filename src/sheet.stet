@@ -2,7 +2,7 @@
 import csv
 import error
 import unicode
-import ./fields { Field, Flaw, Value }
+import ./fields { address_key, Field, Flaw, Value }
 
 // An import is committed or undone in one change, which other writers wait for.
 const max_rows = 10_000
@@ -80,7 +80,7 @@ spec fn has_no_address_twice(rows: [Row]) -> Bool {
   every i, row in rows {
     every earlier in rows[..i] {
       if row.content is :valid(entry) and earlier.content is :valid(other) {
-        entry.email != other.email
+        address_key(entry.email) != address_key(other.email)
       }
     }
   }
@@ -94,7 +94,7 @@ pub fn read_rows(file: Str, columns: [Text], mapping: Mapping) -> List<Row> {
   var rows = List<Row>(), first_rows = Map<Text, Int>()
   _ = each_row(file, (number, cells) => {
     invariant every row in rows {
-      if row.content is :valid(entry) { first_rows.has(entry.email) }
+      if row.content is :valid(entry) { first_rows.has(address_key(entry.email)) }
     }
 
     // A row of another length has probably slipped, and would put values in the wrong fields.
@@ -105,10 +105,11 @@ pub fn read_rows(file: Str, columns: [Text], mapping: Mapping) -> List<Row> {
     }
 
     if content is :valid(entry) {
-      if first_rows.get(entry.email) is some(first) {
+      key = address_key(entry.email)
+      if first_rows.get(key) is some(first) {
         content = :invalid([:same_email_as_row(first)])
       } else {
-        first_rows[entry.email] = number
+        first_rows[key] = number
       }
     }
 

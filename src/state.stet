@@ -5,7 +5,7 @@ part rules
 import json { Json }
 import server/saved_state { Tx }
 import server/store
-import ./fields { Field, Value }
+import ./fields { address_key, Field, Value }
 import ./plan { Counts, Verdict }
 import ./sheet { Mapping }
 import ./undo_report { Line, Totals }
@@ -23,7 +23,9 @@ pub data Contact { email: Value, created_by: Source, created_at: Moment }
 pub data ContactIndexes { email: store.Index<Text> }
 
 pub ContactIndexes is store.Indexes<Text, Contact> {
-  fn add_keys(edit self, _id: Text, contact: Contact) { @email.add_unique(contact.email) }
+  fn add_keys(edit self, _id: Text, contact: Contact) {
+    @email.add_unique(address_key(contact.email))
+  }
 }
 
 // Each field of a contact is a stack of layers, and shows the top one. Nothing is overwritten.
