@@ -18,6 +18,11 @@ test "a file that can't be split into rows is refused" {
   expect outline(file) fails error.Error { status: 400, .. }
 }
 
+test "two rows aren't run together when only a CR is between them" {
+  file = "Email,Firm\n" + each("a@x.com,Acme\rb@x.com,Bolt\r", "a@x.com,Acme\rb@x.com\n")
+  expect outline(file) fails error.Error { status: 400, .. }
+}
+
 test "a file may reach each limit, and not pass it" {
   expect outline("Email\n" + "a\n".repeat(10_000)).row_count == 10_000
   expect outline("Email\n" + "a\n".repeat(10_001)) fails error.Error { status: 400, .. }
