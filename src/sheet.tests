@@ -77,3 +77,33 @@ test "any file that's accepted is read as the rows that were counted" (pieces: L
   Outline { columns, row_count } = outline(file) catch error.Error { status: 400, .. } { return }
   expect read_rows(file, columns, Map.of_pairs([(:email, columns[0])])).size == row_count
 }
+
+table Ending | text: Str {
+  lf         | "\n"
+  crlf       | "\r\n"
+  cr         | "\r"
+  cr_crlf    | "\r\r\n"
+}
+
+data Written { is_quoted: Bool, ending: Ending }
+type WrittenRows = List<Written> where 1 <= it.size <= 6
+
+test "a file gives back each row that was written, or is refused for mixing its line endings" (
+  first: Ending,
+  written: WrittenRows,
+) {
+  var file = "Email,Firm,Notes{first.text}", expected = List<Content>()
+  for i, row in written {
+    notes = if row.is_quoted { "\"a\rb\nc\"" } else { "" }
+    file.add("p{i}@x.com,Acme,{notes}{row.ending.text}")
+    expected.push(:valid(Entry { email: "p{i}@x.com", details: [(:company, "Acme")] }))
+  }
+
+  Outline { columns, row_count } = outline(file) catch error.Error { status: 400, .. } {
+    expect first is not :cr and written[..written.size - 1].any(row => row.ending is :cr)
+    return
+  }
+
+  rows = read_rows(file, columns, Map.of_pairs([(:email, "Email"), (:company, "Firm")]))
+  expect row_count == written.size and rows.map(row => row.content) == expected
+}
