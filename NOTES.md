@@ -30,6 +30,7 @@
 Files
 - A file is UTF-8, and its separator is guessed: a comma, a semicolon, a tab or a bar.
 - A file that can't be split into rows, has no rows or passes a limit is refused whole, with `bad_file`.
+- So is one whose line endings are so mixed that a lone CR might or might not begin a row.
 - An empty line isn't a row. A row of blank cells is one, and is rejected for having no address.
 - Rows have the numbers that a spreadsheet shows, so the first below the header is 2.
 - A row is rejected whole if any mapped cell is bad, or if it doesn't have one cell for each heading.

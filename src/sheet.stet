@@ -14,6 +14,21 @@ pub data Outline { columns: List<Text>, row_count: Size }
 // Checks that the whole file can be split into rows. If it can't, as when a quote is never closed,
 // nobody can say how many rows were submitted, so the file is refused and not just one row.
 pub fn outline(file: Str) -> Outline {
+  found = outline_as_read(file)
+
+  // Unless the first line ends in a lone CR, the reader takes one for a space. A spreadsheet would
+  // begin a row there, and there's no telling which was meant.
+  if file.count("\r") > file.count("\r\n") {
+    as_shown = outline_as_read(file.replace("\r\n", "\n").replace("\r", "\n"))
+    if as_shown.row_count != found.row_count {
+      fail bad_file("the file has mixed line endings, so save it again from a spreadsheet")
+    }
+  }
+
+  found
+}
+
+fn outline_as_read(file: Str) -> Outline {
   var row_count: Size = 0
   columns = each_row(file, (_, _) => {
     if row_count >= max_rows { fail bad_file("a file may have at most {max_rows} rows") }
