@@ -9,6 +9,11 @@ test "a file is read however a spreadsheet saved it" {
   expect outline(lines.join(ending)) == Outline { columns: ["Email", "Firm"], row_count: 2 }
 }
 
+test "a short row doesn't hide the header's separator" {
+  file = "Email,Tags\nann@x.com\nbo@x.com,lead;uk\ncy@x.com,lead;fr\n"
+  expect outline(file) == Outline { columns: ["Email", "Tags"], row_count: 3 }
+}
+
 test "a line break inside quotes doesn't begin a row" {
   expect outline("Email,Address\na@x.com,\"1 High St\nYork\"\n").row_count == 1
 }
