@@ -112,3 +112,25 @@ test "a file gives back each row that was written, or is refused for mixing its 
   rows = read_rows(file, columns, Map.of_pairs([(:email, "Email"), (:company, "Firm")]))
   expect row_count == written.size and rows.map(row => row.content) == expected
 }
+
+type Shape = whole | short | long | tagged
+type Shapes = List<Shape> where 1 <= it.size <= 8
+
+test "whatever its rows hold, a file is split as its header is" (picks: [u8; 2], shapes: Shapes) {
+  marks = [",", ";", "\t", "|"]
+  (separator, other) = (marks[picks[0] % 4], marks[(picks[0] % 4 + 1 + picks[1] % 3) % 4])
+  quote = each("", "\"")
+  var file = "{quote}Email{quote}{separator}Tags\n"
+  for i, shape in shapes {
+    file.add(match shape {
+      :whole => "p{i}@x.com{separator}lead\n"
+      :short => "p{i}@x.com\n"
+      :long => "p{i}@x.com{separator}lead{separator}uk\n"
+      :tagged => "p{i}@x.com{separator}lead{other}uk\n"
+    })
+  }
+
+  expect outline(file) == Outline { columns: ["Email", "Tags"], row_count: shapes.size }
+  rows = read_rows(file, ["Email", "Tags"], Map.of_pairs([(:email, "Email")]))
+  expect rows.map(row => row.content is :valid(_)) == shapes.map(it => it is :whole | :tagged)
+}
