@@ -152,14 +152,36 @@ fn read_cells(cells: [Text], positions: [(Field, Int)]) -> Content {
 
 // Gives `visit` the number and the cells of each row below the header, and returns the headings.
 fn each_row(file: Str, visit: fn(Int, [Text]) fails error.Error) -> List<Text> {
-  separator = csv.guess_separator(file)
-  text = csv.repair(file, separator, csv.Leniency { quotes: :allow_bare, allow_lone_cr: true })
+  separator = separator_of(file)
+  text = repaired(file, separator)
   var reader = csv.reader(text, separator)
   reader.max_cells = max_columns
   if not next_row(edit reader) { return [] }
   columns: List<Text> = reader.row.map(heading => copy unicode.trim(heading))
   while next_row(edit reader) { visit(reader.row_number, reader.row) }
   columns
+}
+
+const separators: List<csv.Separator> = [',', ';', '\t', '|']
+
+// The library's guess may take the header for a title, but here the first row is always the header.
+fn separator_of(file: Str) -> csv.Separator {
+  guess = csv.guess_separator(file)
+  if splits_header(file, guess) { return guess }
+  separators.first_where(separator => splits_header(file, separator)) else guess
+}
+
+fn splits_header(file: Str, separator: csv.Separator) -> Bool {
+  // This is enough for the first heading, even if it's all doubled quotes.
+  top = repaired(file.first_bytes(4 * max_heading_bytes), separator)
+  var reader = csv.reader(top, separator)
+  reader.max_cells = 1
+  _ = reader.next() catch e { return e.kind is :too_many_cells }
+  false
+}
+
+fn repaired(file: Str, separator: csv.Separator) -> Text {
+  csv.repair(file, separator, csv.Leniency { quotes: :allow_bare, allow_lone_cr: true })
 }
 
 fn next_row(edit reader: csv.Reader) -> Bool {
