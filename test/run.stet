@@ -16,7 +16,7 @@ data Import is Json { id: Text, dry_run: DryRun?, undo_counts: UndoCounts? }
 const rows = 10_000
 
 // Starts the server, and waits until it says that it's ready.
-fn start() -> exec.Child {
+fn start(data_folder: Setting) -> exec.Child {
   program = settings.program("PROGRAM") else panic("PROGRAM isn't set")
   options = exec.Start {
     output: :pipe,
@@ -24,6 +24,8 @@ fn start() -> exec.Child {
     settings: [
       exec.EnvVar { name: "OWNER_NAME", value: "owner" },
       exec.EnvVar { name: "OWNER_PASSWORD", value: "a long password" },
+      exec.EnvVar { name: "DATA", value: data_folder },
+      exec.EnvVar { name: "STET_MEMORY", value: "1G" },
     ],
     overrides: exec.any_environment(),
   }
@@ -54,14 +56,21 @@ fn timed<T: Owned, E>(step: Literal, action: fn() -> T fails E) -> T fails E {
 }
 
 // One column fills every field, which makes the most data of a file.
-fn dry_run(api: web.Client, id: Str) -> Counts {
+fn mapping() -> Text {
   var columns = json.object().put("email", "Email")
   for field in ["first_name", "last_name", "company", "job_title", "phone"] {
     columns = columns.put(field, "Text")
   }
 
-  body = json.object().object("columns", columns).finish()
-  _ = api.request("/imports/{id}/mapping", web.Request { method: "PUT", body: :json(body) })
+  json.object().object("columns", columns).finish()
+}
+
+fn dry_run(api: web.Client, id: Str) -> Counts {
+  _ = api.request("/imports/{id}/mapping", web.Request { method: "PUT", body: :json(mapping()) })
+  await_dry_run(api, id)
+}
+
+fn await_dry_run(api: web.Client, id: Str) -> Counts {
   for _ in 0..600 {
     if api.get_json<Import>("/imports/{id}").dry_run?.counts is some(counts) { return counts }
     _ = tasks.sleep(100ms)
@@ -89,22 +98,69 @@ fn undo(api: web.Client, id: Str, expected: UndoCounts) {
   }
 }
 
-fn main() {
+fn logged_in() -> web.Client {
   url = settings.url("URL") else panic("URL isn't set")
-  var api = web.Client { site: web.site(url), timeout: 60s }, server = start()
+  var api = web.Client { site: web.site(url), timeout: 60s }
   login = Login { name: "owner", password: "a long password" }
   token = api.post_json<Session>("/login", json.encode(login)).token
   api.auth = web.bearer_from_secret(copy token, url)
+  api
+}
+
+fn stop(server: exec.Child) {
+  if exec.stop(server, :term, 30s) is not :exited(0) { panic("the server didn't stop cleanly") }
+}
+
+fn load_and_undo() {
+  var server = start("loaded")
+  api = logged_in()
   first = load(api, largest_file("a"), Counts { created: rows, updated: 0 })
   second = load(api, largest_file("b"), Counts { created: 0, updated: rows })
   third = load(api, largest_file("c"), Counts { created: 0, updated: rows })
 
   // The imports are really on the disk.
   _ = exec.stop(server, :kill, 0s)
-  server = timed("restart", start)
+  server = timed("restart", () => start("loaded"))
   undo(api, third, UndoCounts { removed: 0, kept: 0 })
   undo(api, first, UndoCounts { removed: 0, kept: rows })
   _ = timed("list", () => api.get("/imports/{first}/undo?outcome=kept&limit=500"))
   undo(api, second, UndoCounts { removed: rows, kept: 0 })
-  if exec.stop(server, :term, 30s) is not :exited(0) { panic("the server didn't stop cleanly") }
+  stop(server)
+}
+
+// Asks at once for more dry runs than fit in memory. Those that are accepted have to end, and to
+// leave room to edit, undo and discard.
+fn overfill() {
+  server = start("overfilled")
+  api = logged_in()
+  _ = load(api, largest_file("a"), Counts { created: rows, updated: 0 })
+  bad = load(api, largest_file("b"), Counts { created: 0, updated: rows })
+  file = largest_file("c")
+  drafts = List.filled_by(
+    20,
+    _ => json.decode<Import>(api.post("/imports", :bytes("text/csv", file)).body).id,
+  )
+  statuses = tasks.map(drafts, id => {
+    api.send("/imports/{id}/mapping", web.Request { method: "PUT", body: :json(mapping()) })
+      .status()
+  })
+
+  if statuses.count(status => status == some(202)) < 2 { panic("there was room for some") }
+  for i, status in statuses {
+    if status != some(507) { _ = await_dry_run(api, drafts[i]) }
+  }
+
+  _ = api.post("/contacts", :json(`{"fields":{"email":"ann@x.com"}}`))
+  undo(api, bad, UndoCounts { removed: 0, kept: 0 })
+  for id in drafts {
+    _ = api.request("/imports/{id}", web.Request { method: "DELETE" })
+  }
+
+  _ = load(api, file, Counts { created: 0, updated: rows })
+  stop(server)
+}
+
+fn main() {
+  load_and_undo()
+  overfill()
 }
