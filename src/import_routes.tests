@@ -1,7 +1,8 @@
-import server/scenarios { anonymous, kill, start }
+import runtime
+import server/scenarios { anonymous, kill, start, stored_rows, wait }
 import ./scenes {
   add_contact, await_dry_run, contact, load, send_commit, set_field, shown, hire, send_mapping,
-  prepare, send_file, send_undo, with_server,
+  prepare, send_file, send_undo, with_server, contact_count, logged_in,
 }
 
 with scenarios
@@ -165,5 +166,35 @@ test "a dry run is stale once an address has left its contact, or gone to anothe
     _ = add_contact(ada, "ann@x.com")
     expect send_commit(ada, ids[0]).text_at("error") == "stale_dry_run"
     for email in ["ann@x.com", "ann@y.com"] { expect shown(ada, email, "company") is none }
+  })
+}
+
+type Step = upload | map | map_again | commit
+
+test "while memory is short, no step of an import stores more, but imports can be taken out" {
+  (step, role) = (each(Step.all), each("member", "administrator"))
+  with_server(() => {
+    (owner, mel) = (logged_in("owner"), hire("mel", role))
+    bad = load(owner, ["ann@x.com,Wrong,1"])
+    ready = prepare(mel, ["bo@x.com,Bolt,2"])
+    unmapped = send_file(mel, "Email,Firm,Tel\ncy@x.com,Core,3").text_at("id")
+    before = ["imports", "files", "verdicts", "layers"].map(table => stored_rows(table))
+
+    runtime.simulate_memory_shortage(true)
+    reply = match step {
+      :upload => send_file(mel, "Email\ndi@x.com")
+      :map => send_mapping(mel, unmapped)
+      :map_again => send_mapping(mel, ready)
+      :commit => send_commit(owner, ready)
+    }
+
+    wait(1m)
+    expect reply.status() == 507 and reply.text_at("error") == "memory"
+    expect ["imports", "files", "verdicts", "layers"].map(table => stored_rows(table)) == before
+    expect mel.delete("/imports/{unmapped}").status() == 204
+    expect send_undo(owner, bad).status() == 200 and contact_count(owner) == 0
+
+    runtime.simulate_memory_shortage(false)
+    expect send_commit(owner, ready).status() == 200
   })
 }
