@@ -55,6 +55,9 @@ Committing and undoing
 - A commit skips the rejected rows.
 - A commit gets `stale_dry_run` if any row would now do something other than what was listed, and
   `wrong_dry_run` if the import was mapped again. Sending the mapping again makes a new dry run.
+- Imports stop 192 MB short of three quarters of the memory limit, or at half of it if that's more.
+  A dry run that's waiting counts as if its values were the longest. Edits and notes can still use
+  up what's left, and a large undo then gets a 5xx until the limit is raised.
 - An undo is final. To get the values back, upload the file again.
 - An import's rows and its undo's report show things as they were at the time.
 - A contact that was kept only for another import is removed when that one is undone too.

@@ -62,7 +62,12 @@ import or a contact can be retried safely with an `idempotency-key` header.
 
 A file may have 10 MiB, 10,000 rows and 200 columns. The largest takes about a second to commit or
 undo, and other writes wait for it. All data is kept in memory as well as on disk, at about 16 MB
-for each committed import of 10,000 full rows.
+for each committed import of 10,000 full rows, or 70 MB if every value is as long as it may be.
+
+`STET_MEMORY` is the memory limit, which is the machine's by default. Give it at least 1 GB for the
+largest files. An upload, a mapping or a commit gets 507 once imports have used their share of it,
+which leaves room to undo or discard one. To make more room, discard drafts or raise the limit, since
+an undo frees little.
 
 ## What's proved
 
@@ -119,6 +124,7 @@ Of each step:
 - Which spellings are the same address. The claims use the code's own `address_key`.
 - That the rows which a dry run stores are the ones that it judged.
 - That a valid upload, mapping, edit or commit is accepted.
+- That imports leave enough memory to undo or discard one.
 - An undo's totals, and the reason `in_other_import`.
 - Reading requests and writing replies, paging, signing in, and who may add or disable an account.
 
@@ -126,4 +132,4 @@ The tests compare the server with a plain model over random histories, in which 
 address and undos come between a dry run and its commit. That checks each row's outcome and changes,
 the history of two fields, and every line of each undo's report. Other tests break each rule about
 stored data on purpose, race the server's writes, crash it and fail its disk during each step of an
-import, and run the largest files through the built program.
+import, and run the largest files through the built program, including more than fit in its memory.

@@ -6,6 +6,7 @@ import server/jobs
 import server/verbs { Verbs }
 import ./imports
 import ./paging { Page }
+import ./room
 import ./sheet { Mapping }
 import ./state { database, DryRun, FileName, Import, Stamp, State, Status }
 import ./undo
@@ -87,8 +88,10 @@ data Naming is http.Query { name: FileName = "" }
 fn upload(caller: SignedIn<Text>, request: Request, naming: Naming, body: http.Body) -> Response {
   file = body.bytes.utf8() else fail sheet.bad_file("the file has to be CSV, saved as UTF-8")
   outline = request.compute(() => sheet.outline(file))
+  spare = room.measure()
   database.write(request, caller, (state, tx) => {
     id = imports.upload(edit state, edit tx, naming.name, file, outline)
+    spare.permit(state)
     http.json_of(201, import_reply(state, id))
   })
 }
@@ -96,8 +99,10 @@ fn upload(caller: SignedIn<Text>, request: Request, naming: Naming, body: http.B
 data NewMapping is Json { columns: Mapping }
 
 fn map_columns(caller: SignedIn<Text>, request: Request, id: Str, new: NewMapping) -> Response {
+  spare = room.measure()
   database.write(request, caller, (state, tx) => {
     imports.map_columns(edit state, tx, id, new.columns)
+    spare.permit(state)
     http.json_of(202, import_reply(state, id))
   })
 }
@@ -106,8 +111,10 @@ fn map_columns(caller: SignedIn<Text>, request: Request, id: Str, new: NewMappin
 data Approval is Json { dry_run: Int }
 
 fn commit(caller: Staff<Text>, request: Request, id: Str, approval: Approval) -> Response {
+  spare = room.measure()
   database.write(request, caller, (state, tx) => {
     imports.commit(edit state, edit tx, id, approval.dry_run)
+    spare.permit(state)
     http.json_of(200, import_reply(state, id))
   })
 }
