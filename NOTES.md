@@ -2,13 +2,20 @@
 
 ## Open questions
 
+- **How is an owner's access ended?** Here it can't be. Another owner is refused, and so is one that's
+  added by restarting with a new `OWNER_NAME`. So an owner who leaves, or whose password is stolen,
+  can still read, commit and undo. Owners could be let disable each other, but then a thief could
+  shut out the rest. Or the account from `OWNER_NAME` could outrank the owners who came before it.
 - **Does an import that was itself undone still count as having touched a contact?** The spec says
   that a contact is removed "only if nothing has touched it since", and that it stays if other work
   "now relies" on it. Here an undone import no longer counts. So if a bad file was loaded twice,
   undoing both imports removes its contacts, in either order. A person's edit or note always counts.
+  Read literally, the spec would keep those contacts for good, with nothing but an address.
 - **What is left of a contact that has to stay?** Here the import's values are withdrawn from it as
   from any other contact, apart from the email address, which is how the contact is known.
 - **Is a server for one team?** Here it is: every member sees all of its contacts and imports.
+- **Should what a member stores be limited?** Here only their drafts are counted, and 20 of the
+  largest take about 1 GB. Edits and notes have no quota, and a contact has no way to be erased.
 
 ## Rules that must always hold
 
