@@ -1,5 +1,8 @@
 import server/scenarios { anonymous }
-import ./scenes { add_member, hire, logged_in, prepare, send_commit, send_undo, with_server }
+import ./scenes {
+  add_member, contact_count, hire, load, logged_in, prepare, send_commit, send_login, send_undo,
+  with_first_owner, with_server,
+}
 
 with scenarios
 
@@ -39,6 +42,27 @@ test "an owner can add another, who has an owner's powers" {
 
     id = prepare(hire("mel"), ["ann@x.com,Acme,1"])
     expect send_commit(oz, id).status() == 200 and send_undo(oz, id).status() == 200
+  })
+}
+
+test "an owner who leaves is shut out, and their import stays and can be undone" {
+  with_first_owner("ada", () => {
+    ada = logged_in("ada")
+    oz_id = add_member(ada, "oz", "owner").text_at("id")
+    sessions = [logged_in("oz"), logged_in("oz")]
+    id = load(sessions[0], ["ann@x.com,Acme,1"])
+    expect ada.delete("/members/{oz_id}").status() == 204
+
+    for oz in sessions { expect oz.get("/contacts").status() == 401 }
+    login = send_login("oz")
+    expect login.status() == 403 and login.text_at("error") == "shut_out"
+    listed = ada.get("/members")
+    expect listed.text_at("members.1.id") == oz_id and listed.text_at("members.1.role") == "owner"
+    expect listed.json_at("members.1.is_disabled") == "true"
+
+    record = ada.get("/imports/{id}")
+    expect record.text_at("uploaded.by") == oz_id and record.text_at("committed.by") == oz_id
+    expect send_undo(ada, id).int_at("undo_counts.removed") == 1 and contact_count(ada) == 0
   })
 }
 

@@ -3,14 +3,17 @@ import json
 import server/scenarios { Reply, TestClient, anonymous, as_user, becomes_true }
 import ./main
 
-pub fn with_server(scene: fn()) {
-  scenarios.run(main.main, settings: ["OWNER_NAME=owner", "OWNER_PASSWORD=owner password"], scene)
+pub fn with_server(scene: fn()) { with_first_owner("owner", scene) }
+
+pub fn with_first_owner(name: Str, scene: fn()) {
+  scenarios.run(main.main, settings: ["OWNER_NAME={name}", "OWNER_PASSWORD={name} password"], scene)
 }
 
-pub fn logged_in(name: Str) -> TestClient {
-  as_user(name)
-    .with_login(anonymous().post("/login", "name={name}&password={name}+password", :form))
+pub fn send_login(name: Str) -> Reply {
+  anonymous().post("/login", "name={name}&password={name}+password", :form)
 }
+
+pub fn logged_in(name: Str) -> TestClient { as_user(name).with_login(send_login(name)) }
 
 pub fn add_member(by: TestClient, name: Str, role: Str) -> Reply {
   body = json.object().put("name", name).put("password", "{name} password").put("role", role)
