@@ -2,10 +2,6 @@
 
 ## Open questions
 
-- **How is an owner's access ended?** Here it can't be. Another owner is refused, and so is one that's
-  added by restarting with a new `OWNER_NAME`. So an owner who leaves, or whose password is stolen,
-  can still read, commit and undo. Owners could be let disable each other, but then a thief could
-  shut out the rest. Or the account from `OWNER_NAME` could outrank the owners who came before it.
 - **Does an import that was itself undone still count as having touched a contact?** The spec says
   that a contact is removed "only if nothing has touched it since", and that it stays if other work
   "now relies" on it. Here an undone import no longer counts. So if a bad file was loaded twice,
@@ -31,6 +27,8 @@
 10. A contact is found by the address that it shows, and only a person changes that. Who created the
     contact, and when, never changes.
 11. A committed import's rows and its undo's report are never changed or erased.
+12. There's always at least one owner who isn't disabled, once the first has been added.
+13. Only an owner can disable an owner or an administrator, and a disabled account can change nothing.
 
 ## Other rules that a user would notice
 
@@ -73,6 +71,8 @@ Committing and undoing
 
 Accounts
 - Nobody signs up by themselves. An administrator adds accounts up to their own role, and disables
-  those below it. So only an owner can disable an administrator, and nobody can disable an owner.
-- A disabled account can't be enabled again. Its values and imports stay, and still name it.
+  those below it. An owner may disable any other account, even the first owner's. Nobody may disable
+  themselves. The refusal is 403 `outranked`.
+- A disabled account's tokens stop working at once, and logging in gets 403 `shut_out`. It can't be
+  enabled again. It's still listed, and its values, notes and imports stay, and still name it.
 - A forgotten password can't be reset. Its member needs a new account.

@@ -1,10 +1,11 @@
 // Who may do what. The server is for one team, so every member may see all of its data.
 import error
 import json { Json }
+import server/members
 import server/saved_state { Tx }
 import ./state { Import }
 
-// The owner is an administrator who can also remove other administrators.
+// An owner is an administrator who can also disable administrators and other owners.
 pub table Role  | rank: Int {
   member        | 0
   administrator | 1
@@ -25,4 +26,13 @@ pub fn permit_preparing(tx: Tx, record: Import) {
   if record.uploaded.by != tx.user_id and not is_administrator(tx) {
     fail error.forbidden("another member uploaded this file", code: "not_yours")
   }
+}
+
+// Fails unless the member who is making the change may disable this account. The library's
+// `as_staff` won't do, since it would leave nobody who could disable an owner.
+pub fn permit_disabling(tx: Tx, id: Str) -> members.Permission {
+  account = error.found(tx.members.get(id))
+  outranks = tx.role > account.role or tx.role == Role.owner.rank
+  if id == tx.user_id or not outranks { fail error.forbidden(code: "outranked") }
+  members.allowed_by_app()
 }

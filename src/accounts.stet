@@ -68,7 +68,8 @@ fn add(caller: Staff<Text>, request: Request, new: NewMember) -> Response {
 // The account is kept, since values and imports name it as their source.
 fn disable(caller: Staff<Text>, request: Request, id: Str) -> Response {
   database.write(request, caller, (_, tx) => {
-    members.disable(edit tx, id, members.as_staff(caller), database)
+    permission = access.permit_disabling(tx, id)
+    members.disable(edit tx, id, permission, database)
     http.empty(204)
   })
 }

@@ -1,4 +1,4 @@
-import server/scenarios { anonymous }
+import server/scenarios { TestClient, anonymous }
 import ./scenes {
   add_member, contact_count, hire, load, logged_in, prepare, send_commit, send_login, send_undo,
   with_first_owner, with_server,
@@ -66,20 +66,31 @@ test "an owner who leaves is shut out, and their import stays and can be undone"
   })
 }
 
-test "nobody disables themselves or an equal, so an owner is never disabled" {
-  with_server(() => {
-    role = each("administrator", "owner")
-    clients = [hire("ada", role), hire("bo", role)]
-    listed = clients[0].get("/members")
-    for client in clients {
-      for i in 0..3 {
-        reply = client.delete("/members/{listed.text_at("members.{i}.id")}")
-        expect reply.status() == 403 and reply.text_at("error") == "outranked"
-      }
+test "nobody disables themselves, and an administrator disables no owner or administrator" {
+  with_first_owner("ada", () => {
+    ada = logged_in("ada")
+    _ = add_member(ada, "oz", "owner")
+    for name in ["al", "bo"] { _ = add_member(ada, name, "administrator") }
+    listed = ada.get("/members")
+    ids = [0, 1, 2, 3].map(i => listed.text_at("members.{i}.id"))
+    (oz, al, bo) = (logged_in("oz"), logged_in("al"), logged_in("bo"))
+    for id in ids {
+      expect_outranked(al, id)
+      expect_outranked(bo, id)
     }
 
-    for client in clients { expect client.get("/members").body == listed.body }
+    expect_outranked(ada, ids[0])
+    expect_outranked(oz, ids[1])
+    for client in [ada, oz, al, bo] {
+      expect client.delete("/members/nobody").status() == 404
+      expect client.get("/members").body == listed.body
+    }
   })
+}
+
+fn expect_outranked(by: TestClient, id: Str) {
+  reply = by.delete("/members/{id}")
+  expect reply.status() == 403 and reply.text_at("error") == "outranked"
 }
 
 test "a member can replace the password that they were given" {
