@@ -31,6 +31,14 @@ In another terminal, take a file through an import and back out:
     api /imports/$ID/undo -X POST
     api /imports/$ID/undo                            # Ann was removed
 
+### If a thief shuts everyone out
+
+An owner may disable any other account, so a thief with an owner's password can disable all the
+rest. To get back in, restart the server with an `OWNER_NAME` that no account has ever had, and a new
+`OWNER_PASSWORD`. That adds an owner, who may disable the others. Check `GET /members` for accounts
+that the thief added, and disable those too. Restarting with a disabled owner's name doesn't bring
+them back, so those who were shut out need new accounts.
+
 ## Routes
 
 The fields are `email`, `first_name`, `last_name`, `company`, `job_title` and `phone`. Rows are
@@ -53,7 +61,7 @@ matched to contacts by `email`. NOTES.md has the finer rules.
 | `POST /login` | anyone | Takes `{"name", "password"}`, and returns a bearer `token` |
 | `POST /logout`, `POST /password` | member | Ends the session, or takes `{"old_password", "new_password"}` |
 | `GET /members` | member | Lists the accounts |
-| `POST /members`, `DELETE /members/:id` | administrator | Adds `{"name", "password", "role"}`, or disables an account. The roles are `member`, `administrator` and `owner` |
+| `POST /members`, `DELETE /members/:id` | administrator | Adds `{"name", "password", "role"}`, or disables an account. The roles are `member`, `administrator` and `owner`. An administrator may disable a member, and an owner anyone else |
 | `GET /healthz` | anyone | Says that the server is up |
 
 A list of imports, rows, contacts, values or notes is `{"items", "next"}`. Pass `next` as `?from=` for

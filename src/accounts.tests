@@ -1,7 +1,7 @@
 import server/scenarios { TestClient, anonymous }
 import ./scenes {
-  add_member, contact_count, hire, load, logged_in, prepare, send_commit, send_login, send_undo,
-  with_first_owner, with_server,
+  add_member, contact_count, hire, load, logged_in, prepare, restart_as, send_commit, send_login,
+  send_undo, with_first_owner, with_server,
 }
 
 with scenarios
@@ -63,6 +63,46 @@ test "an owner who leaves is shut out, and their import stays and can be undone"
     record = ada.get("/imports/{id}")
     expect record.text_at("uploaded.by") == oz_id and record.text_at("committed.by") == oz_id
     expect send_undo(ada, id).int_at("undo_counts.removed") == 1 and contact_count(ada) == 0
+  })
+}
+
+// Has Ada add Oz as an owner, and Oz disable her. Returns Oz's client and id.
+fn replace_ada() -> (TestClient, Text) {
+  oz_id = add_member(logged_in("ada"), "oz", "owner").text_at("id")
+  oz = logged_in("oz")
+  expect oz.delete("/members/{oz.get("/members").text_at("members.0.id")}").status() == 204
+  expect_outranked(oz, oz_id)
+  (oz, oz_id)
+}
+
+// Returns whether each account is disabled, in the order that they were added.
+fn who_is_disabled(by: TestClient) -> List<Bool> {
+  listed = by.get("/members")
+  List.filled_by(
+    listed.int_at("members.size"),
+    i => listed.json_at("members.{i}.is_disabled") == "true",
+  )
+}
+
+test "the first owner can be disabled, and a restart with their name doesn't bring them back" {
+  with_first_owner("ada", () => {
+    (oz, _) = replace_ada()
+    restart_as(each("ada", "Ada"))
+    expect send_login("ada").text_at("error") == "shut_out"
+    expect who_is_disabled(oz) == [true, false]
+    expect add_member(oz, "mel", "member").status() == 201
+  })
+}
+
+test "a restart with a new name adds an owner, who may disable the others" {
+  with_first_owner("ada", () => {
+    (oz, oz_id) = replace_ada()
+    restart_as("rex")
+    rex = logged_in("rex")
+    expect rex.delete("/members/{oz_id}").status() == 204
+    expect oz.get("/members").status() == 401
+    expect rex.get("/members").text_at("members.2.role") == "owner"
+    expect who_is_disabled(rex) == [true, true, false]
   })
 }
 

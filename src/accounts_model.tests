@@ -1,6 +1,6 @@
 // Compares the server's accounts with a plain list of them, which calls none of the server's code.
-import server/scenarios { TestClient, start }
-import ./scenes { add_member, logged_in, send_login, with_first_owner }
+import server/scenarios { TestClient }
+import ./scenes { add_member, logged_in, restart_as, send_login, with_first_owner }
 
 type Role = member | administrator | owner
 
@@ -49,10 +49,6 @@ fn Team.disable(edit self, by: Int, whom: Int) {
     expect reply.status() == 403
     if sender.role is not :member { expect reply.text_at("error") == "outranked" }
   }
-}
-
-fn restart_as(name: Str) {
-  start(["OWNER_NAME={name}", "OWNER_PASSWORD={name} password"])
 }
 
 fn Team.act(edit self, action: Action) {

@@ -1,12 +1,16 @@
 // Helpers for the tests that run the real server on a simulated network, disk and clock.
 import json
-import server/scenarios { Reply, TestClient, anonymous, as_user, becomes_true }
+import server/scenarios { Reply, TestClient, anonymous, as_user, becomes_true, start }
 import ./main
 
 pub fn with_server(scene: fn()) { with_first_owner("owner", scene) }
 
 pub fn with_first_owner(name: Str, scene: fn()) {
   scenarios.run(main.main, settings: ["OWNER_NAME={name}", "OWNER_PASSWORD={name} password"], scene)
+}
+
+pub fn restart_as(name: Str) {
+  start(["OWNER_NAME={name}", "OWNER_PASSWORD={name} password"])
 }
 
 pub fn send_login(name: Str) -> Reply {
