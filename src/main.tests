@@ -3,10 +3,10 @@ import json
 import tasks
 import server/access_test { Customer }
 import server/request_search
-import server/scenarios { wait }
+import server/scenarios { Reply, TestClient, as_user, set_disk_fault, wait }
 import ./scenes {
   add_contact, add_member, await_dry_run, contact, contact_count, hire, load, logged_in, prepare,
-  send_commit, send_file, send_mapping, send_undo, set_field, shown, with_server,
+  send_commit, send_file, send_login, send_mapping, send_undo, set_field, shown, with_server,
 }
 
 with scenarios
@@ -50,6 +50,97 @@ test "an edit that races with an undo is either refused or kept" {
     } else {
       expect replies[1].status() == 404 and contact_count(mel) == 0
     }
+  })
+}
+
+test "of two owners who disable each other at once, just one succeeds" {
+  with_server(() => {
+    owners = [logged_in("owner"), hire("oz", "owner")]
+    ids = [0, 1].map(i => owners[0].get("/members").text_at("members.{i}.id"))
+    replies = simulate(only: [], () => {
+      tasks.map_index(2, i => owners[i].delete("/members/{ids[1 - i]}"))
+    })
+
+    (winner, loser) = if replies[0].status() == 204 { (0, 1) } else { (1, 0) }
+    expect replies[winner].status() == 204 and replies[loser].status() == 401
+    listed = owners[winner].get("/members")
+    expect listed.json_at("members.{winner}.is_disabled") == "false"
+    expect listed.json_at("members.{loser}.is_disabled") == "true"
+    expect owners[loser].get("/members").status() == 401
+  })
+}
+
+test "a login that races with disabling its account leaves no token that works" {
+  with_server(() => {
+    owner = logged_in("owner")
+    id = add_member(owner, "oz", "owner").text_at("id")
+    (disabling, login) = simulate(only: [], () => {
+      tasks.all(() => owner.delete("/members/{id}"), () => send_login("oz"))
+    })
+
+    expect disabling.status() == 204
+    if login.status() == 200 {
+      expect as_user("oz").with_login(login).get("/contacts").status() == 401
+    } else {
+      expect login.text_at("error") == "shut_out"
+    }
+  })
+}
+
+// How a write is held up. The server looks at its token again after a slow body. On a slow disk,
+// the write gets past that, and waits behind the change that disables its sender.
+type Delay = slow_body | very_slow_body | slow_disk
+
+fn send_late(by: TestClient, delay: Delay, method: Str, path: Str, body: Str) -> Reply {
+  match delay {
+    :slow_body => by.with_slow_body(1s).call(method, path, body)
+    :very_slow_body => by.with_slow_body(4s).call(method, path, body)
+    :slow_disk => {
+      wait(400ms)
+      by.call(method, path, body)
+    }
+  }
+}
+
+test "a write that's under way when its sender is disabled is refused, and changes nothing" {
+  with_server(() => {
+    (owner, oz) = (logged_in("owner"), hire("oz", "owner"))
+    ids = [0, 1].map(i => owner.get("/members").text_at("members.{i}.id"))
+    (committed, draft) = (load(oz, ["ann@x.com,Acme,1"]), prepare(oz, ["bo@x.com,Bolt,2"]))
+    ann = contact(oz, "ann@x.com").text_at("id")
+    writes: List<(Text, Text, Text)> = [
+      ("DELETE", "/members/{ids[0]}", `{}`),
+      ("POST", "/members", `{"name":"pat","password":"pat password","role":"owner"}`),
+      ("POST", "/password", `{"old_password":"oz password","new_password":"only oz knows"}`),
+      ("POST", "/logout", `{}`),
+      ("POST", "/contacts", `{"fields":{"email":"cy@x.com"}}`),
+      ("PATCH", "/contacts/{ann}", `{"fields":{"company":"Cog"}}`),
+      ("POST", "/contacts/{ann}/notes", `{"text":"Met"}`),
+      ("POST", "/imports", "Email\ncy@x.com"),
+      ("PUT", "/imports/{draft}/mapping", `{"columns":{"email":"Email"}}`),
+      ("POST", "/imports/{draft}/commit", `{"dry_run":1}`),
+      ("POST", "/imports/{committed}/undo", `{}`),
+      ("DELETE", "/imports/{draft}", `{}`),
+    ]
+
+    lists = ["/contacts", "/contacts/{ann}/notes", "/imports"]
+    seen = lists.map(list => owner.get(list).body)
+    (method, path, body) = writes[each(0..writes.size)]
+    delay = each(Delay.all)
+    if delay is :slow_disk { set_disk_fault(:slow(1s)) }
+    (_, reply) = tasks.all(
+      () => {
+        wait(200ms)
+        expect owner.delete("/members/{ids[1]}").status() == 204
+      },
+      () => send_late(oz, delay, method, path, body),
+    )
+
+    // After some seconds, the library says that it never started the write, unless it's an upload.
+    expect reply.status() == if delay is :very_slow_body and path != "/imports" { 503 } else { 401 }
+    expect lists.map(list => owner.get(list).body) == seen
+    expect owner.get("/members").int_at("members.size") == 2
+    expect send_login("oz").text_at("error") == "shut_out"  // A wrong password would get 401.
   })
 }
 
