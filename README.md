@@ -112,6 +112,9 @@ Of each step:
 - **An undo's report** has a line for just the contacts that the import wrote to. Each has the right
   address, outcome and changes, and for a kept contact, says rightly whether it's `edited` or
   `has_notes`.
+- **Disabling an account** goes through only if it isn't the sender's own, and for an owner or an
+  administrator, only if the sender is an owner. The service's own check never refuses an owner any
+  other account. Every route that disables an account has to make that check.
 
 ### Where the proofs stop
 
@@ -124,6 +127,8 @@ Of each step:
 
 - The rows that a dry run read and stored are as many as were uploaded.
 - No two contacts have the same address.
+- No change is saved whose sender is disabled, or would be by that change. Since only an owner
+  disables an owner, that always leaves one who isn't disabled.
 - A row that's being committed has no second address.
 
 ### Only tested
@@ -134,10 +139,14 @@ Of each step:
 - That a valid upload, mapping, edit or commit is accepted.
 - That imports leave enough memory to undo or discard one.
 - An undo's totals, and the reason `in_other_import`.
-- Reading requests and writing replies, paging, signing in, and who may add or disable an account.
+- Reading requests and writing replies, paging, signing in, and who may add an account.
+- That an administrator can disable a member, that a disabled account can't read or log in, and what
+  a restart does with `OWNER_NAME`.
 
 The tests compare the server with a plain model over random histories, in which edits, changes of
 address and undos come between a dry run and its commit. That checks each row's outcome and changes,
-the history of two fields, and every line of each undo's report. Other tests break each rule about
-stored data on purpose, race the server's writes, crash it and fail its disk during each step of an
-import, and run the largest files through the built program, including more than fit in its memory.
+the history of two fields, and every line of each undo's report. A second model does the same for
+accounts that are added and disabled, with restarts between. Other tests break each rule about
+stored data on purpose, race the server's writes, disable the sender of each kind of write while
+it's under way, crash the server and fail its disk during each step of an import, and run the
+largest files through the built program, including more than fit in its memory.

@@ -31,6 +31,15 @@ pub fn permit_preparing(tx: Tx, record: Import) {
 // Fails unless the member who is making the change may disable this account. The library's
 // `as_staff` won't do, since it would leave nobody who could disable an owner.
 pub fn permit_disabling(tx: Tx, id: Str) -> members.Permission {
+  // A member's role is 0, an administrator's 1 and an owner's 2. Whoever disables an owner is
+  // another owner, and so one is left.
+  claim if succeeds {
+    id != tx.user_id and tx.members.get(id) is some(account) and (account.role <= 0 or tx.role >= 2)
+  }
+
+  // Nobody is out of an owner's reach.
+  claim if tx.role == 2 and id != tx.user_id and tx.members.get(id) is not none { succeeds }
+
   account = error.found(tx.members.get(id))
   outranks = tx.role > account.role or tx.role == Role.owner.rank
   if id == tx.user_id or not outranks { fail error.forbidden(code: "outranked") }

@@ -14,6 +14,11 @@ import ./import_routes
 import ./report_routes
 import ./state { database }
 
+// Whichever route disables an account, it has just asked access.stet about that account.
+claim before members.disable(_, id, _, _) inside saved_state.Database.write {
+  access.permit_disabling(_, id) returned _
+}
+
 fn add_routes(edit router: http.Router<Text>) {
   accounts.add_routes(edit router)
   contact_routes.add_routes(edit router)

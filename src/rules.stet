@@ -9,6 +9,11 @@ pub State is saved_state.Stored {
     // A new table won't compile until it's listed here.
     State { contacts, layers, notes, imports, files, verdicts, undo_lines, height } = after
 
+    // `tx.members` is as the change leaves it, so nobody can disable themselves either. This isn't
+    // proved, since it's the library that refuses a disabled account.
+    is_shut_out = tx.members.get(tx.user_id)?.disabled == true
+    tx.guard_rule("a disabled account changes nothing", not is_shut_out)
+
     only_withdrawn = layers.all_old_rows(before.layers, layer => {
       layer.source is :by_import(id) and after.is_undone(id)
     })

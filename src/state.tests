@@ -1,6 +1,7 @@
 // These tests break each rule on purpose. The routes never do, so nothing else would notice if a
 // rule were weakened.
 import error
+import server/members
 import server/saved_state
 import ./contacts
 import ./fields { Field }
@@ -50,6 +51,19 @@ fn add_phone(edit state: State, id: Str, source: Source) {
     source,
     written_at: Moment.epoch(),
   })
+}
+
+test "a disabled account's change isn't saved" {
+  var setup = saved_state.fake_tx("", Moment.epoch())
+  id = members.add_account(edit setup, "oz", members.no_password(), database).id
+  var tx = saved_state.fake_tx(id, Moment.epoch(), role: 2)
+  tx.members = take setup.members
+  saved_state.run_rules(State {}, State {}, edit tx)
+  expect tx.broken_rule is none
+
+  members.disable(edit tx, id, members.allowed_by_app(), database)
+  saved_state.run_rules(State {}, State {}, edit tx)
+  expect tx.broken_rule is some(rule) and "{rule}".contains("a disabled account changes nothing")
 }
 
 test "a value is neither removed nor overwritten" {
