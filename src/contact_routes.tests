@@ -1,5 +1,8 @@
-import server/scenarios { anonymous, kill, start }
-import ./scenes { add_contact, hire, logged_in, set_field, with_server }
+import json
+import server/scenarios { TestClient, anonymous, kill, start, wait }
+import ./scenes {
+  add_contact, hire, logged_in, minute_of, prepare, send_commit, send_undo, set_field, with_server,
+}
 
 with scenarios
 
@@ -77,6 +80,33 @@ test "a field's history has the values beneath the one that it shows" {
     expect layers.text_at("items.0.value") == "Bolt" and layers.text_at("items.1.value") == "Acme"
     expect owner.get("/contacts/{id}/history/shoe_size").status() == 404
     expect owner.get("/contacts/nobody/history/company").status() == 404
+  })
+}
+
+fn dated_companies(by: TestClient, id: Str) -> List<Text> {
+  history = json.parse(by.get("/contacts/{id}/history/company").body)
+  history.at("items").items().list().map(item => {
+    "{item.at("value").text()} at {minute_of(item.at("written_at").text())}"
+  })
+}
+
+// A scene begins just after 09:00.
+test "a value is dated by its edit or its import's commit, and an undo leaves the other dates" {
+  with_server(() => {
+    owner = logged_in("owner")
+    ann = owner.post("/contacts", `{"fields":{"email":"ann@x.com","company":"Acme"}}`).text_at("id")
+    wait(1m)
+    id = prepare(owner, ["ann@x.com,Bolt,"])
+    wait(1m)
+    expect send_commit(owner, id).status() == 200
+    wait(1m)
+    expect set_field(owner, ann, "company", "Cog").status() == 200
+    expect dated_companies(owner, ann)
+      == ["Cog at 2027-03-01T09:03", "Bolt at 2027-03-01T09:02", "Acme at 2027-03-01T09:00"]
+
+    wait(1m)
+    expect send_undo(owner, id).status() == 200
+    expect dated_companies(owner, ann) == ["Cog at 2027-03-01T09:03", "Acme at 2027-03-01T09:00"]
   })
 }
 

@@ -86,4 +86,6 @@ pub fn shown(by: TestClient, email: Str, field: Str) -> Text? {
 
 pub fn send_undo(by: TestClient, id: Str) -> Reply { by.post("/imports/{id}/undo", "") }
 
+pub fn minute_of(timestamp: Str) -> Text { timestamp.first_bytes(16) }
+
 pub fn contact_count(by: TestClient) -> Int { by.get("/contacts").int_at("items.size") }
