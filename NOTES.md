@@ -29,6 +29,8 @@
 11. A committed import's rows and its undo's report are never changed or erased.
 12. There's always at least one owner who isn't disabled, once the first has been added.
 13. Only an owner can disable an owner or an administrator, and a disabled account can change nothing.
+14. Every value shows the time at which it was written. Its `written_at` is when a person made the
+    edit, or when its import was committed, and never changes.
 
 ## Other rules that a user would notice
 

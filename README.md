@@ -86,6 +86,8 @@ Of every change, whichever route or job makes it (src/rules.stet):
 - No value is removed or overwritten, except by the undo of its own import, and no note is erased.
 - A new value goes above all the earlier ones, and names the member who is making the change, or
   the import that's being committed. A new contact names its creator in the same way.
+- A new value or contact has the time of that change, which for an import is the time on its commit.
+  That date never changes.
 - Every value and note belongs to a contact, which isn't removed while it has either.
 - A contact's record changes only when a person edits its address, and then only the address does.
   That's always the address that the contact shows.
@@ -96,7 +98,8 @@ Of every change, whichever route or job makes it (src/rules.stet):
 
 Of each step:
 
-- **Reading.** A field shows its top value. An address with no value left is the record's.
+- **Reading.** A field shows its top value. An address with no value left is the record's, and has
+  the time that the contact was created.
 - **An edit** stores each value that it's given, and no other.
 - **A dry run** accepts no two rows with the same address. An accepted row is `created` just when
   its address is free, and otherwise lists just the fields that differ. The four counts count the

@@ -6,7 +6,7 @@ part of imports
 pub fn commit(edit state: State, edit tx: Tx, id: Str, approved: Int) {
   // An administrator approved the latest dry run. A member's role is 0.
   claim if succeeds {
-    (old tx).role > 0 and is_marked_committed(old state, state, id, approved)
+    (old tx).role > 0 and is_marked_committed(old state, state, id, approved, (old tx).now)
   }
 
   // What was listed of each row is still true, and each of its values is written.
@@ -22,7 +22,7 @@ pub fn commit(edit state: State, edit tx: Tx, id: Str, approved: Int) {
 
   // Nothing else is written.
   claim if succeeds {
-    only_adds(old state, state, id) and adds_no_empty_contact(old state, state)
+    only_adds(old state, state, id, (old tx).now) and adds_no_empty_contact(old state, state)
   }
 
   claim if succeeds {
@@ -64,12 +64,18 @@ pub fn commit(edit state: State, edit tx: Tx, id: Str, approved: Int) {
 }
 
 // A ready import gets its stamp and loses its file, and no other import is touched.
-spec fn is_marked_committed(before: State, after: State, id: Str, approved: Int) -> Bool {
+spec fn is_marked_committed(
+  before: State,
+  after: State,
+  id: Str,
+  approved: Int,
+  at: Moment,
+) -> Bool {
   before.imports.row(id) is some(was)
     and was.status() is :ready
     and was.dry_run?.number == some(approved)
     and after.imports.row(id) is some(now)
-    and now.committed is not none
+    and now.committed?.at == some(at)
     and identical(now, Import { ..was, committed: now.committed })
     and after.imports.differs_only_at(before.imports, id)
     and after.files.row(id) is none
@@ -81,13 +87,13 @@ fn write_entries(edit state: State, edit tx: Tx, import_id: Str, verdicts: [Verd
     if verdict is :accept(entry, effect) { has_its_contact(state, entry, effect) }
   }
 
-  claim only_adds(old state, state, import_id)
+  claim only_adds(old state, state, import_id, (old tx).now)
   claim contacts.is_stacked_on(old state, state)
   claim adds_no_empty_contact(old state, state)
   claim has_written_just(old state, state, verdicts)
 
   for done, verdict in verdicts {
-    invariant only_adds(old state, state, import_id)
+    invariant only_adds(old state, state, import_id, (old tx).now)
     invariant has_written_just(old state, state, verdicts[..done])
 
     if verdict is :accept(entry, effect) {
@@ -168,15 +174,17 @@ spec fn has_its_contact(state: State, entry: Entry, effect: Effect) -> Bool {
   if effect is :matches(id, _) { contacts.has_address(state, id, entry.email) }
 }
 
-// Every contact and layer is as it was, and each new layer is this import's and has a contact.
-spec fn only_adds(before: State, after: State, import_id: Str) -> Bool {
+// Every contact and layer is as it was. Each new one is this import's and has this time, and a new
+// layer has a contact.
+spec fn only_adds(before: State, after: State, import_id: Str, at: Moment) -> Bool {
   (every id: Text {
     if before.contacts.row(id) is some(contact) {
       after.contacts.row(id) == some(contact)
     } else {
       after.contacts.row(id) is none
         or (after.contacts.row(id)?.created_by is some(:by_import(creator))
-          and creator == import_id)
+          and creator == import_id
+          and after.contacts.row(id)?.created_at == some(at))
     }
   })
     and every key: LayerKey {
@@ -187,6 +195,7 @@ spec fn only_adds(before: State, after: State, import_id: Str) -> Bool {
           or (after.layers.row(key) is some(added)
             and added.source is :by_import(id)
             and id == import_id
+            and added.written_at == at
             and after.contacts.row(key.0) is some(contact)
             and (key.1 != Field.email.name or added.value == some(contact.email)))
       }
@@ -198,7 +207,7 @@ spec fn only_adds(before: State, after: State, import_id: Str) -> Bool {
 fn write_entry(edit state: State, edit tx: Tx, import_id: Str, entry: Entry, effect: Effect) {
   require entry.details.all(((field, _)) => field is not :email)
   proved require has_its_contact(state, entry, effect)
-  claim only_adds(old state, state, import_id)
+  claim only_adds(old state, state, import_id, (old tx).now)
   claim contacts.is_stacked_on(old state, state)
   claim adds_no_empty_contact(old state, state)
   claim has_written(old state, state, entry, effect)

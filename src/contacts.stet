@@ -134,7 +134,7 @@ pub fn update(edit state: State, tx: Tx, id: Str, edits: Edits) {
   add_edits(edit state, tx, id, edits)
 }
 
-// Each edit is a new layer that names the member, and there's no other new layer.
+// Each edit is a new layer that has the member and the time, and there's no other new layer.
 spec fn has_just_edits(before: State, after: State, id: Str, edits: Edits, tx: Tx) -> Bool {
   (every field, value in edits {
     any height: Int {
@@ -155,6 +155,7 @@ spec fn is_new_edit(before: State, after: State, key: LayerKey, value: Value?, t
     and layer.value == value
     and layer.source is :by_member(member)
     and member == tx.user_id
+    and layer.written_at == tx.now
 }
 
 fn email_taken() -> error.Error {

@@ -32,19 +32,6 @@ pub State is saved_state.Stored {
     kept_notes = tx.keeps_rule("no note is erased", notes.all_old_rows(before.notes, _ => false))
     proved require kept_notes
 
-    is_signed = layers.all_new_values(
-      before.layers,
-      layer => layer.source,
-      source => is_writing(before, after, tx, source),
-    )
-      and contacts.all_new_values(
-        before.contacts,
-        contact => contact.created_by,
-        source => is_writing(before, after, tx, source),
-      )
-    kept_is_signed = tx.keeps_rule("a value names who wrote it", is_signed)
-    proved require kept_is_signed
-
     // These share one pass, since a commit may add 60,000 layers.
     layers_fit = before.height <= height
       and layers.all_changes(before.layers, (key, _, new_layer) => {
@@ -82,6 +69,19 @@ pub State is saved_state.Stored {
       contacts_stand,
     )
     proved require kept_contacts_stand
+
+    is_signed = layers.all_new_values(
+      before.layers,
+      layer => (layer.source, layer.written_at),
+      ((source, at)) => is_writing(before, after, tx, source, at),
+    )
+      and contacts.all_new_values(
+        before.contacts,
+        contact => (contact.created_by, contact.created_at),
+        ((source, at)) => is_writing(before, after, tx, source, at),
+      )
+    kept_is_signed = tx.keeps_rule("a value names who wrote it, and when", is_signed)
+    proved require kept_is_signed
 
     rows_add_up = imports.all_changes(before.imports, (id, _, record) => {
       counts = record?.dry_run?.counts else return true
@@ -181,11 +181,13 @@ spec fn new_layers_are_highest(before: State, after: State) -> Bool {
 
 fn status_of(state: State, id: Str) -> Status? { state.imports.read(id, record => record.status()) }
 
-// Whether this change is being made by that member, or commits that import.
-fn is_writing(before: State, after: State, tx: Tx, source: Source) -> Bool {
-  match source {
+// Whether this change is being made at that time, and is that member's or commits that import.
+fn is_writing(before: State, after: State, tx: Tx, source: Source, at: Moment) -> Bool {
+  at == tx.now and match source {
     :by_member(id) => id == tx.user_id
-    :by_import(id) => status_of(before, id) == :ready and status_of(after, id) == :committed
+    :by_import(id) => status_of(before, id) == :ready
+      and status_of(after, id) == :committed
+      and after.imports.read(id, record => record.committed?.at == some(at)) == true
   }
 }
 

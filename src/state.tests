@@ -127,6 +127,38 @@ test "a value can't be put down to another member, or to an import that isn't be
   }).contains("names who wrote it")
 }
 
+test "a new value or contact has the time of its change, and so does the commit that wrote it" {
+  (rule, error_in_date) = ("names who wrote it, and when", each(-1ms, 1ms))
+  expect broken_by(0, (state, tx, world) => {
+    layer = Layer { value: "1", source: :by_member("ada"), written_at: tx.now + error_in_date }
+    contacts.add_layer(edit state, world.ann, :phone, layer)
+  }).contains(rule)
+
+  choice = each(0..3)
+  expect broken_by(1, (state, tx, world) => {
+    imports.commit(edit state, edit tx, world.ready, 1)
+    bo = contacts.find_by_email(state, "bo@x.com") else panic("the import created him")
+    _ = match choice {
+      0 => state.layers.update((bo, "email", state.height), layer => {
+        layer.written_at += error_in_date
+      })
+      1 => state.contacts.update(bo, contact => { contact.created_at += error_in_date })
+      else => state.imports.update(world.ready, record => {
+        record.committed = Stamp { by: "ada", at: tx.now + error_in_date }
+      })
+    }
+  }).contains(rule)
+}
+
+test "a value's date isn't changed, even to the time of that change" {
+  var tx = saved_state.fake_tx("ada", Moment.epoch(), role: 1)
+  world = new_world(edit tx)
+  var after = copy world.state, later = saved_state.fake_tx("ada", Moment.epoch() + 1h, role: 1)
+  _ = after.layers.update((world.ann, "email", 1), layer => { layer.written_at = later.now })
+  saved_state.run_rules(world.state, after, edit later)
+  expect later.broken_rule is some(rule) and "{rule}".contains("a value is erased only if")
+}
+
 test "a contact's record isn't overwritten, even if a note is all that keeps it" {
   (is_kept_by_note, choice) = (each(false, true), each(0..3))
   expect broken_by(1, (state, tx, world) => {
