@@ -3,8 +3,8 @@
 import json
 import server/scenarios { TestClient, kill, start }
 import ./scenes {
-  add_contact, await_dry_run, contact, logged_in, prepare, send_commit, send_mapping, send_undo,
-  set_field, with_server,
+  add_contact, await_dry_run, contact, logged_in, minute_of, next_minute, prepare, send_commit,
+  send_mapping, send_undo, set_field, with_server,
 }
 
 type Person = ann | bo | cy
@@ -39,9 +39,13 @@ fn Cell.typed(self) -> Text { @value() else "" }
 data Event {
   contact_id: Text,
   import_id: Text?,
+  minute: Text,
   wrote: (Column, Cell)? = none,
   is_note: Bool = false,
 }
+
+// A value, the import that wrote it if one did, and when.
+data Written { value: Text?, import_id: Text?, minute: Text }
 
 data Change { field: Text, from: Text?, to: Text? }
 
@@ -60,26 +64,30 @@ type Model {
   imports: List<Text> = [],
   origins: Map<Text, Text> = Map(),  // the import that created each contact, if one did
   reports: Map<Text, Text> = Map(),  // the first reply from each path that must never change
+  created: Map<Text, Text> = Map(),  // the minute in which each contact was created
+  minute: Text = "",                 // Each action has a minute of its own.
 }
 
-// Returns each value that a column was given and the import that wrote it, latest first.
-fn Model.history(self, id: Str, column: Column) -> List<(Text?, Text?)> {
-  var values = List<(Text?, Text?)>()
+// Returns each value that a column was given, latest first.
+fn Model.history(self, id: Str, column: Column) -> List<Written> {
+  var values = List<Written>()
   for _, event in reverse @log {
     if event.contact_id == id and event.wrote is some((written, cell)) and written == column {
-      values.push((cell.value(), event.import_id))
+      values.push(Written { value: cell.value(), import_id: event.import_id, minute: event.minute })
     }
   }
 
   values
 }
 
-// Returns what a column shows, and the import that wrote it.
-fn Model.shows(self, id: Str, column: Column) -> (Text?, Text?) {
-  @history(id, column).first() else (none, none)
-}
+fn Model.value(self, id: Str, column: Column) -> Text? { (try @history(id, column).first()).value }
 
-fn Model.value(self, id: Str, column: Column) -> Text? { @shows(id, column).0 }
+// An address that outlasts every import that wrote it has the date of the one that created it.
+fn Model.address_minute(self, id: Str) -> Text {
+  latest =
+    @log.last_where(event => event.contact_id == id and event.wrote is none and not event.is_note)
+  latest?.minute else (@created.get(id) else panic("every contact was created"))
+}
 
 fn Line.filled_cells(self) -> List<(Column, Cell)> {
   [(Column.company, @company), (Column.phone, @phone)].filter(((_, cell)) => cell is not :blank)
@@ -176,9 +184,15 @@ fn Model.commit(edit self, client: TestClient, at: Int) {
 fn Model.write_line(edit self, client: TestClient, import_id: Str, person: Person, line: Line) {
   is_new = not @ids.has(person)
   contact_id = copy @ids.get_or_insert(person, contact(client, address(person)).text_at("id"))
-  if is_new { @origins[contact_id] = import_id }
-  @log.push(Event { contact_id, import_id })
-  for wrote in line.filled_cells() { @log.push(Event { contact_id, import_id, wrote }) }
+  if is_new {
+    @origins[contact_id] = import_id
+    @created[contact_id] = @minute
+  }
+
+  @log.push(Event { contact_id, import_id, minute: @minute })
+  for wrote in line.filled_cells() {
+    @log.push(Event { contact_id, import_id, minute: @minute, wrote })
+  }
 }
 
 fn Model.undo(edit self, client: TestClient, import_id: Str) {
@@ -257,9 +271,11 @@ fn Model.keep_report(edit self, client: TestClient, path: Str) {
 }
 
 fn Model.act(edit self, client: TestClient, action: Action) {
+  @minute = next_minute()
   match action {
     :load_file(file) => {
       @draft(client, file)
+      @minute = next_minute()
       @commit(client, @drafts.size - 1)
     }
     :draft(file) => @draft(client, file)
@@ -273,24 +289,24 @@ fn Model.act(edit self, client: TestClient, action: Action) {
       expect reply.status() == if @ids.has(person) { 409 } else { 201 }
       if @ids.has(person) { return }
       @ids[person] = reply.text_at("id")
-      @log.push(Event { contact_id: reply.text_at("id"), import_id: none })
+      @log.push(Event { contact_id: reply.text_at("id"), import_id: none, minute: @minute })
     }
     :set(person, column, cell) => if @ids.get(person) is some(id) {
       expect set_field(client, id, column.name, cell.typed()).status() == 200
-      @log.push(Event { contact_id: id, import_id: none, wrote: (column, cell) })
+      @log.push(Event { contact_id: id, import_id: none, minute: @minute, wrote: (column, cell) })
     }
     :readdress(from, to) => if @ids.get(from) is some(id) {
       is_taken = from != to and @ids.has(to)
       expect set_field(client, id, "email", address(to)).status()
         == if is_taken { 409 } else { 200 }
       if is_taken { return }
-      @log.push(Event { contact_id: id, import_id: none })
+      @log.push(Event { contact_id: id, import_id: none, minute: @minute })
       @ids[to] = id
       if from != to { _ = @ids.swap_remove(from) }
     }
     :note(person) => if @ids.get(person) is some(id) {
       expect client.post("/contacts/{id}/notes", `{"text":"Met"}`).status() == 201
-      @log.push(Event { contact_id: id, import_id: none, is_note: true })
+      @log.push(Event { contact_id: id, import_id: none, minute: @minute, is_note: true })
     }
     :crash => {
       kill()
@@ -299,12 +315,17 @@ fn Model.act(edit self, client: TestClient, action: Action) {
   }
 }
 
-fn history_of(client: TestClient, id: Str, column: Column) -> List<(Text?, Text?)> {
+fn written_in(item: json.Node) -> Written {
+  Written {
+    value: item.at("value").opt_text(),
+    import_id: item.at("source").at("import").opt_text(),
+    minute: minute_of(item.at("written_at").text()),
+  }
+}
+
+fn history_of(client: TestClient, id: Str, column: Column) -> List<Written> {
   history = json.parse(client.get("/contacts/{id}/history/{column.name}").body)
-  history.at("items")
-    .items()
-    .list()
-    .map(item => (item.at("value").opt_text(), item.at("source").at("import").opt_text()))
+  history.at("items").items().list().map(item => written_in(item))
 }
 
 fn Model.expect_agreement(self, client: TestClient) {
@@ -315,13 +336,18 @@ fn Model.expect_agreement(self, client: TestClient) {
     found = listed.at("items").item(i)
     id = found.at("id").text()
     expect @ids.get(person) == some(id)
-    expect found.at("fields").at("email").at("value").text() == address(person)
+    email = written_in(found.at("fields").at("email"))
+    expect email.value == some(address(person)) and email.minute == @address_minute(id)
     for column in Column.all {
-      (value, import_id) = @shows(id, column)
-      field = found.at("fields").at(column.name)
-      expect field.at("value").opt_text() == value
-      expect field.at("source").at("import").opt_text() == import_id
-      expect history_of(client, id, column) == @history(id, column)
+      (field, history) = (found.at("fields").at(column.name), @history(id, column))
+      if history.first() is some(top) {
+        expect written_in(field) == top
+      } else {
+        expect field.at("value").opt_text() is none
+          and field.at("source").at("import").opt_text() is none
+      }
+
+      expect history_of(client, id, column) == history
     }
   }
 }

@@ -1,6 +1,9 @@
 // Helpers for the tests that run the real server on a simulated network, disk and clock.
 import json
-import server/scenarios { Reply, TestClient, anonymous, as_user, becomes_true, start }
+import time
+import server/scenarios {
+  Reply, TestClient, anonymous, as_user, becomes_true, checkpoint, start, wait,
+}
 import ./main
 
 pub fn with_server(scene: fn()) { with_first_owner("owner", scene) }
@@ -85,6 +88,12 @@ pub fn shown(by: TestClient, email: Str, field: Str) -> Text? {
 }
 
 pub fn send_undo(by: TestClient, id: Str) -> Reply { by.post("/imports/{id}/undo", "") }
+
+// Waits for the server's next minute to begin, and returns it, as in "2027-03-01T09:01".
+pub fn next_minute() -> Text {
+  wait(Duration.from_ms(60_000 - checkpoint().at % 60_000))
+  minute_of(time.format(Moment.from_ms(checkpoint().at)))
+}
 
 pub fn minute_of(timestamp: Str) -> Text { timestamp.first_bytes(16) }
 
