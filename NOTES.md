@@ -2,16 +2,7 @@
 
 ## Open questions
 
-- **Does an import that was itself undone still count as having touched a contact?** The spec says
-  that a contact is removed "only if nothing has touched it since", and that it stays if other work
-  "now relies" on it. Here an undone import no longer counts. So if a bad file was loaded twice,
-  undoing both imports removes its contacts, in either order. A person's edit or note always counts.
-  Read literally, the spec would keep those contacts for good, with nothing but an address.
-- **What is left of a contact that has to stay?** Here the import's values are withdrawn from it as
-  from any other contact, apart from the email address, which is how the contact is known.
-- **Is a server for one team?** Here it is: every member sees all of its contacts and imports.
-- **Should what a member stores be limited?** Here only their drafts are counted, and 20 of the
-  largest take about 1 GB. Edits and notes have no quota, and a contact has no way to be erased.
+None.
 
 ## Rules that must always hold
 
@@ -67,11 +58,15 @@ Committing and undoing
   up what's left, and a large undo then gets a 5xx until the limit is raised.
 - An undo is final. To get the values back, upload the file again.
 - An import's rows and its undo's report show things as they were at the time.
-- A contact that was kept only for another import is removed when that one is undone too.
-- A kept contact's address may still name the undone import as its source.
+- An import that was itself undone no longer counts as having touched a contact. So if a bad file was
+  loaded twice, undoing both imports removes its contacts, in either order. A person's edit or note
+  always counts.
+- A contact that has to stay loses all of the import's values but its address. That may still name
+  the undone import as its source, with the time of its commit.
 - Only an undo removes a contact. A note can't be edited or removed.
 
 Accounts
+- A server is for one team, and every member sees all of its contacts and imports.
 - Nobody signs up by themselves. An administrator adds accounts up to their own role, and disables
   those below it. An owner may disable any other account, even the first owner's. Nobody may disable
   themselves. The refusal is 403 `outranked`.

@@ -68,6 +68,9 @@ A list of imports, rows, contacts, values or notes is `{"items", "next"}`. Pass 
 the following page, and up to 500 as `?limit=`. A refusal is `{"error", "message"}`. A write to an
 import or a contact can be retried safely with an `idempotency-key` header.
 
+A file is refused whole, naming the line, if it has a space before a cell's opening quote, as in
+`a, "b"`, or anything after its closing quote.
+
 A file may have 10 MiB, 10,000 rows and 200 columns. The largest takes about a second to commit or
 undo, and other writes wait for it. All data is kept in memory as well as on disk, at about 16 MB
 for each committed import of 10,000 full rows, or 70 MB if every value is as long as it may be.
@@ -76,6 +79,9 @@ for each committed import of 10,000 full rows, or 70 MB if every value is as lon
 largest files. An upload, a mapping or a commit gets 507 once imports have used their share of it,
 which leaves room to undo or discard one. To make more room, discard drafts or raise the limit, since
 an undo frees little.
+
+Members are trusted colleagues, so there's no quota beyond the 20 drafts that each may have. What's
+kept for retries with an `idempotency-key` can take up to half of the memory for a day.
 
 ## What's proved
 

@@ -7,6 +7,14 @@ import ./scenes {
 
 with scenarios
 
+test "a space before a cell's opening quote, or anything after its closing one, refuses the file" {
+  with_server(() => {
+    cell = each(` "Bolt"`, `"Bolt" `, `"Bolt"s`)
+    reply = send_file(logged_in("owner"), "Email,Firm\nann@x.com,Acme\nbo@x.com,{cell}\n")
+    expect reply.text_at("error") == "bad_file" and reply.text_at("message").starts_with("line 3:")
+  })
+}
+
 test "an upload shows its columns, for the member to map" {
   with_server(() => {
     mel = hire("mel")
