@@ -69,7 +69,9 @@ Accounts
 - A server is for one team, and every member sees all of its contacts and imports.
 - Nobody signs up by themselves. An administrator adds accounts up to their own role, and disables
   those below it. An owner may disable any other account, even the first owner's. Nobody may disable
-  themselves. The refusal is 403 `outranked`.
+  themselves. An administrator or an owner who oversteps gets 403 `outranked`.
+- A write that's under way when its sender is disabled gets 401. It may get 503 if its body took some
+  seconds to arrive.
 - A disabled account's tokens stop working at once, and logging in gets 403 `shut_out`. It can't be
   enabled again. It's still listed, and its values, notes and imports stay, and still name it.
 - A forgotten password can't be reset. Its member needs a new account.

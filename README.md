@@ -155,7 +155,7 @@ Of each step:
 The tests compare the server with a plain model over random histories, in which edits, changes of
 address and undos come between a dry run and its commit. That checks each row's outcome and changes,
 the history of two fields, the date on each value shown, and every line of each undo's report. A
-second model follows accounts that are added and disabled, with restarts between. Other tests break each rule about
-stored data on purpose, race the server's writes, disable the sender of each kind of write while
-it's under way, crash the server and fail its disk during each step of an import, and run the
-largest files through the built program, including more than fit in its memory.
+second model follows accounts that are added and disabled, with restarts between. Other tests break
+each rule about stored data on purpose, race the server's writes, disable the sender of each kind of
+write while it's under way, crash the server and fail its disk during each step of an import, and run
+the largest files through the built program, including more than fit in its memory.
