@@ -10,6 +10,7 @@ None.
 2. A contact that an import created is removed only if nothing has touched it since.
 3. Created, updated, unchanged and rejected rows add up to the rows submitted.
 4. An undone import leaves none of its values behind, but for the address of a contact that stays.
+   A value that's adopted is the administrator's edit, and no longer the import's.
 5. Every value names the person or the import that wrote it.
 6. Only an administrator commits or undoes an import, and each happens once, in full or not at all.
 7. A commit does just what the dry run that the administrator approved had listed.
@@ -22,6 +23,11 @@ None.
 13. Only an owner can disable an owner or an administrator, and a disabled account can change nothing.
 14. Every value shows the time at which it was written. Its `written_at` is when a person made the
     edit, or when its import was committed, and never changes.
+15. An undo with a token does just what that preview listed, or nothing.
+16. Adopting never covers what a person or another import wrote, and never changes which contacts
+    that undo removes.
+17. An adopted value is the one that the field showed, and names the administrator and the time of
+    the undo.
 
 ## Other rules that a user would notice
 
@@ -60,10 +66,20 @@ Committing and undoing
 - An import's rows and its undo's report show things as they were at the time.
 - An import that was itself undone no longer counts as having touched a contact. So if a bad file was
   loaded twice, undoing both imports removes its contacts, in either order. A person's edit or note
-  always counts.
+  always counts, and so does an adopted value.
 - A contact that has to stay loses all of the import's values but its address. That may still name
   the undone import as its source, with the time of its commit.
 - Only an undo removes a contact. A note can't be edited or removed.
+
+Previewing and adopting
+- A token stands for the import and its lines, and not for the `adopt` list. So it's good with any
+  list that gives the same lines, and is good again if the lines change and then change back.
+- Each page of a preview is worked out afresh. If two pages have different tokens, the lines changed
+  in between.
+- A missing import's 404, and `not_committed` or `already_undone`, come before the 400 for a field
+  that can't be adopted. That comes before `stale_preview`.
+- An undo gets 400 if its body isn't JSON, has an unknown name or has a null `token`, so that a
+  client's slip doesn't make a blind undo. An empty `token` is stale.
 
 Accounts
 - A server is for one team, and every member sees all of its contacts and imports.
