@@ -52,8 +52,17 @@ data Change { field: Text, from: Text?, to: Text? }
 // What a dry run lists for one line.
 data Listed { outcome: Text, contact_id: Text? = none, changes: List<Change> = [] }
 
+// A value that outlasts an undo, and the import that it's then from, if any.
+data Held { field: Text, value: Text, import_id: Text? }
+
 // What an undo reports of one contact.
-data Reported { email: Text, outcome: Text, changes: List<Change>, kept_because: List<Text> }
+data Reported {
+  email: Text,
+  outcome: Text,
+  changes: List<Change>,
+  kept_because: List<Text>,
+  still_shown: List<Held>,
+}
 
 data Draft { id: Text, file: File, dry_run: Int, listed: List<Listed> }
 
@@ -203,7 +212,7 @@ fn Model.undo(edit self, client: TestClient, import_id: Str) {
   var expected = Map<Text, Reported>()
   for person, id in before.ids {
     if before.log.any(event => event.contact_id == id and event.import_id == some(import_id)) {
-      expected[id] = @reported(before, person, id)
+      expected[id] = @reported(before, import_id, person, id)
     }
   }
 
@@ -218,7 +227,7 @@ fn Model.undo(edit self, client: TestClient, import_id: Str) {
 }
 
 // Compares one contact with what it was before an undo.
-fn Model.reported(self, before: Model, person: Person, id: Str) -> Reported {
+fn Model.reported(self, before: Model, import_id: Str, person: Person, id: Str) -> Reported {
   email = address(person)
   var changes = Column.all
     .map(column => Change {
@@ -246,7 +255,15 @@ fn Model.reported(self, before: Model, person: Person, id: Str) -> Reported {
     "reverted"
   }
 
-  Reported { email, outcome, changes, kept_because }
+  still_shown = Column.all.filter_map(column => {
+    (history, left_over) = (before.history(id, column), @history(id, column))
+    own = try history.first_where(written => written.import_id == some(import_id))
+    top = try left_over.first()
+    if top.value != own.value { return none }
+    some(Held { field: column.name, value: try own.value, import_id: top.import_id })
+  })
+
+  Reported { email, outcome, changes, kept_because, still_shown }
 }
 
 // Returns an undo's lines by contact.
@@ -260,6 +277,11 @@ fn report_in(body: Str) -> Map<Text, Reported> {
       outcome: item.at("outcome").text(),
       changes: changes_in(item),
       kept_because: item.at("kept_because").items().list().map(reason => reason.text()),
+      still_shown: item.at("still_shown").items().list().map(held => Held {
+        field: held.at("field").text(),
+        value: held.at("value").text(),
+        import_id: held.at("source").at("import").opt_text(),
+      }),
     }
   }
 

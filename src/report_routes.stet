@@ -9,7 +9,7 @@ import ./paging { Page, PageSize }
 import ./plan { Change, Outcome, Verdict }
 import ./sheet { Problem }
 import ./state { database }
-import ./undo_report { Fate, Line, Reason }
+import ./undo_report { Fate, Line, Reason, StillShown }
 
 pub fn add_routes(edit router: http.Router<Text>) {
   router.read("GET /imports/:id/rows", list_rows)
@@ -77,12 +77,22 @@ fn list_rows(_: SignedIn<Text>, request: Request, id: Str, wanted: WantedRows) -
   })
 }
 
-data UndoneReply is Json {
+data UndoneReply {
   contact: Text,
   email: Text,
   outcome: Fate,
   changes: List<Change>,
   kept_because: List<Reason>,
+  still_shown: List<StillShown>?,
+}
+
+UndoneReply is Json { writes_null = true }
+
+// Returns none if the line doesn't have the outcome that's wanted.
+fn undone_reply(contact: Str, line: Line, wanted: Fate?) -> UndoneReply? {
+  Line { email, fate, changes, kept_because, still_shown } = line
+  if wanted is some(outcome) and fate != outcome { return none }
+  UndoneReply { contact, email, outcome: fate, changes, kept_because, still_shown }
 }
 
 data WantedLines is http.Query {
@@ -104,9 +114,7 @@ fn list_undone(
 
     lines = state.undo_lines.all().under(id)
     paging.reply(lines.page(wanted.from, wanted.limit, ((_, contact), line) => {
-      Line { email, fate, changes, kept_because } = line
-      if wanted.outcome is some(outcome) and fate != outcome { return none }
-      some(UndoneReply { contact, email, outcome: fate, changes, kept_because })
+      undone_reply(contact, line, wanted.outcome)
     }))
   })
 }

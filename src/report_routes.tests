@@ -68,3 +68,25 @@ test "an undo reports the contacts that had to stay, and why" {
     expect reverted.json_at("items.0.changes") == `[{"field":"company","from":"Wrong","to":"Acme"}]`
   })
 }
+
+test "an undo reports its values that are still shown, whether they were repeated earlier or later" {
+  with_server(() => {
+    owner = logged_in("owner")
+    earlier = load(owner, ["ann@x.com,Acme,1"])
+    id = load(owner, ["ann@x.com,Acme,1", "bo@x.com,Bolt,2"])
+    later = load(owner, ["ann@x.com,,9", "bo@x.com,,2"])
+    _ = send_undo(owner, id)
+
+    // Ann's earlier phone number is the same too, but it's covered.
+    report = owner.get("/imports/{id}/undo")
+    expect report.json_at("items.0.still_shown")
+      == `[{"field":"company","value":"Acme","source":{"import":"ID"}}]`.replace("ID", earlier)
+    expect report.json_at("items.1.still_shown")
+      == `[{"field":"phone","value":"2","source":{"import":"ID"}}]`.replace("ID", later)
+  })
+}
+
+test "a line from an older report doesn't say what was still shown" {
+  line = Line { email: "ann@x.com", fate: :unchanged, changes: [] }
+  expect json.encode(undone_reply("1", line, none)).ends_with(`"still_shown":null}`)
+}

@@ -168,7 +168,7 @@ fn write_report(before: State, edit state: State, import_id: Str, contact_ids: [
       or ((old state).undo_lines.row(key) is none and key.0 == import_id and contact_ids.has(key.1))
   }
 
-  lines = contact_ids.map(contact_id => undo_report.describe(before, state, contact_id))
+  lines = contact_ids.map(contact_id => undo_report.describe(before, state, import_id, contact_id))
   var totals = Totals {}
   for i, line in take lines {
     totals.add(line.fate)

@@ -3,7 +3,7 @@ import json { Json }
 import ./contacts
 import ./fields { Field, Value }
 import ./plan { Change }
-import ./state { Contact, LayerKey, State }
+import ./state { Contact, LayerKey, Source, State }
 
 // A contact is `kept` if the import that created it is undone, and it had to stay. One that has
 // another origin is `reverted`, or `unchanged` if it shows what it did before.
@@ -13,8 +13,16 @@ pub Fate is Json
 pub type Reason = edited | has_notes | in_other_import
 pub Reason is Json
 
-// `kept_because` is empty unless the contact was kept.
-pub data Line { email: Value, fate: Fate, changes: List<Change>, kept_because: List<Reason> = [] }
+// One of the import's values that a field shows after the undo, because `source` wrote it too.
+pub data StillShown is Json { field: Field, value: Value, source: Source }
+
+pub data Line {
+  email: Value,
+  fate: Fate,
+  changes: List<Change>,
+  kept_because: List<Reason> = [],        // empty unless the contact was kept
+  still_shown: List<StillShown>? = none,  // none in a report from before this was recorded
+}
 
 pub data Totals is Json {
   removed: Size = 0,
@@ -85,7 +93,7 @@ spec fn are_reasons(state: State, id: Str, reasons: [Reason]) -> Bool {
 }
 
 // Compares one contact before and after an undo.
-pub fn describe(before: State, after: State, id: Str) -> Line {
+pub fn describe(before: State, after: State, import_id: Str, id: Str) -> Line {
   claim is_true(before, after, id, result)
 
   contact = before.contacts.get(id) else panic("a layer's contact is there")
@@ -97,13 +105,34 @@ pub fn describe(before: State, after: State, id: Str) -> Line {
     if from != to { changes.push(Change { field, from, to }) }
   }
 
-  email = contact.email
-  if not after.contacts.has(id) { return Line { email, fate: :removed, changes } }
-  if contact.created_by is :by_import(creator) and after.is_undone(creator) {
-    return Line { email, fate: :kept, changes, kept_because: reasons_to_stay(after, id) }
+  fate: Fate = if not after.contacts.has(id) {
+    :removed
+  } else if contact.created_by is :by_import(creator) and after.is_undone(creator) {
+    :kept
+  } else if changes.is_empty() {
+    :unchanged
+  } else {
+    :reverted
   }
 
-  Line { email, fate: if changes.is_empty() { :unchanged } else { :reverted }, changes }
+  Line {
+    email: contact.email,
+    fate,
+    changes,
+    kept_because: if fate is :kept { reasons_to_stay(after, id) } else { [] },
+    still_shown: Field.all.filter_map(field => still_shown(before, after, import_id, id, field)),
+  }
+}
+
+fn still_shown(before: State, after: State, import_id: Str, id: Str, field: Field) -> StillShown? {
+  if field is :email { return none }
+  top = try contacts.top_layer(after, id, field)
+  value = try top.value
+
+  // The index finds the import's layer, however deep it lies.
+  written = before.layers.all_with_key(it => it.of_import, import_id).under((id, field.name))
+  if not written.values().any(layer => layer.value == some(value)) { return none }
+  StillShown { field, value, source: top.source }
 }
 
 // This counts layers without visiting them, so a long history doesn't slow an undo down.
