@@ -1,4 +1,4 @@
-// The routes that list what an import would do, or did, to each row, and what its undo did.
+// The routes that list what an import would do, or did, to each row, and likewise for its undo.
 import error
 import json { Json }
 import server/http { Request, SignedIn }
@@ -9,11 +9,18 @@ import ./paging { Page, PageSize }
 import ./plan { Change, Outcome, Verdict }
 import ./sheet { Problem }
 import ./state { database }
-import ./undo_report { Fate, Line, Reason, StillShown }
+import ./undo
+import ./undo_preview { Holder, Summary }
+import ./undo_report { Fate, Line, Reason, StillShown, Totals }
 
 pub fn add_routes(edit router: http.Router<Text>) {
   router.read("GET /imports/:id/rows", list_rows)
   router.read("GET /imports/:id/undo", list_undone)
+
+  // Every page goes through the whole import, so it gets as long as an undo does.
+  router.with(http.Options { cpu: 30s, time_limit: 120s }, group => {
+    group.read("GET /imports/:id/undo-preview", preview_undo)
+  })
 }
 
 data ProblemReply is Json { field: Field? = none, error: Text, message: Text }
@@ -116,5 +123,24 @@ fn list_undone(
     paging.reply(lines.page(wanted.from, wanted.limit, ((_, contact), line) => {
       undone_reply(contact, line, wanted.outcome)
     }))
+  })
+}
+
+data PreviewReply { items: List<UndoneReply>, next: Text?, counts: Totals, held_by: List<Holder> }
+PreviewReply is Json { writes_null = true }
+
+fn preview_undo(_: SignedIn<Text>, request: Request, id: Str, wanted: WantedLines) -> PreviewReply {
+  database.read(request, state => {
+    _ = undo.undoable(state, id)
+    Summary { counts, held_by } = undo_preview.summarize(state, id)
+
+    // An import has one layer for the address of each of its contacts, in the report's order.
+    layers = state.layers.all_with_key(it => it.of_import, id)
+    page = layers.page(wanted.from, wanted.limit, ((contact, field, _), _) => {
+      if field != Field.email.name { return none }
+      undone_reply(contact, undo_report.describe(state, id, contact), wanted.outcome)
+    })
+
+    PreviewReply { items: page.items, next: page.next, counts, held_by }
   })
 }

@@ -33,6 +33,15 @@ pub fn hire(name: Str, role: Str = "member") -> TestClient {
   logged_in(name)
 }
 
+pub fn member_id(name: Str) -> Text {
+  listed = json.parse(logged_in(name).get("/members").body)
+  for member in listed.at("members").items() {
+    if member.at("name").text() == name { return member.at("id").text() }
+  }
+
+  panic("whoever logs in is listed")
+}
+
 pub fn add_contact(by: TestClient, email: Str) -> Reply {
   by.post("/contacts", json.object().object("fields", json.object().put("email", email)).finish())
 }
@@ -42,6 +51,11 @@ pub fn set_field(by: TestClient, id: Str, field: Str, value: Str) -> Reply {
     "/contacts/{id}",
     json.object().object("fields", json.object().put(field, value)).finish(),
   )
+}
+
+pub fn add_note(by: TestClient, email: Str) {
+  id = contact(by, email).text_at("id")
+  expect by.post("/contacts/{id}/notes", `{"text":"Met"}`).status() == 201
 }
 
 pub fn send_file(by: TestClient, file: Str) -> Reply {
@@ -77,6 +91,30 @@ pub fn load(by: TestClient, rows: [Str]) -> Text {
   id
 }
 
+pub const file_a = """
+  email,first_name,company
+  ann@x.com,Ann,Acme
+  bo@x.com,Bo,Bolt
+  cy@x.com,Cy,Cog
+  """
+
+// Like `prepare`, for a whole file whose headings are the names of fields.
+pub fn prepare_file(by: TestClient, file: Str) -> Text {
+  id = send_file(by, file).text_at("id")
+  var columns = json.object()
+  for heading in file.lines()[0].split(',') { columns = columns.put(heading, heading) }
+  mapping = json.object().object("columns", columns).finish()
+  expect by.put("/imports/{id}/mapping", mapping).status() == 202
+  _ = await_dry_run(by, id)
+  id
+}
+
+pub fn load_file(by: TestClient, file: Str) -> Text {
+  id = prepare_file(by, file)
+  expect send_commit(by, id).status() == 200
+  id
+}
+
 pub fn contact(by: TestClient, email: Str) -> Reply {
   id = by.get("/contacts?email={email}").text_at("items.0.id")
   by.get("/contacts/{id}")
@@ -85,6 +123,10 @@ pub fn contact(by: TestClient, email: Str) -> Reply {
 // Returns what one field of a contact shows, or none if it's empty.
 pub fn shown(by: TestClient, email: Str, field: Str) -> Text? {
   try json.parse(contact(by, email).body).at("fields").at(field).at("value").opt_text()
+}
+
+pub fn preview(by: TestClient, id: Str, query: Str = "") -> Reply {
+  by.get("/imports/{id}/undo-preview?{query}")
 }
 
 pub fn send_undo(by: TestClient, id: Str) -> Reply { by.post("/imports/{id}/undo", "") }

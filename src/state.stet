@@ -18,6 +18,12 @@ pub Source is Json {
   by_import as "import"
 }
 
+pub fn Source.id(self) -> Str {
+  match self {
+    :by_member(id) | :by_import(id) => id
+  }
+}
+
 // `email` repeats the address that the contact shows, so that it can be indexed.
 pub data Contact { email: Value, created_by: Source, created_at: Moment }
 pub data ContactIndexes { email: store.Index<Text> }
@@ -31,6 +37,8 @@ pub ContactIndexes is store.Indexes<Text, Contact> {
 // Each field of a contact is a stack of layers, and shows the top one. Nothing is overwritten.
 // A layer with no value means that a person cleared the field.
 pub data Layer { value: Value?, source: Source, written_at: Moment }
+
+pub fn Layer.is_from(self, import_id: Str) -> Bool { @source is :by_import(id) and id == import_id }
 
 // The contact's id, the field's name, and the layer's height.
 pub type LayerKey = (Text, Text, Int)

@@ -3,8 +3,8 @@ import error
 import server/saved_state { Tx }
 import ./access
 import ./contacts
-import ./state { Layer, LayerKey, stamp, State }
-import ./undo_report { Totals }
+import ./state { Import, Layer, LayerKey, stamp, State }
+import ./undo_report { has_layer_from, is_from, is_highest_survivor, Totals }
 
 pub fn undo(edit state: State, tx: Tx, id: Str) {
   // An administrator can always undo a committed import. A member's role is 0.
@@ -60,24 +60,29 @@ pub fn undo(edit state: State, tx: Tx, id: Str) {
   }
 
   access.permit_administering(tx)
-  var record = error.found(state.imports.get(id))
-  match record.status() {
-    :committed => {}
-    :undone => fail error.conflict("the import has been undone", code: "already_undone")
-    :unmapped | :checking | :ready =>
-      fail error.conflict("the import isn't committed", code: "not_committed")
-  }
-
+  var record = undoable(state, id)
   record.undone = stamp(tx)
   state.imports.put(id, record)
   before = copy state
-  contact_ids = withdraw_layers(edit state, id)
+  contact_ids = undo_report.contacts_of(state, id)
+  withdraw_layers(edit state, id)
   remove_unused(edit state, contact_ids)
   record.undo_counts = write_report(before, edit state, id, contact_ids)
   state.imports.put(id, record)
 
   // Saving the report and its totals changes nothing that the report describes.
   prove every contact_id in contact_ids { is_reported(before, state, id, contact_id) }
+}
+
+// Returns an import, or fails if it can't be undone.
+pub fn undoable(state: State, id: Str) -> Import {
+  record = error.found(state.imports.get(id))
+  match record.status() {
+    :committed => record
+    :undone => fail error.conflict("the import has been undone", code: "already_undone")
+    :unmapped | :checking | :ready =>
+      fail error.conflict("the import isn't committed", code: "not_committed")
+  }
 }
 
 spec fn is_unused(state: State, id: Str) -> Bool {
@@ -87,25 +92,6 @@ spec fn is_unused(state: State, id: Str) -> Bool {
 spec fn is_reported(before: State, after: State, import_id: Str, contact_id: Str) -> Bool {
   after.undo_lines.row((import_id, contact_id)) is some(line)
     and undo_report.is_true(before, after, contact_id, line)
-}
-
-spec fn has_layer_from(state: State, contact_id: Str, import_id: Str) -> Bool {
-  any key: LayerKey {
-    key.0 == contact_id and state.layers.row(key) is some(layer) and is_from(layer, import_id)
-  }
-}
-
-spec fn is_from(layer: Layer, import_id: Str) -> Bool {
-  layer.source is :by_import(id) and id == import_id
-}
-
-// Whether a layer isn't the import's, and all of those above it are.
-spec fn is_highest_survivor(state: State, key: LayerKey, import_id: Str) -> Bool {
-  state.layers.row(key) is some(layer) and not is_from(layer, import_id) and every height: Int {
-    if height > key.2 and state.layers.row((key.0, key.1, height)) is some(above) {
-      is_from(above, import_id)
-    }
-  }
 }
 
 spec fn is_without_import(before: State, after: State, import_id: Str) -> Bool {
@@ -118,15 +104,9 @@ spec fn is_without_import(before: State, after: State, import_id: Str) -> Bool {
   }
 }
 
-// Takes an import's layers out of their stacks, at whatever height. Returns their contacts' ids.
-fn withdraw_layers(edit state: State, import_id: Str) -> List<Text> {
+// Takes an import's layers out of their stacks, at whatever height.
+fn withdraw_layers(edit state: State, import_id: Str) {
   claim is_without_import(old state, state, import_id)
-  claim every contact_id in result { has_layer_from(old state, contact_id, import_id) }
-  claim every key: LayerKey {
-    if (old state).layers.row(key) is some(layer) and is_from(layer, import_id) {
-      result.has(key.0)
-    }
-  }
 
   keys = state.layers.all_with_key(it => it.of_import, import_id).keys()
   for done, key in keys {
@@ -137,10 +117,6 @@ fn withdraw_layers(edit state: State, import_id: Str) -> List<Text> {
 
     state.layers.remove(key)
   }
-
-  var contact_ids: List<Text> = keys.map(key => key.0)
-  contact_ids.dedup()  // The keys are in order, so each contact's are together.
-  contact_ids
 }
 
 // Every edit leaves a layer, and so does every row of an import that's still committed.
@@ -168,7 +144,7 @@ fn write_report(before: State, edit state: State, import_id: Str, contact_ids: [
       or ((old state).undo_lines.row(key) is none and key.0 == import_id and contact_ids.has(key.1))
   }
 
-  lines = contact_ids.map(contact_id => undo_report.describe(before, state, import_id, contact_id))
+  lines = contact_ids.map(contact_id => undo_report.describe(before, import_id, contact_id))
   var totals = Totals {}
   for i, line in take lines {
     totals.add(line.fate)

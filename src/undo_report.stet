@@ -1,9 +1,10 @@
-// What an undo did to each contact that its import had written to.
+// What an undo does to each contact that its import wrote to. That's worked out from the data as it
+// is beforehand, so a preview and a report get their lines in the same way.
 import json { Json }
 import ./contacts
 import ./fields { Field, Value }
 import ./plan { Change }
-import ./state { Contact, LayerKey, Source, State }
+import ./state { Contact, Layer, LayerKey, Source, State }
 
 // A contact is `kept` if the import that created it is undone, and it had to stay. One that has
 // another origin is `reverted`, or `unchanged` if it shows what it did before.
@@ -37,6 +38,25 @@ pub fn Totals.add(edit self, fate: Fate) {
     :kept => @kept += 1
     :reverted => @reverted += 1
     :unchanged => @unchanged += 1
+  }
+}
+
+pub spec fn is_from(layer: Layer, import_id: Str) -> Bool {
+  layer.source is :by_import(id) and id == import_id
+}
+
+pub spec fn has_layer_from(state: State, contact_id: Str, import_id: Str) -> Bool {
+  any key: LayerKey {
+    key.0 == contact_id and state.layers.row(key) is some(layer) and is_from(layer, import_id)
+  }
+}
+
+// Whether a layer isn't the import's, and all of those above it are.
+pub spec fn is_highest_survivor(state: State, key: LayerKey, import_id: Str) -> Bool {
+  state.layers.row(key) is some(layer) and not is_from(layer, import_id) and every height: Int {
+    if height > key.2 and state.layers.row((key.0, key.1, height)) is some(above) {
+      is_from(above, import_id)
+    }
   }
 }
 
@@ -92,51 +112,95 @@ spec fn are_reasons(state: State, id: Str, reasons: [Reason]) -> Bool {
     })
 }
 
-// Compares one contact before and after an undo.
-pub fn describe(before: State, after: State, import_id: Str, id: Str) -> Line {
-  claim is_true(before, after, id, result)
-
-  contact = before.contacts.get(id) else panic("a layer's contact is there")
-  var changes = List<Change>()
-  for done, field in Field.all {
-    invariant are_changes(before, after, id, Field.all[..done], changes)
-
-    (from, to) = (contacts.shown_value(before, id, field), contacts.shown_value(after, id, field))
-    if from != to { changes.push(Change { field, from, to }) }
+// Returns the ids of the contacts that an import wrote to, in order.
+pub fn contacts_of(state: State, import_id: Str) -> List<Text> {
+  claim every id in result { has_layer_from(state, id, import_id) }
+  claim every key: LayerKey {
+    if state.layers.row(key) is some(layer) and is_from(layer, import_id) { result.has(key.0) }
   }
 
-  fate: Fate = if not after.contacts.has(id) {
-    :removed
-  } else if contact.created_by is :by_import(creator) and after.is_undone(creator) {
-    :kept
-  } else if changes.is_empty() {
-    :unchanged
-  } else {
-    :reverted
+  var ids = List<Text>()
+  for row in state.layers.all_with_key(it => it.of_import, import_id) {
+    (id, _, _) = row.key()
+    if ids.last() != some(id) { ids.push(id) }  // Each contact's keys are together.
   }
+
+  ids
+}
+
+// What a field shows now, and the layer that's on top once the import's are gone.
+data Stack { field: Field, shown: Value?, survivor: Layer? }
+
+// Says what undoing an import now would do to one of its contacts.
+pub fn describe(state: State, import_id: Str, id: Str) -> Line {
+  Contact { email, created_by, .. } =
+    state.contacts.get(id) else panic("a layer's contact is there")
+  stacks = Field.all.map(field => stack_of(state, import_id, id, field))
+  stays = is_needed(state, import_id, id)
+  is_kept = stays
+    and created_by is :by_import(creator)
+    and (creator == import_id or state.is_undone(creator))
+
+  changes = stacks.filter_map(stack => {
+    stack.change(if stays and stack.field is :email { email } else { none })
+  })
 
   Line {
-    email: contact.email,
-    fate,
+    email,
+    fate: fate_for(stays, is_kept, changes.is_empty()),
     changes,
-    kept_because: if fate is :kept { reasons_to_stay(after, id) } else { [] },
-    still_shown: Field.all.filter_map(field => still_shown(before, after, import_id, id, field)),
+    kept_because: if is_kept { reasons_to_stay(state, import_id, id) } else { [] },
+    still_shown: still_shown(state, import_id, id, stacks),
   }
 }
 
-fn still_shown(before: State, after: State, import_id: Str, id: Str, field: Field) -> StillShown? {
-  if field is :email { return none }
-  top = try contacts.top_layer(after, id, field)
-  value = try top.value
+// Whether anything but this import relies on a contact.
+fn is_needed(state: State, import_id: Str, id: Str) -> Bool {
+  for row in state.layers.all().under(id) {
+    if not row.value().is_from(import_id) { return true }
+  }
 
-  // The index finds the import's layer, however deep it lies.
-  written = before.layers.all_with_key(it => it.of_import, import_id).under((id, field.name))
-  if not written.values().any(layer => layer.value == some(value)) { return none }
-  StillShown { field, value, source: top.source }
+  state.notes.count_under(id) > 0
+}
+
+table fate_for(stays: Bool, is_kept: Bool, is_same: Bool) -> Fate {
+  false | _     | _     => :removed
+  true  | true  | _     => :kept
+  true  | false | false => :reverted
+  true  | false | true  => :unchanged
+}
+
+// An import has at most one layer in a stack, so this reads no more than two.
+fn stack_of(state: State, import_id: Str, id: Str, field: Field) -> Stack {
+  shown = contacts.shown_value(state, id, field)
+  for row in state.layers.all().under((id, field.name)).reversed() {
+    layer = row.value()
+    if not layer.is_from(import_id) { return Stack { field, shown, survivor: layer } }
+  }
+
+  Stack { field, shown, survivor: none }
+}
+
+// `bare` is what the field shows if no layer survives.
+fn Stack.change(self, bare: Value?) -> Change? {
+  to = if @survivor is some(layer) { layer.value } else { bare }
+  if to == @shown { return none }
+  Change { field: @field, from: @shown, to }
+}
+
+fn still_shown(state: State, import_id: Str, id: Str, stacks: [Stack]) -> List<StillShown> {
+  // The index finds the import's layers, however deep they lie.
+  written = state.layers.all_with_key(it => it.of_import, import_id).under(id).to_list()
+  stacks.filter_map(stack => {
+    (field, top) = (stack.field, try stack.survivor)
+    is_repeat = written.any(((key, layer)) => key.1 == field.name and layer.value == top.value)
+    if field is :email or not is_repeat { return none }
+    some(StillShown { field, value: try top.value, source: top.source })
+  })
 }
 
 // This counts layers without visiting them, so a long history doesn't slow an undo down.
-fn reasons_to_stay(state: State, id: Str) -> List<Reason> {
+fn reasons_to_stay(state: State, import_id: Str, id: Str) -> List<Reason> {
   claim are_reasons(state, id, result)
 
   edits = state.layers.count_by(it => it.edits, id)
@@ -150,9 +214,10 @@ fn reasons_to_stay(state: State, id: Str) -> List<Reason> {
     key.0 == id and state.layers.row(key)?.source is some(:by_member(_))
   })
 
+  own = state.layers.all_with_key(it => it.of_import, import_id).under(id).count()
   Reason.all.filter(reason => match reason {
     :edited => edits > 0
     :has_notes => state.notes.count_under(id) > 0
-    :in_other_import => state.layers.count_under(id) > edits
+    :in_other_import => state.layers.count_under(id) > edits + own
   })
 }
