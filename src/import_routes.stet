@@ -119,10 +119,22 @@ fn commit(caller: Staff<Text>, request: Request, id: Str, approval: Approval) ->
   })
 }
 
-fn withdraw(caller: Staff<Text>, request: Request, id: Str) -> Response {
+data UndoApproval { token: Text? = none }
+
+// A client that sends a null has probably lost its token, and doesn't mean to undo without one.
+UndoApproval is Json { null_is_none = false }
+
+fn withdraw(
+  caller: Staff<Text>,
+  request: Request,
+  id: Str,
+  body: http.Body,
+  sent: http.Later<UndoApproval>,
+) -> Response {
+  approval = if body.bytes.is_empty() { UndoApproval {} } else { sent.read() }
   database.write(request, caller, (state, tx) => {
     tx.allow_when_full()  // The import that filled the server may be the one to withdraw.
-    undo.undo(edit state, tx, id)
+    undo.undo(edit state, tx, id, approval.token)
     http.json_of(200, import_reply(state, id))
   })
 }

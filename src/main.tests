@@ -5,8 +5,9 @@ import server/access_test { Customer }
 import server/request_search
 import server/scenarios { Reply, TestClient, as_user, set_disk_fault, wait }
 import ./scenes {
-  add_contact, add_member, await_dry_run, contact, contact_count, hire, load, logged_in, prepare,
-  send_commit, send_file, send_login, send_mapping, send_undo, set_field, shown, with_server,
+  add_contact, add_member, approve_undo, await_dry_run, contact, contact_count, hire, load,
+  logged_in, prepare, preview, send_commit, send_file, send_login, send_mapping, send_undo,
+  set_field, shown, with_server,
 }
 
 with scenarios
@@ -49,6 +50,24 @@ test "an edit that races with an undo is either refused or kept" {
       expect replies[0].int_at("undo_counts.kept") == 1 and shown(mel, "ann@x.com", "phone") == "2"
     } else {
       expect replies[1].status() == 404 and contact_count(mel) == 0
+    }
+  })
+}
+
+test "of an edit and an undo whose preview didn't list it, just one takes effect" {
+  with_server(() => {
+    (owner, mel) = (logged_in("owner"), hire("mel"))
+    id = load(owner, ["ann@x.com,Acme,1"])
+    (ann, token) = (contact(owner, "ann@x.com").text_at("id"), preview(mel, id).text_at("token"))
+    (undo, change) = simulate(only: [], () => {
+      tasks.all(() => approve_undo(owner, id, token), () => set_field(mel, ann, "phone", "2"))
+    })
+
+    if change.status() == 200 {
+      expect undo.text_at("error") == "stale_preview"
+        and shown(mel, "ann@x.com", "company") == "Acme"
+    } else {
+      expect change.status() == 404 and undo.int_at("undo_counts.removed") == 1
     }
   })
 }

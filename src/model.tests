@@ -1,10 +1,10 @@
 // Compares the server with a plain model of the spec, which calls none of the server's code. The
 // model is a log of what was done, and an undo crosses one import out of it.
 import json
-import server/scenarios { TestClient, kill, start }
+import server/scenarios { Reply, TestClient, kill, start }
 import ./scenes {
-  add_contact, await_dry_run, contact, logged_in, minute_of, next_minute, prepare, send_commit,
-  send_mapping, send_undo, set_field, with_server,
+  add_contact, approve_undo, await_dry_run, contact, logged_in, minute_of, next_minute, prepare,
+  preview, send_commit, send_mapping, send_undo, set_field, with_server,
 }
 
 type Person = ann | bo | cy
@@ -18,6 +18,7 @@ type Action =
   | draft(File)  // This stops at the dry run, so that other actions can come before the commit.
   | commit(u8)
   | remap(u8)
+  | preview(u8)
   | undo(u8)
   | add(Person)
   | set(Person, Column, Cell)
@@ -64,6 +65,9 @@ data Reported {
   still_shown: List<Held>,
 }
 
+type Report = Map<Text, Reported>  // by contact
+data Previewed { token: Text, report: Report }
+
 data Draft { id: Text, file: File, dry_run: Int, listed: List<Listed> }
 
 type Model {
@@ -71,10 +75,11 @@ type Model {
   log: List<Event> = [],
   drafts: List<Draft> = [],
   imports: List<Text> = [],
-  origins: Map<Text, Text> = Map(),  // the import that created each contact, if one did
-  reports: Map<Text, Text> = Map(),  // the first reply from each path that must never change
-  created: Map<Text, Text> = Map(),  // the minute in which each contact was created
-  minute: Text = "",                 // Each action has a minute of its own.
+  previews: Map<Text, Previewed> = Map(),  // the last one of each import
+  origins: Map<Text, Text> = Map(),        // the import that created each contact, if one did
+  reports: Map<Text, Text> = Map(),        // the first reply from each path that must never change
+  created: Map<Text, Text> = Map(),        // the minute in which each contact was created
+  minute: Text = "",                       // Each action has a minute of its own.
 }
 
 // Returns each value that a column was given, latest first.
@@ -188,6 +193,7 @@ fn Model.commit(edit self, client: TestClient, at: Int) {
 
   @keep_report(client, "/imports/{draft.id}/rows")
   @imports.push(@drafts.remove(at).id)
+  @preview(client, draft.id)
 }
 
 fn Model.write_line(edit self, client: TestClient, import_id: Str, person: Person, line: Line) {
@@ -204,8 +210,10 @@ fn Model.write_line(edit self, client: TestClient, import_id: Str, person: Perso
   }
 }
 
-fn Model.undo(edit self, client: TestClient, import_id: Str) {
+// Crosses an import out, and returns what its undo should report.
+fn Model.cross_out(edit self, import_id: Str) -> Report {
   before = copy self
+  @imports.retain(id => id != import_id)
   @log.retain(event => event.import_id != some(import_id))
   @ids.retain((_, id) => @log.any(event => event.contact_id == id))
 
@@ -216,11 +224,53 @@ fn Model.undo(edit self, client: TestClient, import_id: Str) {
     }
   }
 
-  reply = send_undo(client, import_id)
+  expected
+}
+
+fn expect_totals(reply: Reply, name: Str, report: Report) {
   for kind in ["removed", "kept", "reverted", "unchanged"] {
-    expect reply.int_at("undo_counts.{kind}") == expected.count((_, line) => line.outcome == kind)
+    expect reply.int_at("{name}.{kind}") == report.count((_, line) => line.outcome == kind)
+  }
+}
+
+fn expect_holders(reply: Reply, report: Report) {
+  // The only member's id sorts after those of imports.
+  var held = Map<Text, Int>()
+  for _, line in report {
+    for shown in line.still_shown { held.increment(shown.import_id else "member") }
   }
 
+  summary = json.parse(reply.body)
+  listed = summary.at("held_by").items().list().map(holder => {
+    (-holder.at("values").int(), holder.at("source").at("import").opt_text() else "member")
+  })
+
+  expect listed == held.map((id, values) => (-values, copy id)).sorted()
+}
+
+fn Model.preview(edit self, client: TestClient, import_id: Str) {
+  var rehearsal = copy self
+  report = rehearsal.cross_out(import_id)
+  reply = preview(client, import_id)
+  expect report_in(reply.body) == report
+  expect_totals(reply, "counts", report)
+  expect_holders(reply, report)
+  @previews[import_id] = Previewed { token: reply.text_at("token"), report }
+}
+
+// The import's last preview is good just when it has the lines that the undo would report. If it's
+// stale, this goes on without a token.
+fn Model.undo(edit self, client: TestClient, import_id: Str) {
+  seen = @previews.get(import_id) else panic("every import is previewed as it's committed")
+  @preview(client, import_id)
+  expected = @cross_out(import_id)
+  var reply = approve_undo(client, import_id, seen.token)
+  if seen.report != expected {
+    expect reply.text_at("error") == "stale_preview"
+    reply = send_undo(client, import_id)
+  }
+
+  expect_totals(reply, "undo_counts", expected)
   expect report_in(client.get("/imports/{import_id}/undo").body) == expected
   @keep_report(client, "/imports/{import_id}/undo")
   @keep_report(client, "/imports/{import_id}")
@@ -266,8 +316,7 @@ fn Model.reported(self, before: Model, import_id: Str, person: Person, id: Str) 
   Reported { email, outcome, changes, kept_because, still_shown }
 }
 
-// Returns an undo's lines by contact.
-fn report_in(body: Str) -> Map<Text, Reported> {
+fn report_in(body: Str) -> Report {
   report = json.parse(body)
   var lines = Map<Text, Reported>()
   for item in report.at("items").items() {
@@ -303,9 +352,10 @@ fn Model.act(edit self, client: TestClient, action: Action) {
     :draft(file) => @draft(client, file)
     :commit(pick) => if not @drafts.is_empty() { @commit(client, pick % @drafts.size) }
     :remap(pick) => if not @drafts.is_empty() { @remap(client, pick % @drafts.size) }
-    :undo(pick) => if not @imports.is_empty() {
-      @undo(client, @imports.remove(pick % @imports.size))
+    :preview(pick) => if not @imports.is_empty() {
+      @preview(client, @imports[pick % @imports.size])
     }
+    :undo(pick) => if not @imports.is_empty() { @undo(client, @imports[pick % @imports.size]) }
     :add(person) => {
       reply = add_contact(client, address(person))
       expect reply.status() == if @ids.has(person) { 409 } else { 201 }

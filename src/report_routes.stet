@@ -126,13 +126,20 @@ fn list_undone(
   })
 }
 
-data PreviewReply { items: List<UndoneReply>, next: Text?, counts: Totals, held_by: List<Holder> }
+data PreviewReply {
+  items: List<UndoneReply>,
+  next: Text?,
+  counts: Totals,
+  held_by: List<Holder>,
+  token: Text,
+}
+
 PreviewReply is Json { writes_null = true }
 
 fn preview_undo(_: SignedIn<Text>, request: Request, id: Str, wanted: WantedLines) -> PreviewReply {
   database.read(request, state => {
     _ = undo.undoable(state, id)
-    Summary { counts, held_by } = undo_preview.summarize(state, id)
+    Summary { counts, held_by, token } = undo_preview.summarize(state, id)
 
     // An import has one layer for the address of each of its contacts, in the report's order.
     layers = state.layers.all_with_key(it => it.of_import, id)
@@ -141,6 +148,6 @@ fn preview_undo(_: SignedIn<Text>, request: Request, id: Str, wanted: WantedLine
       undone_reply(contact, undo_report.describe(state, id, contact), wanted.outcome)
     })
 
-    PreviewReply { items: page.items, next: page.next, counts, held_by }
+    PreviewReply { items: page.items, next: page.next, counts, held_by, token }
   })
 }

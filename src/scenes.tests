@@ -131,6 +131,10 @@ pub fn preview(by: TestClient, id: Str, query: Str = "") -> Reply {
 
 pub fn send_undo(by: TestClient, id: Str) -> Reply { by.post("/imports/{id}/undo", "") }
 
+pub fn approve_undo(by: TestClient, id: Str, token: Str) -> Reply {
+  by.post("/imports/{id}/undo", json.object().put("token", token).finish())
+}
+
 // Waits for the server's next minute to begin, and returns it, as in "2027-03-01T09:01".
 pub fn next_minute() -> Text {
   wait(Duration.from_ms(60_000 - checkpoint().at % 60_000))

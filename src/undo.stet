@@ -4,9 +4,11 @@ import server/saved_state { Tx }
 import ./access
 import ./contacts
 import ./state { Import, Layer, LayerKey, stamp, State }
+import ./undo_preview
 import ./undo_report { has_layer_from, is_from, is_highest_survivor, Totals }
 
-pub fn undo(edit state: State, tx: Tx, id: Str) {
+// `token` is from the preview that the administrator has read, if any.
+pub fn undo(edit state: State, tx: Tx, id: Str, token: Text? = none) {
   // An administrator can always undo a committed import. A member's role is 0.
   claim succeeds == (tx.role > 0 and (old state).imports.row(id)?.status() == :committed)
 
@@ -61,6 +63,13 @@ pub fn undo(edit state: State, tx: Tx, id: Str) {
 
   access.permit_administering(tx)
   var record = undoable(state, id)
+  if token is some(approved) and approved != undo_preview.summarize(state, id).token {
+    fail error.conflict(
+      "the undo wouldn't do what that preview listed, so preview it again",
+      code: "stale_preview",
+    )
+  }
+
   record.undone = stamp(tx)
   state.imports.put(id, record)
   before = copy state

@@ -1,8 +1,8 @@
 import json
-import server/scenarios { Reply, TestClient }
+import server/scenarios { Reply, TestClient, kill, start }
 import ./scenes {
-  add_note, contact, file_a, hire, load, load_file, logged_in, member_id, preview, send_undo,
-  set_field, with_server,
+  add_contact, add_note, approve_undo, contact, file_a, hire, load, load_file, logged_in, member_id,
+  prepare_file, preview, send_commit, send_undo, set_field, with_server,
 }
 
 with scenarios
@@ -11,6 +11,8 @@ with scenarios
 fn column(lines: Reply, name: Str) -> List<Text> {
   List.filled_by(lines.int_at("items.size"), i => lines.json_at("items.{i}.{name}"))
 }
+
+fn refusal(reply: Reply) -> Text { "{reply.status()} {reply.text_at("error")}" }
 
 fn holders(shown: Reply) -> List<(Source, Int)> {
   json.decode<List<Holder>>(shown.json_at("held_by")).map(held => (held.source, held.values))
@@ -42,11 +44,12 @@ test "a preview changes nothing, and lists what the undo then reports" {
     expect first.json_at("items") == "[{whole.json_at("items.0")}]"
     expect second.json_at("items") == "[{whole.json_at("items.2")}]"
     expect second.json_at("next") == "null"
-    for name in ["counts", "held_by"] {
+    for name in ["counts", "held_by", "token"] {
       for page in [first, second] { expect page.json_at(name) == whole.json_at(name) }
     }
 
-    expect send_undo(ada, a).json_at("undo_counts") == whole.json_at("counts")
+    expect approve_undo(ada, a, whole.text_at("token")).json_at("undo_counts")
+      == whole.json_at("counts")
     expect mel.get("/imports/{a}/undo").json_at("items") == whole.json_at("items")
     expect send_undo(ada, b).status() == 200
     expect mel.get("/imports/{a}/undo").json_at("items") == whole.json_at("items")
@@ -68,5 +71,83 @@ test "whoever holds the most values is first, and ties are in order of id" {
       (Source.by_import(late), 1),
       (Source.by_member(member_id("mel")), 1),  // A member's id begins with "m".
     ]
+  })
+}
+
+test "a token is spoiled by a change to a line, but not by other work or a restart" {
+  with_server(() => {
+    (ada, mel) = (logged_in("owner"), hire("mel"))
+    a = load_file(ada, file_a)
+    stale = preview(ada, a).text_at("token")
+    add_note(mel, "bo@x.com")
+    seen = ["/contacts", "/imports"].map(path => mel.get(path).body)
+    expect refusal(approve_undo(ada, a, stale)) == "409 stale_preview"
+    expect ["/contacts", "/imports"].map(path => mel.get(path).body) == seen
+
+    token = preview(ada, a).text_at("token")
+    add_note(mel, "bo@x.com")
+    expect add_contact(mel, "di@x.com").status() == 201
+    kill()
+    start([])
+    expect approve_undo(ada, a, token).json_at("undo_counts")
+      == `{"removed":2,"kept":1,"reverted":0,"unchanged":0}`
+  })
+}
+
+test "a token is spoiled when all that changes is a line's address, or who holds one of its values" {
+  with_server(() => {
+    (ada, mel) = (logged_in("owner"), hire("mel"))
+    a = load_file(ada, file_a)
+    cy = contact(ada, "cy@x.com").text_at("id")
+    _ = set_field(ada, cy, "company", "Cog")
+    token = preview(ada, a, "outcome=removed&limit=1").text_at("token")
+    (field, value) = each(("email", "cy@y.com"), ("company", "Cog"))
+    _ = set_field(mel, cy, field, value)
+    expect refusal(approve_undo(ada, a, token)) == "409 stale_preview"
+  })
+}
+
+test "a token is no good for another import, even one with the same lines, or with none" {
+  with_server(() => {
+    ada = logged_in("owner")
+    _ = add_contact(ada, "ann@x.com")
+    row = each("ann@x.com,,", "nobody,,")
+    (first, second) = (load(ada, [row]), load(ada, [row]))
+    listed = preview(ada, first)
+    expect preview(ada, second).json_at("items") == listed.json_at("items")
+    expect refusal(approve_undo(ada, second, listed.text_at("token"))) == "409 stale_preview"
+    expect approve_undo(ada, first, listed.text_at("token")).status() == 200
+  })
+}
+
+test "a preview has the undo's refusals, which come before a token's" {
+  with_server(() => {
+    (ada, mel) = (logged_in("owner"), hire("mel"))
+    a = prepare_file(ada, file_a)
+    expect preview(ada, "nothing").status() == 404
+    expect approve_undo(ada, "nothing", "x").status() == 404
+    expect refusal(preview(ada, a)) == "409 not_committed"
+    expect refusal(approve_undo(ada, a, "x")) == "409 not_committed"
+
+    _ = send_commit(ada, a)
+    token = preview(mel, a).text_at("token")
+    expect approve_undo(mel, a, token).status() == 403
+    expect refusal(approve_undo(ada, a, "x")) == "409 stale_preview"
+    expect send_undo(ada, a).int_at("undo_counts.removed") == 3
+    expect refusal(preview(ada, a)) == "409 already_undone"
+    expect refusal(approve_undo(ada, a, token)) == "409 already_undone"
+  })
+}
+
+test "a slip in sending a token doesn't make a blind undo" {
+  with_server(() => {
+    ada = logged_in("owner")
+    a = load_file(ada, file_a)
+    for body in [`{"token":null}`, `{"tokn":"x"}`, `{"token":1}`, `{"token":"x"`, "token=x"] {
+      expect ada.post("/imports/{a}/undo", body).status() == 400
+    }
+
+    expect refusal(approve_undo(ada, a, "")) == "409 stale_preview"
+    expect ada.post("/imports/{a}/undo", `{}`).status() == 200
   })
 }

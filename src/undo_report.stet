@@ -17,7 +17,7 @@ pub Reason is Json
 // One of the import's values that a field shows after the undo, because `source` wrote it too.
 pub data StillShown is Json { field: Field, value: Value, source: Source }
 
-pub data Line {
+pub data Line is Json {
   email: Value,
   fate: Fate,
   changes: List<Change>,
