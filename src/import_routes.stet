@@ -119,7 +119,7 @@ fn commit(caller: Staff<Text>, request: Request, id: Str, approval: Approval) ->
   })
 }
 
-data UndoApproval { token: Text? = none }
+data UndoApproval { adopt: List<Text> = [], token: Text? = none }
 
 // A client that sends a null has probably lost its token, and doesn't mean to undo without one.
 UndoApproval is Json { null_is_none = false }
@@ -133,8 +133,9 @@ fn withdraw(
 ) -> Response {
   approval = if body.bytes.is_empty() { UndoApproval {} } else { sent.read() }
   database.write(request, caller, (state, tx) => {
-    tx.allow_when_full()  // The import that filled the server may be the one to withdraw.
-    undo.undo(edit state, tx, id, approval.token)
+    tx.allow_when_full()          // The import that filled the server may be the one to withdraw.
+    _ = undo.undoable(state, id)  // Its refusals come before that of a field.
+    undo.undo(edit state, tx, id, undo.read_adopt(approval.adopt), approval.token)
     http.json_of(200, import_reply(state, id))
   })
 }

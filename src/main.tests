@@ -5,8 +5,8 @@ import server/access_test { Customer }
 import server/request_search
 import server/scenarios { Reply, TestClient, as_user, set_disk_fault, wait }
 import ./scenes {
-  add_contact, add_member, approve_undo, await_dry_run, contact, contact_count, hire, load,
-  logged_in, prepare, preview, send_commit, send_file, send_login, send_mapping, send_undo,
+  add_contact, add_member, add_note, approve_undo, await_dry_run, contact, contact_count, hire,
+  load, logged_in, prepare, preview, send_commit, send_file, send_login, send_mapping, send_undo,
   set_field, shown, with_server,
 }
 
@@ -207,6 +207,25 @@ test "whatever fails, an undo happens in full or not at all" {
   })
 }
 
+test "whatever fails, values are adopted just when their undo happens, and a retry repeats neither" {
+  with_server(() => {
+    owner = logged_in("owner")
+    id = load(owner, ["ann@x.com,Wrong,1"])
+    add_note(owner, "ann@x.com")
+    token = preview(owner, id, "adopt=phone").text_at("token")
+    retrying = owner.with_header("idempotency-key", "k")
+    reply = simulate(() => approve_undo(retrying, id, token, ["phone"]))
+
+    is_undone = owner.get("/imports/{id}").text_at("status") == "undone"
+    if reply.end is :status(200) { expect is_undone }
+    ann = contact(owner, "ann@x.com")
+    expect ann.text_at("fields.phone.value") == "1"
+    expect ann.json_at("fields.phone.source").contains("member") == is_undone
+    expect approve_undo(retrying, id, token, ["phone"]).status() == 200
+    expect owner.get("/contacts/{ann.text_at("id")}/history/phone").int_at("items.size") == 1
+  })
+}
+
 // Adds an owner, an administrator and a member, and takes imports to each of their stages.
 fn set_up_people(name: Str) -> Customer {
   owner = hire("{name}owner", "owner")
@@ -223,7 +242,9 @@ fn set_up_people(name: Str) -> Customer {
   _ = member.get("/contacts?email={name}")
   _ = member.post("/contacts/{id}/notes", `{"text":"Met"}`)
   _ = member.get("/contacts/{id}/history/company")
-  _ = send_undo(admin, load(admin, ["{name}@x.com,Wrong,1", "{name}@y.com,Wrong,2"]))
+  wrong = load(admin, ["{name}@x.com,Wrong,1", "{name}@y.com,Wrong,2", "{name}@w.com,Wrong,3"])
+  add_note(member, "{name}@w.com")
+  _ = approve_undo(admin, wrong, preview(member, wrong, "adopt=phone").text_at("token"), ["phone"])
   _ = load(admin, ["{name}@x.com,{name},1", "{name}@y.com,{name},2", "{name},,"])
   _ = prepare(member, ["{name}@z.com,{name},3"])
 

@@ -4,7 +4,7 @@ import json
 import server/scenarios { Reply, TestClient, kill, start }
 import ./scenes {
   add_contact, approve_undo, await_dry_run, contact, logged_in, minute_of, next_minute, prepare,
-  preview, send_commit, send_mapping, send_undo, set_field, with_server,
+  preview, send_commit, send_mapping, set_field, undo_adopting, with_server,
 }
 
 type Person = ann | bo | cy
@@ -12,14 +12,15 @@ type Column = company | phone
 type Cell = blank | one | two
 data Line { person: Person?, company: Cell, phone: Cell }  // None is a bad address.
 type File = List<Line> where 1 <= it.size <= 4
+type Adopting = nothing | only(Column) | both
 
 type Action =
   | load_file(File)
   | draft(File)  // This stops at the dry run, so that other actions can come before the commit.
   | commit(u8)
   | remap(u8)
-  | preview(u8)
-  | undo(u8)
+  | preview(u8, Adopting)
+  | undo(u8, Adopting)
   | add(Person)
   | set(Person, Column, Cell)
   | readdress(Person, Person)
@@ -29,6 +30,12 @@ type Action =
 type Actions = List<Action> where it.size <= 14
 
 fn address(person: Person) -> Text { "{person.name}@x.com" }
+
+fn Adopting.columns(self) -> List<Column> {
+  Column.all.filter(column => self is :both or self == :only(column))
+}
+
+fn Adopting.names(self) -> List<Text> { @columns().map(column => copy column.name) }
 
 fn Cell.value(self) -> Text? {
   if self is :blank { none } else { @name }
@@ -63,6 +70,7 @@ data Reported {
   changes: List<Change>,
   kept_because: List<Text>,
   still_shown: List<Held>,
+  adopted: List<(Text, Text)> = [],
 }
 
 type Report = Map<Text, Reported>  // by contact
@@ -193,7 +201,7 @@ fn Model.commit(edit self, client: TestClient, at: Int) {
 
   @keep_report(client, "/imports/{draft.id}/rows")
   @imports.push(@drafts.remove(at).id)
-  @preview(client, draft.id)
+  @preview(client, draft.id, :nothing)
 }
 
 fn Model.write_line(edit self, client: TestClient, import_id: Str, person: Person, line: Line) {
@@ -211,7 +219,7 @@ fn Model.write_line(edit self, client: TestClient, import_id: Str, person: Perso
 }
 
 // Crosses an import out, and returns what its undo should report.
-fn Model.cross_out(edit self, import_id: Str) -> Report {
+fn Model.cross_out(edit self, import_id: Str, adopting: Adopting) -> Report {
   before = copy self
   @imports.retain(id => id != import_id)
   @log.retain(event => event.import_id != some(import_id))
@@ -221,6 +229,22 @@ fn Model.cross_out(edit self, import_id: Str) -> Report {
   for person, id in before.ids {
     if before.log.any(event => event.contact_id == id and event.import_id == some(import_id)) {
       expected[id] = @reported(before, import_id, person, id)
+    }
+  }
+
+  // Adopting comes last, so it has no say in outcomes or their reasons.
+  for id in expected.keys() {
+    edit line = expected.get(id) else panic("it's one of the keys")
+    for column in adopting.columns() {
+      entries = before.log.filter(event => {
+        event.contact_id == id and event.wrote is some((written, _)) and written == column
+      })
+
+      [entry] = entries else continue
+      if line.outcome != "kept" or entry.import_id != some(import_id) { continue }
+      @log.push(Event { ..entry, import_id: none, minute: @minute })
+      line.changes.retain(change => change.field != column.name)
+      line.adopted.push((column.name, before.value(id, column) else panic("an import wrote it")))
     }
   }
 
@@ -248,10 +272,10 @@ fn expect_holders(reply: Reply, report: Report) {
   expect listed == held.map((id, values) => (-values, copy id)).sorted()
 }
 
-fn Model.preview(edit self, client: TestClient, import_id: Str) {
+fn Model.preview(edit self, client: TestClient, import_id: Str, adopting: Adopting) {
   var rehearsal = copy self
-  report = rehearsal.cross_out(import_id)
-  reply = preview(client, import_id)
+  report = rehearsal.cross_out(import_id, adopting)
+  reply = preview(client, import_id, "adopt={adopting.names().join(",")}")
   expect report_in(reply.body) == report
   expect_totals(reply, "counts", report)
   expect_holders(reply, report)
@@ -260,14 +284,14 @@ fn Model.preview(edit self, client: TestClient, import_id: Str) {
 
 // The import's last preview is good just when it has the lines that the undo would report. If it's
 // stale, this goes on without a token.
-fn Model.undo(edit self, client: TestClient, import_id: Str) {
+fn Model.undo(edit self, client: TestClient, import_id: Str, adopting: Adopting) {
   seen = @previews.get(import_id) else panic("every import is previewed as it's committed")
-  @preview(client, import_id)
-  expected = @cross_out(import_id)
-  var reply = approve_undo(client, import_id, seen.token)
+  @preview(client, import_id, adopting)
+  expected = @cross_out(import_id, adopting)
+  var reply = approve_undo(client, import_id, seen.token, adopting.names())
   if seen.report != expected {
     expect reply.text_at("error") == "stale_preview"
-    reply = send_undo(client, import_id)
+    reply = undo_adopting(client, import_id, adopting.names())
   }
 
   expect_totals(reply, "undo_counts", expected)
@@ -331,6 +355,10 @@ fn report_in(body: Str) -> Report {
         value: held.at("value").text(),
         import_id: held.at("source").at("import").opt_text(),
       }),
+      adopted: item.at("adopted")
+        .items()
+        .list()
+        .map(adopted => { (adopted.at("field").text(), adopted.at("value").text()) }),
     }
   }
 
@@ -352,10 +380,12 @@ fn Model.act(edit self, client: TestClient, action: Action) {
     :draft(file) => @draft(client, file)
     :commit(pick) => if not @drafts.is_empty() { @commit(client, pick % @drafts.size) }
     :remap(pick) => if not @drafts.is_empty() { @remap(client, pick % @drafts.size) }
-    :preview(pick) => if not @imports.is_empty() {
-      @preview(client, @imports[pick % @imports.size])
+    :preview(pick, adopting) => if not @imports.is_empty() {
+      @preview(client, @imports[pick % @imports.size], adopting)
     }
-    :undo(pick) => if not @imports.is_empty() { @undo(client, @imports[pick % @imports.size]) }
+    :undo(pick, adopting) => if not @imports.is_empty() {
+      @undo(client, @imports[pick % @imports.size], adopting)
+    }
     :add(person) => {
       reply = add_contact(client, address(person))
       expect reply.status() == if @ids.has(person) { 409 } else { 201 }
@@ -435,7 +465,7 @@ test "the server agrees with a log that imports are crossed out of" (
   first: File,
   waiting: File,
   actions: Actions,
-  picks: [u8; 16],
+  picks: [(u8, Adopting); 16],
 ) with scenarios {
   set_time_limit(120s)
   with_server(() => {
@@ -451,9 +481,9 @@ test "the server agrees with a log that imports are crossed out of" (
       if model.drafts.size == left { model.step(client, :remap(0)) }
     }
 
-    for pick in picks {
+    for (pick, adopting) in picks {
       if model.imports.is_empty() { break }
-      model.step(client, :undo(pick))
+      model.step(client, :undo(pick, adopting))
     }
 
     model.step(client, :crash)

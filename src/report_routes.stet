@@ -11,7 +11,7 @@ import ./sheet { Problem }
 import ./state { database }
 import ./undo
 import ./undo_preview { Holder, Summary }
-import ./undo_report { Fate, Line, Reason, StillShown, Totals }
+import ./undo_report { Adopted, Fate, Line, Reason, StillShown, Totals }
 
 pub fn add_routes(edit router: http.Router<Text>) {
   router.read("GET /imports/:id/rows", list_rows)
@@ -91,15 +91,16 @@ data UndoneReply {
   changes: List<Change>,
   kept_because: List<Reason>,
   still_shown: List<StillShown>?,
+  adopted: List<Adopted>,
 }
 
 UndoneReply is Json { writes_null = true }
 
 // Returns none if the line doesn't have the outcome that's wanted.
 fn undone_reply(contact: Str, line: Line, wanted: Fate?) -> UndoneReply? {
-  Line { email, fate, changes, kept_because, still_shown } = line
+  Line { email, fate, changes, kept_because, still_shown, adopted } = line
   if wanted is some(outcome) and fate != outcome { return none }
-  UndoneReply { contact, email, outcome: fate, changes, kept_because, still_shown }
+  UndoneReply { contact, email, outcome: fate, changes, kept_because, still_shown, adopted }
 }
 
 data WantedLines is http.Query {
@@ -136,16 +137,32 @@ data PreviewReply {
 
 PreviewReply is Json { writes_null = true }
 
-fn preview_undo(_: SignedIn<Text>, request: Request, id: Str, wanted: WantedLines) -> PreviewReply {
+// Each `?adopt=` has names with commas between them.
+data Adopting is http.Query { adopt: List<Text> = [] }
+
+fn Adopting.names(self) -> List<Text> {
+  @adopt
+    .filter(list => not list.is_empty())
+    .flat_map(list => list.split(',').map(name => copy name))
+}
+
+fn preview_undo(
+  _: SignedIn<Text>,
+  request: Request,
+  id: Str,
+  wanted: WantedLines,
+  adopting: Adopting,
+) -> PreviewReply {
   database.read(request, state => {
     _ = undo.undoable(state, id)
-    Summary { counts, held_by, token } = undo_preview.summarize(state, id)
+    adopt = undo.read_adopt(adopting.names())
+    Summary { counts, held_by, token } = undo_preview.summarize(state, id, adopt)
 
     // An import has one layer for the address of each of its contacts, in the report's order.
     layers = state.layers.all_with_key(it => it.of_import, id)
     page = layers.page(wanted.from, wanted.limit, ((contact, field, _), _) => {
       if field != Field.email.name { return none }
-      undone_reply(contact, undo_report.describe(state, id, contact), wanted.outcome)
+      undone_reply(contact, undo_report.describe(state, id, contact, adopt), wanted.outcome)
     })
 
     PreviewReply { items: page.items, next: page.next, counts, held_by, token }

@@ -131,8 +131,14 @@ pub fn preview(by: TestClient, id: Str, query: Str = "") -> Reply {
 
 pub fn send_undo(by: TestClient, id: Str) -> Reply { by.post("/imports/{id}/undo", "") }
 
-pub fn approve_undo(by: TestClient, id: Str, token: Str) -> Reply {
-  by.post("/imports/{id}/undo", json.object().put("token", token).finish())
+pub fn approve_undo(by: TestClient, id: Str, token: Str, adopt: [Text] = []) -> Reply {
+  var body = json.object().put("token", token)
+  if not adopt.is_empty() { body = body.put("adopt", adopt) }
+  by.post("/imports/{id}/undo", body.finish())
+}
+
+pub fn undo_adopting(by: TestClient, id: Str, adopt: [Text]) -> Reply {
+  by.post("/imports/{id}/undo", json.object().put("adopt", adopt).finish())
 }
 
 // Waits for the server's next minute to begin, and returns it, as in "2027-03-01T09:01".

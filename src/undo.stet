@@ -3,12 +3,13 @@ import error
 import server/saved_state { Tx }
 import ./access
 import ./contacts
+import ./fields { Field }
 import ./state { Import, Layer, LayerKey, stamp, State }
 import ./undo_preview
-import ./undo_report { has_layer_from, is_from, is_highest_survivor, Totals }
+import ./undo_report { has_layer_from, is_from, is_highest_survivor, Line, Totals }
 
 // `token` is from the preview that the administrator has read, if any.
-pub fn undo(edit state: State, tx: Tx, id: Str, token: Text? = none) {
+pub fn undo(edit state: State, tx: Tx, id: Str, adopt: [Field] = [], token: Text? = none) {
   // An administrator can always undo a committed import. A member's role is 0.
   claim succeeds == (tx.role > 0 and (old state).imports.row(id)?.status() == :committed)
 
@@ -63,7 +64,7 @@ pub fn undo(edit state: State, tx: Tx, id: Str, token: Text? = none) {
 
   access.permit_administering(tx)
   var record = undoable(state, id)
-  if token is some(approved) and approved != undo_preview.summarize(state, id).token {
+  if token is some(approved) and approved != undo_preview.summarize(state, id, adopt).token {
     fail error.conflict(
       "the undo wouldn't do what that preview listed, so preview it again",
       code: "stale_preview",
@@ -72,11 +73,13 @@ pub fn undo(edit state: State, tx: Tx, id: Str, token: Text? = none) {
 
   record.undone = stamp(tx)
   state.imports.put(id, record)
-  before = copy state
+  spec before = state
   contact_ids = undo_report.contacts_of(state, id)
+  lines = contact_ids.map(contact_id => undo_report.describe(state, id, contact_id, adopt))
   withdraw_layers(edit state, id)
   remove_unused(edit state, contact_ids)
-  record.undo_counts = write_report(before, edit state, id, contact_ids)
+  adopt_values(edit state, tx, contact_ids, lines)
+  record.undo_counts = write_report(edit state, id, contact_ids, lines)
   state.imports.put(id, record)
 
   // Saving the report and its totals changes nothing that the report describes.
@@ -92,6 +95,23 @@ pub fn undoable(state: State, id: Str) -> Import {
     :unmapped | :checking | :ready =>
       fail error.conflict("the import isn't committed", code: "not_committed")
   }
+}
+
+// Returns the fields that a client has asked to adopt.
+pub fn read_adopt(names: [Text]) -> List<Field> {
+  var named = List<Field>()
+  for name in names {
+    if Field.from_name(name) is some(field) and field is not :email {
+      named.push_unique(field)
+    } else {
+      fail error.with_field(
+        error.bad_request("may only have first_name, last_name, company, job_title and phone"),
+        "adopt",
+      )
+    }
+  }
+
+  named
 }
 
 spec fn is_unused(state: State, id: Str) -> Bool {
@@ -142,10 +162,26 @@ fn remove_unused(edit state: State, ids: [Text]) {
   }
 }
 
-fn write_report(before: State, edit state: State, import_id: Str, contact_ids: [Text]) -> Totals {
-  claim every contact_id in contact_ids {
-    state.undo_lines.row((import_id, contact_id)) is some(line)
-      and undo_report.is_true(before, old state, contact_id, line)
+fn adopt_values(edit state: State, tx: Tx, contact_ids: [Text], lines: [Line]) {
+  for i, line in lines {
+    for adopted in line.adopted {
+      contacts.add_layer(edit state, contact_ids[i], adopted.field, Layer {
+        value: adopted.value,
+        source: :by_member(tx.user_id),
+        written_at: tx.now,
+      })
+    }
+  }
+}
+
+fn write_report(
+  edit state: State,
+  import_id: Str,
+  contact_ids: [Text],
+  take lines: List<Line>,
+) -> Totals {
+  claim every i, line in old lines {
+    state.undo_lines.row((import_id, contact_ids[i])) == some(line)
   }
 
   claim every key: (Text, Text) {
@@ -153,7 +189,6 @@ fn write_report(before: State, edit state: State, import_id: Str, contact_ids: [
       or ((old state).undo_lines.row(key) is none and key.0 == import_id and contact_ids.has(key.1))
   }
 
-  lines = contact_ids.map(contact_id => undo_report.describe(before, import_id, contact_id))
   var totals = Totals {}
   for i, line in take lines {
     totals.add(line.fate)

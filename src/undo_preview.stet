@@ -2,6 +2,7 @@
 import codec
 import json { Json }
 import sha256
+import ./fields { Field }
 import ./state { Source, State }
 import ./undo_report { Totals }
 
@@ -13,11 +14,11 @@ pub data Holder is Json { source: Source, values: Int }
 pub data Summary { counts: Totals, held_by: List<Holder>, token: Text }
 
 // This holds one line at a time, since any member may ask for it, even while memory is short.
-pub fn summarize(state: State, import_id: Str) -> Summary {
+pub fn summarize(state: State, import_id: Str, adopt: [Field]) -> Summary {
   var counts = Totals {}, held = Map<Source, Int>(), hash = sha256.Sha256()
   hash.add(json.quote(import_id))
   for contact_id in undo_report.contacts_of(state, import_id) {
-    line = undo_report.describe(state, import_id, contact_id)
+    line = undo_report.describe(state, import_id, contact_id, adopt)
     hash.add(json.quote(contact_id))
     hash.add(json.encode(line))
     counts.add(line.fate)

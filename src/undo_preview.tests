@@ -1,8 +1,9 @@
 import json
 import server/scenarios { Reply, TestClient, kill, start }
 import ./scenes {
-  add_contact, add_note, approve_undo, contact, file_a, hire, load, load_file, logged_in, member_id,
-  prepare_file, preview, send_commit, send_undo, set_field, with_server,
+  add_contact, add_note, approve_undo, contact, contact_count, file_a, hire, load, load_file,
+  logged_in, member_id, next_minute, prepare_file, preview, send_commit, send_undo, set_field,
+  shown, undo_adopting, with_server,
 }
 
 with scenarios
@@ -36,6 +37,7 @@ test "a preview changes nothing, and lists what the undo then reports" {
     expect whole.json_at("items.2.changes") == `[{"field":"first_name","from":"Cy","to":null}]`
     cog = `[{"field":"company","value":"Cog","source":{"import":"ID"}}]`.replace("ID", b)
     expect column(whole, "still_shown") == ["[]", "[]", cog]
+    expect column(whole, "adopted") == ["[]", "[]", "[]"]
     expect whole.json_at("counts") == `{"removed":1,"kept":2,"reverted":0,"unchanged":0}`
     expect whole.json_at("held_by") == `[{"source":{"import":"ID"},"values":1}]`.replace("ID", b)
 
@@ -89,6 +91,7 @@ test "a token is spoiled by a change to a line, but not by other work or a resta
     expect add_contact(mel, "di@x.com").status() == 201
     kill()
     start([])
+    expect refusal(approve_undo(ada, a, token, ["company"])) == "409 stale_preview"
     expect approve_undo(ada, a, token).json_at("undo_counts")
       == `{"removed":2,"kept":1,"reverted":0,"unchanged":0}`
   })
@@ -128,8 +131,15 @@ test "a preview has the undo's refusals, which come before a token's" {
     expect approve_undo(ada, "nothing", "x").status() == 404
     expect refusal(preview(ada, a)) == "409 not_committed"
     expect refusal(approve_undo(ada, a, "x")) == "409 not_committed"
+    expect refusal(preview(ada, a, "adopt=city")) == "409 not_committed"
+    expect refusal(undo_adopting(ada, a, ["city"])) == "409 not_committed"
 
     _ = send_commit(ada, a)
+    for name in ["email", "city", "phone,email", "phone,"] {
+      expect preview(ada, a, "adopt={name}").status() == 400
+      expect undo_adopting(ada, a, name.split(',').map(part => copy part)).status() == 400
+    }
+
     token = preview(mel, a).text_at("token")
     expect approve_undo(mel, a, token).status() == 403
     expect refusal(approve_undo(ada, a, "x")) == "409 stale_preview"
@@ -149,5 +159,122 @@ test "a slip in sending a token doesn't make a blind undo" {
 
     expect refusal(approve_undo(ada, a, "")) == "409 stale_preview"
     expect ada.post("/imports/{a}/undo", `{}`).status() == 200
+  })
+}
+
+test "an adopted value is an edit by whoever undoes, and keeps its contact through later undos" {
+  with_server(() => {
+    (ada, al, mel) = (logged_in("owner"), hire("al", "administrator"), hire("mel"))
+    a = load_file(ada, file_a)
+    add_note(mel, "ann@x.com")
+    b = load_file(ada, "email,company\ncy@x.com,Cog")
+    listed = preview(mel, a, "adopt=first_name")
+    _ = next_minute()
+    undone = approve_undo(al, a, listed.text_at("token"), ["first_name"])
+    expect undone.status() == 200
+
+    expect shown(mel, "ann@x.com", "company") is none and contact_count(mel) == 2
+    history = mel.get("/contacts/{contact(mel, "ann@x.com").text_at("id")}/history/first_name")
+    expect column(history, "value") == [`"Ann"`]
+    expect history.text_at("items.0.source.member") == member_id("al")
+    expect history.text_at("items.0.written_at") == undone.text_at("undone.at")
+
+    report = mel.get("/imports/{a}/undo")
+    expect report.json_at("items") == listed.json_at("items")
+    expect column(report, "adopted")
+      == [`[{"field":"first_name","value":"Ann"}]`, `[]`, `[{"field":"first_name","value":"Cy"}]`]
+
+    expect report.json_at("items.0.changes") == `[{"field":"company","from":"Acme","to":null}]`
+    expect column(report, "outcome") == [`"kept"`, `"removed"`, `"kept"`]
+    expect column(report, "kept_because") == [`["has_notes"]`, `[]`, `["in_other_import"]`]
+
+    expect send_undo(ada, b).int_at("undo_counts.kept") == 1
+    expect column(mel.get("/imports/{b}/undo"), "kept_because") == [`["edited"]`]
+    expect shown(mel, "cy@x.com", "first_name") == "Cy"
+    expect shown(mel, "cy@x.com", "company") is none
+  })
+}
+
+test "a value is adopted only on a kept contact, and only if it's alone in its field's history" {
+  with_server(() => {
+    (ada, mel) = (logged_in("owner"), hire("mel"))
+    _ = mel.post("/contacts", `{"fields":{"email":"ann@x.com","company":"Old"}}`)
+    a = load_file(ada, file_a)
+    _ = set_field(mel, contact(mel, "bo@x.com").text_at("id"), "first_name", "")
+    _ = set_field(mel, contact(mel, "cy@x.com").text_at("id"), "company", "Cog")
+    expect undo_adopting(ada, a, ["company", "first_name"]).status() == 200
+
+    report = mel.get("/imports/{a}/undo")
+    expect column(report, "outcome") == [`"reverted"`, `"kept"`, `"kept"`]
+    expect column(report, "kept_because") == [`[]`, `["edited"]`, `["edited"]`]
+    expect column(report, "changes")[1..] == ["[]", "[]"]
+    expect column(report, "adopted")
+      == [`[]`, `[{"field":"company","value":"Bolt"}]`, `[{"field":"first_name","value":"Cy"}]`]
+    cog = `[{"field":"company","value":"Cog","source":{"member":"ID"}}]`
+    expect column(report, "still_shown") == ["[]", "[]", cog.replace("ID", member_id("mel"))]
+
+    people = ["ann@x.com", "bo@x.com", "cy@x.com"]
+    expect people.map(email => shown(mel, email, "first_name") else "") == ["", "", "Cy"]
+    expect people.map(email => shown(mel, email, "company") else "") == ["Old", "Bolt", "Cog"]
+  })
+}
+
+test "nothing is adopted from a file that was loaded twice, so undoing both leaves no contact" {
+  with_server(() => {
+    ada = logged_in("owner")
+    ids = [load_file(ada, file_a), load_file(ada, file_a)]
+    for i, outcome in ["kept", "unchanged"] {
+      listed = preview(ada, ids[i], "adopt=first_name,company")
+      expect listed.int_at("counts.{outcome}") == 3
+      for name in ["changes", "adopted"] { expect column(listed, name) == ["[]", "[]", "[]"] }
+      expect holders(listed) == [(Source.by_import(ids[1 - i]), 6)]
+    }
+
+    first = each(0, 1)
+    for i in [first, 1 - first] {
+      expect undo_adopting(ada, ids[i], ["first_name", "company"]).status() == 200
+    }
+
+    expect contact_count(ada) == 0
+  })
+}
+
+test "a token is good with any list of fields that gives the same lines" {
+  with_server(() => {
+    ada = logged_in("owner")
+    a = load_file(ada, file_a)
+    add_note(ada, "ann@x.com")
+    for query in ["adopt=", "adopt=phone"] {
+      expect preview(ada, a, query).body == preview(ada, a).body
+    }
+
+    both = preview(ada, a, "adopt=first_name,company")
+    for query in ["adopt=company,first_name,company", "adopt=company&adopt=first_name"] {
+      expect preview(ada, a, query).body == both.body
+    }
+
+    token = both.text_at("token")
+    expect refusal(approve_undo(ada, a, token)) == "409 stale_preview"
+    expect approve_undo(ada, a, token, ["phone", "company", "first_name", "company"]).status()
+      == 200
+    ann = contact(ada, "ann@x.com").text_at("id")
+    expect column(ada.get("/contacts/{ann}/history/company"), "value") == [`"Acme"`]
+  })
+}
+
+test "a line's three lists order their fields alike" {
+  with_server(() => {
+    ada = logged_in("owner")
+    names = "phone,company,last_name,job_title,first_name"
+    file = "email,{names}\nann@x.com,1,2,3,4,5"
+    id = load_file(ada, file)
+    add_note(ada, "ann@x.com")
+    (plain, adopting) = (preview(ada, id), preview(ada, id, "adopt={names}"))
+    _ = load_file(ada, file)
+    repeated = preview(ada, id)
+    for (listed, list) in [(plain, "changes"), (adopting, "adopted"), (repeated, "still_shown")] {
+      expect List.filled_by(5, i => listed.text_at("items.0.{list}.{i}.field"))
+        == ["first_name", "last_name", "company", "job_title", "phone"]
+    }
   })
 }

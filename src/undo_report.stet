@@ -17,12 +17,16 @@ pub Reason is Json
 // One of the import's values that a field shows after the undo, because `source` wrote it too.
 pub data StillShown is Json { field: Field, value: Value, source: Source }
 
+// One of the import's values that's written again, as an edit by the administrator who undoes it.
+pub data Adopted is Json { field: Field, value: Value }
+
 pub data Line is Json {
   email: Value,
   fate: Fate,
   changes: List<Change>,
   kept_because: List<Reason> = [],        // empty unless the contact was kept
   still_shown: List<StillShown>? = none,  // none in a report from before this was recorded
+  adopted: List<Adopted> = [],
 }
 
 pub data Totals is Json {
@@ -132,7 +136,7 @@ pub fn contacts_of(state: State, import_id: Str) -> List<Text> {
 data Stack { field: Field, shown: Value?, survivor: Layer? }
 
 // Says what undoing an import now would do to one of its contacts.
-pub fn describe(state: State, import_id: Str, id: Str) -> Line {
+pub fn describe(state: State, import_id: Str, id: Str, adopt: [Field]) -> Line {
   Contact { email, created_by, .. } =
     state.contacts.get(id) else panic("a layer's contact is there")
   stacks = Field.all.map(field => stack_of(state, import_id, id, field))
@@ -141,7 +145,13 @@ pub fn describe(state: State, import_id: Str, id: Str) -> Line {
     and created_by is :by_import(creator)
     and (creator == import_id or state.is_undone(creator))
 
+  adopted = stacks.filter_map(stack => {
+    if not (is_kept and stack.is_adoptable(adopt)) { return none }
+    some(Adopted { field: stack.field, value: try stack.shown })
+  })
+
   changes = stacks.filter_map(stack => {
+    if is_kept and stack.is_adoptable(adopt) { return none }
     stack.change(if stays and stack.field is :email { email } else { none })
   })
 
@@ -151,6 +161,7 @@ pub fn describe(state: State, import_id: Str, id: Str) -> Line {
     changes,
     kept_because: if is_kept { reasons_to_stay(state, import_id, id) } else { [] },
     still_shown: still_shown(state, import_id, id, stacks),
+    adopted,
   }
 }
 
@@ -179,6 +190,11 @@ fn stack_of(state: State, import_id: Str, id: Str, field: Field) -> Stack {
   }
 
   Stack { field, shown, survivor: none }
+}
+
+// A person's clearing survives too, so it's never covered.
+fn Stack.is_adoptable(self, adopt: [Field]) -> Bool {
+  adopt.has(@field) and @field is not :email and @survivor is none
 }
 
 // `bare` is what the field shows if no layer survives.
