@@ -8,10 +8,10 @@ import ./imports
 import ./paging { Page, PageSize }
 import ./plan { Change, Outcome, Verdict }
 import ./sheet { Problem }
-import ./state { database }
+import ./state { database, State }
 import ./undo
 import ./undo_preview { Holder, Summary }
-import ./undo_report { Adopted, Fate, Line, Reason, StillShown, Totals }
+import ./undo_report { Fate, Line, Reason, StillShown, Totals }
 
 pub fn add_routes(edit router: http.Router<Text>) {
   router.read("GET /imports/:id/rows", list_rows)
@@ -84,6 +84,8 @@ fn list_rows(_: SignedIn<Text>, request: Request, id: Str, wanted: WantedRows) -
   })
 }
 
+data Adopted is Json { field: Field, value: Value }
+
 data UndoneReply {
   contact: Text,
   email: Text,
@@ -97,9 +99,13 @@ data UndoneReply {
 UndoneReply is Json { writes_null = true }
 
 // Returns none if the line doesn't have the outcome that's wanted.
-fn undone_reply(contact: Str, line: Line, wanted: Fate?) -> UndoneReply? {
-  Line { email, fate, changes, kept_because, still_shown, adopted } = line
+fn undone_reply(state: State, contact: Str, line: Line, wanted: Fate?) -> UndoneReply? {
+  Line { email, fate, changes, kept_because, still_shown, adopted: adopted_fields } = line
   if wanted is some(outcome) and fate != outcome { return none }
+  adopted = adopted_fields.map(field => {
+    Adopted { field, value: undo_report.adopted_value(state, contact, field) }
+  })
+
   UndoneReply { contact, email, outcome: fate, changes, kept_because, still_shown, adopted }
 }
 
@@ -122,7 +128,7 @@ fn list_undone(
 
     lines = state.undo_lines.all().under(id)
     paging.reply(lines.page(wanted.from, wanted.limit, ((_, contact), line) => {
-      undone_reply(contact, line, wanted.outcome)
+      undone_reply(state, contact, line, wanted.outcome)
     }))
   })
 }
@@ -162,7 +168,8 @@ fn preview_undo(
     layers = state.layers.all_with_key(it => it.of_import, id)
     page = layers.page(wanted.from, wanted.limit, ((contact, field, _), _) => {
       if field != Field.email.name { return none }
-      undone_reply(contact, undo_report.describe(state, id, contact, adopt), wanted.outcome)
+      line = undo_report.describe(state, id, contact, adopt)
+      undone_reply(state, contact, line, wanted.outcome)
     })
 
     PreviewReply { items: page.items, next: page.next, counts, held_by, token }

@@ -73,12 +73,12 @@ pub fn undo(edit state: State, tx: Tx, id: Str, adopt: [Field] = [], token: Text
 
   record.undone = stamp(tx)
   state.imports.put(id, record)
-  spec before = state
+  before = copy state
   contact_ids = undo_report.contacts_of(state, id)
   lines = contact_ids.map(contact_id => undo_report.describe(state, id, contact_id, adopt))
   withdraw_layers(edit state, id)
   remove_unused(edit state, contact_ids)
-  adopt_values(edit state, tx, contact_ids, lines)
+  adopt_values(before, edit state, tx, contact_ids, lines)
   record.undo_counts = write_report(edit state, id, contact_ids, lines)
   state.imports.put(id, record)
 
@@ -162,11 +162,11 @@ fn remove_unused(edit state: State, ids: [Text]) {
   }
 }
 
-fn adopt_values(edit state: State, tx: Tx, contact_ids: [Text], lines: [Line]) {
+fn adopt_values(before: State, edit state: State, tx: Tx, contact_ids: [Text], lines: [Line]) {
   for i, line in lines {
-    for adopted in line.adopted {
-      contacts.add_layer(edit state, contact_ids[i], adopted.field, Layer {
-        value: adopted.value,
+    for field in line.adopted {
+      contacts.add_layer(edit state, contact_ids[i], field, Layer {
+        value: contacts.shown_value(before, contact_ids[i], field),
         source: :by_member(tx.user_id),
         written_at: tx.now,
       })

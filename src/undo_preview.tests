@@ -278,3 +278,18 @@ test "a line's three lists order their fields alike" {
     }
   })
 }
+
+test "a report shows the value that was adopted, whatever happens to its field afterwards" {
+  with_server(() => {
+    ada = logged_in("owner")
+    id = load(ada, ["ann@x.com,Acme,1"])
+    add_note(ada, "ann@x.com")
+    _ = undo_adopting(ada, id, ["company", "phone"])
+
+    _ = set_field(ada, contact(ada, "ann@x.com").text_at("id"), "phone", "")
+    _ = send_undo(ada, load(ada, ["ann@x.com,Bolt,2"]))
+    _ = load(ada, ["ann@x.com,Cog,"])
+    expect column(ada.get("/imports/{id}/undo"), "adopted")
+      == [`[{"field":"company","value":"Acme"},{"field":"phone","value":"1"}]`]
+  })
+}

@@ -17,16 +17,13 @@ pub Reason is Json
 // One of the import's values that a field shows after the undo, because `source` wrote it too.
 pub data StillShown is Json { field: Field, value: Value, source: Source }
 
-// One of the import's values that's written again, as an edit by the administrator who undoes it.
-pub data Adopted is Json { field: Field, value: Value }
-
 pub data Line is Json {
   email: Value,
   fate: Fate,
   changes: List<Change>,
   kept_because: List<Reason> = [],        // empty unless the contact was kept
   still_shown: List<StillShown>? = none,  // none in a report from before this was recorded
-  adopted: List<Adopted> = [],
+  adopted: List<Field> = [],              // See `adopted_value`.
 }
 
 pub data Totals is Json {
@@ -146,12 +143,11 @@ pub fn describe(state: State, import_id: Str, id: Str, adopt: [Field]) -> Line {
     and (creator == import_id or state.is_undone(creator))
 
   adopted = stacks.filter_map(stack => {
-    if not (is_kept and stack.is_adoptable(adopt)) { return none }
-    some(Adopted { field: stack.field, value: try stack.shown })
+    if is_kept and stack.is_adoptable(adopt) { some(stack.field) } else { none }
   })
 
   changes = stacks.filter_map(stack => {
-    if is_kept and stack.is_adoptable(adopt) { return none }
+    if adopted.has(stack.field) { return none }
     stack.change(if stays and stack.field is :email { email } else { none })
   })
 
@@ -163,6 +159,13 @@ pub fn describe(state: State, import_id: Str, id: Str, adopt: [Field]) -> Line {
     still_shown: still_shown(state, import_id, id, stacks),
     adopted,
   }
+}
+
+// An adopted value is at the bottom of its stack before the undo, and for good after it, since an
+// edit is never erased. If lines had copies, a few large undos would overfill the server.
+pub fn adopted_value(state: State, id: Str, field: Field) -> Value {
+  bottom = state.layers.all().under((id, field.name)).limit(1).values()
+  bottom.first()?.value else panic("an adopted value is never erased")
 }
 
 // Whether anything but this import relies on a contact.
@@ -194,7 +197,7 @@ fn stack_of(state: State, import_id: Str, id: Str, field: Field) -> Stack {
 
 // A person's clearing survives too, so it's never covered.
 fn Stack.is_adoptable(self, adopt: [Field]) -> Bool {
-  adopt.has(@field) and @field is not :email and @survivor is none
+  adopt.has(@field) and @field is not :email and @shown is not none and @survivor is none
 }
 
 // `bare` is what the field shows if no layer survives.

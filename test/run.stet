@@ -1,82 +1,12 @@
 // Takes the largest imports that the limits allow through the built server, on real sockets and
 // files.
 import exec
-import json { Json }
-import settings
+import json
 import tasks
 import web
-
-data Login is Json { name: Text, password: Text }
-data Session is Json { token: Text }
-data Counts is Json { created: Int, updated: Int }
-data DryRun is Json { counts: Counts? }
-data UndoCounts is Json { removed: Int, kept: Int }
-data Import is Json { id: Text, dry_run: DryRun?, undo_counts: UndoCounts? }
-
-const rows = 10_000
-
-// Starts the server, and waits until it says that it's ready.
-fn start(data_folder: Setting) -> exec.Child {
-  program = settings.program("PROGRAM") else panic("PROGRAM isn't set")
-  options = exec.Start {
-    output: :pipe,
-    error: :inherit,
-    settings: [
-      exec.EnvVar { name: "OWNER_NAME", value: "owner" },
-      exec.EnvVar { name: "OWNER_PASSWORD", value: "a long password" },
-      exec.EnvVar { name: "DATA", value: data_folder },
-      exec.EnvVar { name: "STET_MEMORY", value: "1G" },
-    ],
-    overrides: exec.any_environment(),
-  }
-
-  :started(server) = exec.start(program, options) else panic("the server didn't start")
-  if Exec.stream(server, :output)?.next() is none { panic("the server didn't start") }
-  server
-}
-
-// Returns a file of almost 10 MiB, with the most rows and columns, and the longest values.
-fn largest_file(letter: Str) -> Text {
-  var file = "Email,Text" + ",".repeat(198) + "\n"
-  domain = "{"d".repeat(60)}.".repeat(3) + "com"
-  for row in 0..rows {
-    file.add(
-      "{row.zero_pad(64)}@{domain},{letter.repeat(255)}{",x".repeat(197)},{"x".repeat(140)}\n"
-    )
-  }
-
-  file
-}
-
-fn timed<T: Owned, E>(step: Literal, action: fn() -> T fails E) -> T fails E {
-  began = Clock.monotonic()
-  answer = action()
-  Log.line("{step}: {Clock.monotonic() - began}")
-  answer
-}
-
-// One column fills every field, which makes the most data of a file.
-fn mapping() -> Text {
-  var columns = json.object().put("email", "Email")
-  for field in ["first_name", "last_name", "company", "job_title", "phone"] {
-    columns = columns.put(field, "Text")
-  }
-
-  json.object().object("columns", columns).finish()
-}
-
-fn dry_run(api: web.Client, id: Str) -> Counts {
-  _ = api.request("/imports/{id}/mapping", web.Request { method: "PUT", body: :json(mapping()) })
-  await_dry_run(api, id)
-}
-
-fn await_dry_run(api: web.Client, id: Str) -> Counts {
-  for _ in 0..600 {
-    if api.get_json<Import>("/imports/{id}").dry_run?.counts is some(counts) { return counts }
-    _ = tasks.sleep(100ms)
-  }
-
-  panic("the dry run didn't end")
+import ./client {
+  await_dry_run, Counts, dry_run, Import, largest_file, logged_in, mapping, rows, start, stop,
+  timed, UndoCounts, upload,
 }
 
 fn load(api: web.Client, file: Str, expected: Counts) -> Text {
@@ -96,19 +26,6 @@ fn undo(api: web.Client, id: Str, expected: UndoCounts) {
   if json.decode<Import>(reply.body).undo_counts != expected {
     panic("the undo's counts are wrong")
   }
-}
-
-fn logged_in() -> web.Client {
-  url = settings.url("URL") else panic("URL isn't set")
-  var api = web.Client { site: web.site(url), timeout: 60s }
-  login = Login { name: "owner", password: "a long password" }
-  token = api.post_json<Session>("/login", json.encode(login)).token
-  api.auth = web.bearer_from_secret(copy token, url)
-  api
-}
-
-fn stop(server: exec.Child) {
-  if exec.stop(server, :term, 30s) is not :exited(0) { panic("the server didn't stop cleanly") }
 }
 
 fn load_and_undo() {
@@ -136,10 +53,7 @@ fn overfill() {
   _ = load(api, largest_file("a"), Counts { created: rows, updated: 0 })
   bad = load(api, largest_file("b"), Counts { created: 0, updated: rows })
   file = largest_file("c")
-  drafts = List.filled_by(
-    20,
-    _ => json.decode<Import>(api.post("/imports", :bytes("text/csv", file)).body).id,
-  )
+  drafts = List.filled_by(20, _ => upload(api, file))
   statuses = tasks.map(drafts, id => {
     api.send("/imports/{id}/mapping", web.Request { method: "PUT", body: :json(mapping()) })
       .status()

@@ -1,0 +1,95 @@
+// Previews the largest imports, and adopts all of their values, on a built server that's full.
+import error
+import json { Json }
+import web
+import ./client {
+  details, dry_run, Import, largest_file, logged_in, rows, start, stop, timed, UndoCounts, upload,
+}
+
+data Preview is Json { counts: UndoCounts, held_by: List<json.RawJson>, token: Text }
+data Entry is Json { value: Text }
+data Line is Json { adopted: List<Entry> }
+data Lines is Json { items: List<Line>, next: Text? }
+data Contact is Json { fields: Map<Text, Entry> }
+data Contacts is Json { items: List<Contact>, next: Text? }
+
+fn prepare(api: web.Client, file: Str, filled: [Text]) -> Text {
+  id = upload(api, file)
+  _ = dry_run(api, id, filled)
+  id
+}
+
+fn commit(api: web.Client, id: Str) { _ = api.post("/imports/{id}/commit", :json(`{"dry_run":1}`)) }
+
+fn had_room(step: fn() fails error.Error | json.Error) -> Bool {
+  step() catch error.Error { code: "507", .. } { return false }
+  true
+}
+
+// Every contact of this import has to be kept, and have values that nobody else wrote.
+fn adopt_everything(api: web.Client, id: Str) {
+  all_kept = UndoCounts { removed: 0, kept: rows }
+  preview = timed("preview", () => {
+    api.get_json<Preview>("/imports/{id}/undo-preview?limit=500&adopt={details.join(",")}")
+  })
+
+  if preview.counts != all_kept or not preview.held_by.is_empty() { panic("the preview is wrong") }
+  approval = json.object().put("adopt", details).put("token", preview.token).finish()
+  undone = timed("adopting undo", () => api.post_json<Import>("/imports/{id}/undo", approval))
+  if undone.undo_counts != all_kept { panic("the undo's counts are wrong") }
+}
+
+fn count_adopted(api: web.Client, id: Str, value: Str) -> Int {
+  var count = 0, from = ""
+  loop {
+    page = api.get_json<Lines>("/imports/{id}/undo?limit=500&from={from}")
+    for line in page.items {
+      count += line.adopted.count(adopted => adopted.value == value)
+    }
+
+    from = page.next else return count
+  }
+}
+
+fn count_shown(api: web.Client, value: Str) -> Int {
+  var count = 0, from = ""
+  loop {
+    page = api.get_json<Contacts>("/contacts?limit=500&from={from}")
+    for contact in page.items {
+      count += contact.fields.count((_, shown) => shown.value == value)
+    }
+
+    from = page.next else return count
+  }
+}
+
+// Fills the server as far as imports can, and then undoes each large import in turn. Adopting frees
+// nothing, so these are the undos that are likeliest not to fit.
+fn main() {
+  server = start("adopting")
+  api = logged_in()
+  last = prepare(api, largest_file("z", "z"), details)
+  var spares: List<Text> = [upload(api, largest_file("z"))], kept = List<Text>()
+  while had_room(() => {
+    file = largest_file("a", "{Char(u8('a' + kept.size))}")
+    id = prepare(api, file, details)
+    commit(api, id)
+    commit(api, prepare(api, file, []))
+    kept.push(id)
+  }) {}
+
+  // A commit may begin with next to no room, and so takes imports past their share.
+  while had_room(() => spares.push(upload(api, largest_file("z")))) {}
+  while not had_room(() => commit(api, last)) {
+    id = spares.pop() else panic("discarding makes room")
+    _ = api.request("/imports/{id}", web.Request { method: "DELETE" })
+  }
+
+  if kept.size < 2 { panic("there was room for some") }
+  value = "a".repeat(255)
+  shown = count_shown(api, value)
+  for id in kept { adopt_everything(api, id) }
+  if count_adopted(api, kept[0], value) != 50_000 { panic("some values weren't adopted") }
+  if count_shown(api, value) != shown { panic("some contacts don't show what they did") }
+  stop(server)
+}
