@@ -3,18 +3,23 @@ import error
 import server/saved_state { Tx }
 import ./access
 import ./contacts
-import ./fields { Field }
+import ./fields { Field, Value }
 import ./state { Import, Layer, LayerKey, stamp, State }
 import ./undo_preview
-import ./undo_report { has_layer_from, is_from, is_highest_survivor, Line, Totals }
+import ./undo_report { Line, Totals }
+import ./undo_spec { has_layer_from, is_from, is_highest_survivor, may_adopt, will_stay }
 
 // `token` is from the preview that the administrator has read, if any.
 pub fn undo(edit state: State, tx: Tx, id: Str, adopt: [Field] = [], token: Text? = none) {
-  // An administrator can always undo a committed import. A member's role is 0.
-  claim succeeds == (tx.role > 0 and (old state).imports.row(id)?.status() == :committed)
+  // An administrator can always undo a committed import, unless a preview would now have another
+  // token than the one that they give. A member's role is 0.
+  claim succeeds
+    == (tx.role > 0
+      and (old state).imports.row(id)?.status() == :committed
+      and if token is some(given) { given == undo_preview.summarize(old state, id, adopt).token })
 
-  // The import's layers go, and every other layer stays just as it was.
-  claim if succeeds { is_without_import(old state, state, id) }
+  // The import's layers go, every other layer stays just as it was, and only adopting adds one.
+  claim if succeeds { are_layers_left(old state, state, id, adopt, tx) }
 
   // Each field's top layer is then the highest that isn't the import's. So a later value is still
   // shown, and an earlier one is uncovered.
@@ -45,12 +50,22 @@ pub fn undo(edit state: State, tx: Tx, id: Str, adopt: [Field] = [], token: Text
       or state.contacts.row(contact_id) == (old state).contacts.row(contact_id)
   }
 
-  // Each contact that the import wrote to is gone if nothing else needs it, and is truly reported.
+  // Each contact that the import wrote to is gone if nothing else needed it, and is truly reported.
   claim if succeeds {
-    every key: LayerKey {
-      if (old state).layers.row(key) is some(layer) and is_from(layer, id) {
-        is_reported(old state, state, id, key.0)
-          and if is_unused(state, key.0) { state.contacts.row(key.0) is none }
+    every contact_id: Text {
+      if has_layer_from(old state, contact_id, id) {
+        (state.contacts.row(contact_id) is not none) == will_stay(old state, id, contact_id)
+          and state.undo_lines.row((id, contact_id)) is some(line)
+          and undo_spec.is_line(old state, id, contact_id, adopt, line)
+      }
+    }
+  }
+
+  // Each field then shows what its line took it to. One that's adopted shows what it did before.
+  claim if succeeds {
+    every contact_id: Text {
+      if has_layer_from(old state, contact_id, id) {
+        shows_as_listed(old state, state, id, contact_id, adopt)
       }
     }
   }
@@ -71,19 +86,50 @@ pub fn undo(edit state: State, tx: Tx, id: Str, adopt: [Field] = [], token: Text
     )
   }
 
-  record.undone = stamp(tx)
-  state.imports.put(id, record)
   before = copy state
-  contact_ids = undo_report.contacts_of(state, id)
-  lines = contact_ids.map(contact_id => undo_report.describe(state, id, contact_id, adopt))
+  contact_ids = undo_report.contacts_of(before, id)
+  lines = contact_ids.map(contact_id => undo_report.describe(before, id, contact_id, adopt))
+  prove every i, line in lines {
+    undo_spec.are_adopted(before, id, contact_ids[i], adopt, line.adopted)
+  }
+
+  prove every contact_id: Text {
+    every field in adopt {
+      if may_adopt(before, id, contact_id, field) {
+        has_layer_from(before, contact_id, id)
+          and any i, line in lines { contact_ids[i] == contact_id and line.adopted.has(field) }
+      }
+    }
+  }
+
   withdraw_layers(edit state, id)
   remove_unused(edit state, contact_ids)
+  prove every contact_id: Text {
+    is_unused(state, contact_id) == not will_stay(before, id, contact_id)
+  }
+
   adopt_values(before, edit state, tx, contact_ids, lines)
+  prove every key: LayerKey {
+    if not undo_spec.survives(before, key, id) and state.layers.row(key) is not none {
+      any field: Field {
+        adopt.has(field)
+          and may_adopt(before, id, key.0, field)
+          and is_adoption(before, state, key, field, tx)
+      }
+    }
+  }
+
+  prove are_layers_left(before, state, id, adopt, tx)
+  record.undone = stamp(tx)
   record.undo_counts = write_report(edit state, id, contact_ids, lines)
   state.imports.put(id, record)
 
-  // Saving the report and its totals changes nothing that the report describes.
-  prove every contact_id in contact_ids { is_reported(before, state, id, contact_id) }
+  prove are_layers_left(before, state, id, adopt, tx)
+  prove every contact_id in contact_ids {
+    shows_as_listed(before, state, id, contact_id, adopt)
+  } by {
+    fields_follow_layers(before, state, id, contact_id, adopt, tx)
+  }
 }
 
 // Returns an import, or fails if it can't be undone.
@@ -118,9 +164,73 @@ spec fn is_unused(state: State, id: Str) -> Bool {
   state.layers.count_in(:under(id)) == 0 and state.notes.count_in(:under(id)) == 0
 }
 
-spec fn is_reported(before: State, after: State, import_id: Str, contact_id: Str) -> Bool {
-  after.undo_lines.row((import_id, contact_id)) is some(line)
-    and undo_report.is_true(before, after, contact_id, line)
+spec fn are_layers_left(before: State, after: State, id: Str, adopt: [Field], tx: Tx) -> Bool {
+  (every key: LayerKey {
+    if undo_spec.survives(before, key, id) {
+      after.layers.row(key) == before.layers.row(key)
+    } else {
+      after.layers.row(key) is none or any field in adopt {
+        may_adopt(before, id, key.0, field) and is_adoption(before, after, key, field, tx)
+      }
+    }
+  })
+    and every contact_id: Text {
+      every field in adopt {
+        if may_adopt(before, id, contact_id, field) {
+          has_adopted(before, after, contact_id, field, tx)
+        }
+      }
+    }
+}
+
+// A layer has the value that its field showed, and names the member and the time of this change.
+spec fn is_adoption(before: State, after: State, key: LayerKey, field: Field, tx: Tx) -> Bool {
+  key.1 == field.name
+    and after.layers.row(key) is some(layer)
+    and contacts.shows(before, key.0, field, layer.value)
+    and layer.source is :by_member(member)
+    and member == tx.user_id
+    and layer.written_at == tx.now
+}
+
+spec fn has_adopted(before: State, after: State, contact_id: Str, field: Field, tx: Tx) -> Bool {
+  any key: LayerKey {
+    key.0 == contact_id and is_adoption(before, after, key, field, tx)
+  }
+}
+
+spec fn shows_as_listed(
+  before: State,
+  after: State,
+  id: Str,
+  contact_id: Str,
+  adopt: [Field],
+) -> Bool {
+  every field: Field {
+    every value: Value? {
+      is_listed = if adopt.has(field) and may_adopt(before, id, contact_id, field) {
+        contacts.shows(before, contact_id, field, value)
+      } else {
+        undo_spec.will_show(before, id, contact_id, field, value)
+      }
+
+      if contacts.shows(after, contact_id, field, value) { is_listed }
+    }
+  }
+}
+
+proof fn fields_follow_layers(
+  before: State,
+  after: State,
+  id: Str,
+  contact_id: Str,
+  adopt: [Field],
+  tx: Tx,
+) {
+  require are_layers_left(before, after, id, adopt, tx)
+  require after.contacts.row(contact_id)
+    == if will_stay(before, id, contact_id) { before.contacts.row(contact_id) } else { none }
+  claim shows_as_listed(before, after, id, contact_id, adopt)
 }
 
 spec fn is_without_import(before: State, after: State, import_id: Str) -> Bool {
@@ -163,6 +273,20 @@ fn remove_unused(edit state: State, ids: [Text]) {
 }
 
 fn adopt_values(before: State, edit state: State, tx: Tx, contact_ids: [Text], lines: [Line]) {
+  proved require contact_ids.size == lines.size
+  claim contacts.is_stacked_on(old state, state)
+  claim every i, line in lines {
+    every field in line.adopted { has_adopted(before, state, contact_ids[i], field, tx) }
+  }
+
+  claim every key: LayerKey {
+    state.layers.row(key) == (old state).layers.row(key)
+      or ((old state).layers.row(key) is none and any i, line in lines {
+        key.0 == contact_ids[i]
+          and any field in line.adopted { is_adoption(before, state, key, field, tx) }
+      })
+  }
+
   for i, line in lines {
     for field in line.adopted {
       contacts.add_layer(edit state, contact_ids[i], field, Layer {

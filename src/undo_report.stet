@@ -5,6 +5,7 @@ import ./contacts
 import ./fields { Field, Value }
 import ./plan { Change }
 import ./state { Contact, Layer, LayerKey, Source, State }
+import ./undo_spec { has_layer_from, is_from }
 
 // A contact is `kept` if the import that created it is undone, and it had to stay. One that has
 // another origin is `reverted`, or `unchanged` if it shows what it did before.
@@ -42,77 +43,6 @@ pub fn Totals.add(edit self, fate: Fate) {
   }
 }
 
-pub spec fn is_from(layer: Layer, import_id: Str) -> Bool {
-  layer.source is :by_import(id) and id == import_id
-}
-
-pub spec fn has_layer_from(state: State, contact_id: Str, import_id: Str) -> Bool {
-  any key: LayerKey {
-    key.0 == contact_id and state.layers.row(key) is some(layer) and is_from(layer, import_id)
-  }
-}
-
-// Whether a layer isn't the import's, and all of those above it are.
-pub spec fn is_highest_survivor(state: State, key: LayerKey, import_id: Str) -> Bool {
-  state.layers.row(key) is some(layer) and not is_from(layer, import_id) and every height: Int {
-    if height > key.2 and state.layers.row((key.0, key.1, height)) is some(above) {
-      is_from(above, import_id)
-    }
-  }
-}
-
-// Whether a line tells the truth about what happened to a contact.
-pub spec fn is_true(before: State, after: State, id: Str, line: Line) -> Bool {
-  before.contacts.row(id) is some(contact)
-    and line.email == contact.email
-    and line.fate == fate_of(after, id, contact, line.changes)
-    and are_changes(before, after, id, Field.all, line.changes)
-    and if line.fate is :kept {
-      are_reasons(after, id, line.kept_because)
-    } else {
-      line.kept_because.size == 0
-    }
-}
-
-spec fn fate_of(after: State, id: Str, contact: Contact, changes: [Change]) -> Fate {
-  if after.contacts.row(id) is none { return :removed }
-  if contact.created_by is :by_import(creator) and after.imports.row(creator)?.undone is not none {
-    return :kept
-  }
-
-  if changes.size == 0 { :unchanged } else { :reverted }
-}
-
-// Each change happened, and each of the other fields shows what it did.
-spec fn are_changes(
-  before: State,
-  after: State,
-  id: Str,
-  fields: [Field],
-  changes: [Change],
-) -> Bool {
-  (every change in changes {
-    change.from != change.to
-      and contacts.shows(before, id, change.field, change.from)
-      and contacts.shows(after, id, change.field, change.to)
-  })
-    and every field in fields {
-      (any change in changes { change.field == field }) or any value: Value? {
-        contacts.shows(before, id, field, value) and contacts.shows(after, id, field, value)
-      }
-    }
-}
-
-// `in_other_import` is only tested. It compares an index's count with a range's, which the prover
-// can't relate.
-spec fn are_reasons(state: State, id: Str, reasons: [Reason]) -> Bool {
-  reasons.has(:has_notes)
-      == (any key: (Text, Text) { key.0 == id and state.notes.row(key) is not none })
-    and reasons.has(:edited) == (any key: LayerKey {
-      key.0 == id and state.layers.row(key)?.source is some(:by_member(_))
-    })
-}
-
 // Returns the ids of the contacts that an import wrote to, in order.
 pub fn contacts_of(state: State, import_id: Str) -> List<Text> {
   claim every id in result { has_layer_from(state, id, import_id) }
@@ -122,6 +52,12 @@ pub fn contacts_of(state: State, import_id: Str) -> List<Text> {
 
   var ids = List<Text>()
   for row in state.layers.all_with_key(it => it.of_import, import_id) {
+    invariant every key: LayerKey {
+      if state.layers.row(key) is some(layer) and is_from(layer, import_id) {
+        ids.has(key.0) or _rest.rows_left().has(key)
+      }
+    }
+
     (id, _, _) = row.key()
     if ids.last() != some(id) { ids.push(id) }  // Each contact's keys are together.
   }
@@ -132,8 +68,23 @@ pub fn contacts_of(state: State, import_id: Str) -> List<Text> {
 // What a field shows now, and the layer that's on top once the import's are gone.
 data Stack { field: Field, shown: Value?, survivor: Layer? }
 
+spec fn is_stack(state: State, import_id: Str, id: Str, stack: Stack) -> Bool {
+  contacts.shows(state, id, stack.field, stack.shown) and match stack.survivor {
+    some(layer) => undo_spec.will_be_top(state, import_id, id, stack.field, layer)
+    none => undo_spec.has_no_survivor(state, import_id, id, stack.field)
+  }
+}
+
+spec fn are_stacks(state: State, import_id: Str, id: Str, stacks: [Stack]) -> Bool {
+  (every stack in stacks { is_stack(state, import_id, id, stack) }) and every field: Field {
+    any stack in stacks { stack.field == field }
+  }
+}
+
 // Says what undoing an import now would do to one of its contacts.
 pub fn describe(state: State, import_id: Str, id: Str, adopt: [Field]) -> Line {
+  claim undo_spec.is_line(state, import_id, id, adopt, result)
+
   Contact { email, created_by, .. } =
     state.contacts.get(id) else panic("a layer's contact is there")
   stacks = Field.all.map(field => stack_of(state, import_id, id, field))
@@ -151,6 +102,10 @@ pub fn describe(state: State, import_id: Str, id: Str, adopt: [Field]) -> Line {
     stack.change(if stays and stack.field is :email { email } else { none })
   })
 
+  prove are_stacks(state, import_id, id, stacks)
+  prove is_kept == undo_spec.will_be_kept(state, import_id, id)
+  prove undo_spec.are_adopted(state, import_id, id, adopt, adopted)
+  prove undo_spec.are_changes(state, import_id, id, adopted, changes)
   Line {
     email,
     fate: fate_for(stays, is_kept, changes.is_empty()),
@@ -170,6 +125,8 @@ pub fn adopted_value(state: State, id: Str, field: Field) -> Value {
 
 // Whether anything but this import relies on a contact.
 fn is_needed(state: State, import_id: Str, id: Str) -> Bool {
+  claim result == undo_spec.will_stay(state, import_id, id)
+
   for row in state.layers.all().under(id) {
     if not row.value().is_from(import_id) { return true }
   }
@@ -186,9 +143,24 @@ table fate_for(stays: Bool, is_kept: Bool, is_same: Bool) -> Fate {
 
 // An import has at most one layer in a stack, so this reads no more than two.
 fn stack_of(state: State, import_id: Str, id: Str, field: Field) -> Stack {
+  claim result.field == field and is_stack(state, import_id, id, result)
+
   shown = contacts.shown_value(state, id, field)
   for row in state.layers.all().under((id, field.name)).reversed() {
+    invariant every height: Int {
+      if undo_spec.survives(state, (id, field.name, height), import_id) {
+        _rest.rows_left().has((id, field.name, height))
+      }
+    }
+
     layer = row.value()
+    spec key = row.key()
+    prove key.0 == id and key.1 == field.name
+    prove state.layers.row((id, field.name, key.2)) == some(layer)
+    prove if not is_from(layer, import_id) {
+      undo_spec.is_highest_survivor(state, (id, field.name, key.2), import_id)
+    }
+
     if not layer.is_from(import_id) { return Stack { field, shown, survivor: layer } }
   }
 
@@ -208,6 +180,9 @@ fn Stack.change(self, bare: Value?) -> Change? {
 }
 
 fn still_shown(state: State, import_id: Str, id: Str, stacks: [Stack]) -> List<StillShown> {
+  proved require are_stacks(state, import_id, id, stacks)
+  claim undo_spec.are_still_shown(state, import_id, id, result)
+
   // The index finds the import's layers, however deep they lie.
   written = state.layers.all_with_key(it => it.of_import, import_id).under(id).to_list()
   stacks.filter_map(stack => {
@@ -220,7 +195,7 @@ fn still_shown(state: State, import_id: Str, id: Str, stacks: [Stack]) -> List<S
 
 // This counts layers without visiting them, so a long history doesn't slow an undo down.
 fn reasons_to_stay(state: State, import_id: Str, id: Str) -> List<Reason> {
-  claim are_reasons(state, id, result)
+  claim undo_spec.are_reasons(state, id, result)
 
   edits = state.layers.count_by(it => it.edits, id)
   spec edited = state.layers.rows_with(it => it.edits, id)

@@ -1,0 +1,145 @@
+// What an undo should do and report, in the terms that its claims use. None of this runs.
+import ./contacts { shows }
+import ./fields { Field, Value }
+import ./plan { Change }
+import ./state { Layer, LayerKey, State }
+import ./undo_report { Fate, Line, Reason, StillShown }
+
+pub spec fn is_from(layer: Layer, import_id: Str) -> Bool {
+  layer.source is :by_import(id) and id == import_id
+}
+
+pub spec fn has_layer_from(state: State, contact_id: Str, import_id: Str) -> Bool {
+  any key: LayerKey {
+    key.0 == contact_id and state.layers.row(key) is some(layer) and is_from(layer, import_id)
+  }
+}
+
+// Whether there's a layer at this key that isn't the import's.
+pub spec fn survives(state: State, key: LayerKey, import_id: Str) -> Bool {
+  state.layers.row(key) is some(layer) and not is_from(layer, import_id)
+}
+
+pub spec fn is_highest_survivor(state: State, key: LayerKey, import_id: Str) -> Bool {
+  survives(state, key, import_id) and every height: Int {
+    if height > key.2 { not survives(state, (key.0, key.1, height), import_id) }
+  }
+}
+
+pub spec fn has_no_survivor(state: State, import_id: Str, id: Str, field: Field) -> Bool {
+  every height: Int { not survives(state, (id, field.name, height), import_id) }
+}
+
+pub spec fn will_be_top(state: State, import_id: Str, id: Str, field: Field, layer: Layer) -> Bool {
+  any height: Int {
+    is_highest_survivor(state, (id, field.name, height), import_id)
+      and state.layers.row((id, field.name, height)) == some(layer)
+  }
+}
+
+pub spec fn will_stay(state: State, import_id: Str, id: Str) -> Bool {
+  (any key: (Text, Text) { key.0 == id and state.notes.row(key) is not none })
+    or any key: LayerKey { key.0 == id and survives(state, key, import_id) }
+}
+
+pub spec fn will_be_kept(state: State, import_id: Str, id: Str) -> Bool {
+  will_stay(state, import_id, id)
+    and state.contacts.row(id)?.created_by is some(:by_import(creator))
+    and (creator == import_id or state.imports.row(creator)?.undone is not none)
+}
+
+// The contact is kept, and the field has a value, and no entry but this import's.
+pub spec fn may_adopt(state: State, import_id: Str, id: Str, field: Field) -> Bool {
+  will_be_kept(state, import_id, id)
+    and field is not :email
+    and not shows(state, id, field, none)
+    and has_no_survivor(state, import_id, id, field)
+}
+
+// What a field shows after the undo, unless it's adopted.
+pub spec fn will_show(state: State, import_id: Str, id: Str, field: Field, value: Value?) -> Bool {
+  if has_no_survivor(state, import_id, id, field) {
+    keeps_address = field is :email and will_stay(state, import_id, id)
+    value == if keeps_address { state.contacts.row(id)?.email } else { none }
+  } else {
+    any layer: Layer {
+      will_be_top(state, import_id, id, field, layer) and layer.value == value
+    }
+  }
+}
+
+// Whether a line is right for a contact, given the data before the undo.
+pub spec fn is_line(state: State, import_id: Str, id: Str, adopt: [Field], line: Line) -> Bool {
+  state.contacts.row(id)?.email == some(line.email)
+    and line.fate == fate_of(state, import_id, id, line.changes)
+    and are_adopted(state, import_id, id, adopt, line.adopted)
+    and are_changes(state, import_id, id, line.adopted, line.changes)
+    and line.still_shown is some(still_shown)
+    and are_still_shown(state, import_id, id, still_shown)
+    and if line.fate is :kept {
+      are_reasons(state, id, line.kept_because)
+    } else {
+      line.kept_because.size == 0
+    }
+}
+
+spec fn fate_of(state: State, import_id: Str, id: Str, changes: [Change]) -> Fate {
+  if not will_stay(state, import_id, id) { return :removed }
+  if will_be_kept(state, import_id, id) { return :kept }
+  if changes.size == 0 { :unchanged } else { :reverted }
+}
+
+pub spec fn are_adopted(
+  state: State,
+  import_id: Str,
+  id: Str,
+  adopt: [Field],
+  adopted: [Field],
+) -> Bool {
+  every field: Field {
+    adopted.has(field) == (adopt.has(field) and may_adopt(state, import_id, id, field))
+  }
+}
+
+// Each change will happen, and each of the other fields is adopted or will show what it does now.
+pub spec fn are_changes(
+  state: State,
+  import_id: Str,
+  id: Str,
+  adopted: [Field],
+  changes: [Change],
+) -> Bool {
+  (every change in changes {
+    change.from != change.to
+      and not adopted.has(change.field)
+      and shows(state, id, change.field, change.from)
+      and will_show(state, import_id, id, change.field, change.to)
+  })
+    and every field: Field {
+      adopted.has(field) or (any change in changes { change.field == field }) or any value: Value? {
+        shows(state, id, field, value) and will_show(state, import_id, id, field, value)
+      }
+    }
+}
+
+// Which fields are listed is only tested. That's found through a part of an index's rows, which the
+// prover can't follow.
+pub spec fn are_still_shown(state: State, import_id: Str, id: Str, listed: [StillShown]) -> Bool {
+  every entry in listed {
+    entry.field is not :email and any top: Layer {
+      will_be_top(state, import_id, id, entry.field, top)
+        and top.value == some(entry.value)
+        and top.source == entry.source
+    }
+  }
+}
+
+// `in_other_import` is only tested. It compares an index's count with a range's, which the prover
+// can't relate.
+pub spec fn are_reasons(state: State, id: Str, reasons: [Reason]) -> Bool {
+  reasons.has(:has_notes)
+      == (any key: (Text, Text) { key.0 == id and state.notes.row(key) is not none })
+    and reasons.has(:edited) == (any key: LayerKey {
+      key.0 == id and state.layers.row(key)?.source is some(:by_member(_))
+    })
+}
