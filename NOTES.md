@@ -61,7 +61,8 @@ Committing and undoing
   `wrong_dry_run` if the import was mapped again. Sending the mapping again makes a new dry run.
 - Imports stop 192 MB short of three quarters of the memory limit, or at half of it if that's more.
   A dry run that's waiting counts as if its values were the longest. Edits and notes can still use
-  up what's left, and a large undo then gets a 5xx until the limit is raised.
+  up what's left, and a large undo then gets a 5xx until the limit is raised. So can a dozen or so
+  of the largest undos that adopt everything, since each frees nothing and saves a report.
 - An undo is final. To get the values back, upload the file again.
 - An import's rows and its undo's report show things as they were at the time.
 - An import that was itself undone no longer counts as having touched a contact. So if a bad file was

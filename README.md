@@ -28,7 +28,9 @@ In another terminal, take a file through an import and back out:
     api /imports/$ID/rows                            # one new contact, and one bad address
     api /imports/$ID/commit --json '{"dry_run":1}'
     api /contacts                                    # each value has its source
-    api /imports/$ID/undo -X POST
+    api /imports/$ID/undo-preview                    # Ann would be removed
+    SEEN=$(api /imports/$ID/undo-preview | pick token)
+    api /imports/$ID/undo --json "{\"token\":\"$SEEN\"}"
     api /imports/$ID/undo                            # Ann was removed
 
 ### If a thief shuts everyone out
@@ -51,7 +53,8 @@ matched to contacts by `email`. NOTES.md has the finer rules.
 | `GET /imports`, `GET /imports/:id` | member | Shows `status` (`unmapped`, `checking`, `ready`, `committed` or `undone`), and the dry run's `number` and `counts` |
 | `GET /imports/:id/rows?outcome=` | member | Lists rows as `created`, `updated`, `unchanged` or `rejected`, with their changes or problems |
 | `POST /imports/:id/commit` | administrator | Takes `{"dry_run": number}`, and does what that dry run listed |
-| `POST /imports/:id/undo` | administrator | Withdraws the import, and returns it with its `undo_counts` |
+| `GET /imports/:id/undo-preview?adopt=&outcome=` | member | Lists what the undo would report now. Every page has the `counts`, `held_by` and `token` of the whole |
+| `POST /imports/:id/undo` | administrator | Withdraws the import, and returns it with its `undo_counts`. May take `{"adopt", "token"}`, or either |
 | `GET /imports/:id/undo?outcome=` | member | Lists contacts as `removed`, `kept`, `reverted` or `unchanged`. One that's kept says why: `edited`, `has_notes` or `in_other_import` |
 | `DELETE /imports/:id` | uploader or administrator | Discards an import that isn't committed |
 | `GET /contacts?email=`, `GET /contacts/:id` | member | Shows contacts, with each value's source. `email` is the start of an address |
@@ -68,12 +71,26 @@ A list of imports, rows, contacts, values or notes is `{"items", "next"}`. Pass 
 the following page, and up to 500 as `?limit=`. A refusal is `{"error", "message"}`. A write to an
 import or a contact can be retried safely with an `idempotency-key` header.
 
+An undo is final, so preview it first. Given a preview's `token`, the undo goes through only if its
+report would have exactly those lines, and otherwise gets 409 `stale_preview`. Each line of a preview
+or a report has three lists:
+
+- `changes` has the fields that then show something else.
+- `still_shown` has the import's values that outlast the undo, because a person or another import
+  wrote them too. Each names that `source`, and `held_by` totals them by source. It's null in a report
+  that was made before this was recorded.
+- `adopted` has the values that are kept as edits by the administrator who undoes. Name their fields
+  as `?adopt=first_name,phone` in the preview, and `"adopt": ["first_name", "phone"]` in the undo. A
+  value is adopted if its contact is `kept`, and it's the only entry in its field's history. `email`
+  can't be named.
+
 A file is refused whole, naming the line, if it has a space before a cell's opening quote, as in
 `a, "b"`, or anything after its closing quote.
 
 A file may have 10 MiB, 10,000 rows and 200 columns. The largest takes about a second to commit or
-undo, and other writes wait for it. All data is kept in memory as well as on disk, at about 16 MB
-for each committed import of 10,000 full rows, or 70 MB if every value is as long as it may be.
+undo, or two with a token and every field adopted, and other writes wait for it. A page of its preview
+takes under a second. All data is kept in memory as well as on disk, at about 16 MB for each
+committed import of 10,000 full rows, or 70 MB if every value is as long as it may be.
 
 `STET_MEMORY` is the memory limit, which is the machine's by default. Give it at least 1 GB for the
 largest files. An upload, a mapping or a commit gets 507 once imports have used their share of it,
@@ -115,12 +132,17 @@ Of each step:
   that's what was listed, and adds no other value or contact. A listed contact keeps its own
   spelling of the address.
 - **An undo** of a committed import is never refused to an administrator by the service's own
-  checks. It removes all of that import's values and no others, so each field then shows the
-  highest value that's left. It removes just those of the import's contacts that have no other
-  value and no note.
-- **An undo's report** has a line for just the contacts that the import wrote to. Each has the right
-  address, outcome and changes, and for a kept contact, says rightly whether it's `edited` or
-  `has_notes`.
+  checks, except that it's always refused if its token isn't the one that a preview would have now.
+  It removes all of that import's values and no others, so each field then shows the highest value
+  that's left. It removes just those of the import's contacts that had no other value and no note,
+  whatever is adopted.
+- **Adopting** writes to just the named fields, other than the address, of kept contacts in which
+  only this import had an entry. Each new value is the one that the field showed, and names the
+  administrator and the time of the change. An undo adds no other value.
+- **An undo's report** has a line for just the contacts that the import wrote to.
+- **A line** of a report or a preview has the address, outcome, changes and adopted fields of an undo
+  that's made at that moment. For a kept contact, it says rightly whether it was `edited` or
+  `has_notes`. Each entry of `still_shown` has the value and the source that its field then shows.
 - **Disabling an account** goes through only if it isn't the sender's own, and for an owner or an
   administrator, only if the sender is an owner. The service's own check never refuses an owner any
   other account. Every route that disables an account has to make that check.
@@ -147,14 +169,19 @@ Of each step:
 - That the rows which a dry run stores are the ones that it judged.
 - That a valid upload, mapping, edit or commit is accepted.
 - That imports leave enough memory to undo or discard one.
-- An undo's totals, and the reason `in_other_import`.
+- The totals of an undo and a preview, `held_by`, and the reason `in_other_import`.
+- That two previews have the same token just when they have the same import and lines. It's a SHA-256
+  hash of those.
+- That a preview's pages have each of the lines, which fields are in `still_shown`, and the values
+  that are listed in `adopted`.
 - Reading requests and writing replies, paging, signing in, and who may add an account.
 - That an administrator can disable a member, that a disabled account can't read or log in, and what
   a restart does with `OWNER_NAME`.
 
 The tests compare the server with a plain model over random histories, in which edits, changes of
 address and undos come between a dry run and its commit. That checks each row's outcome and changes,
-the history of two fields, the date on each value shown, and every line of each undo's report. A
+the history of two fields, the date on each value shown, every line of each preview and each undo's
+report, with and without adopting, and whether an earlier preview's token is still good. A
 second model follows accounts that are added and disabled, with restarts between. Other tests break
 each rule about stored data on purpose, race the server's writes, disable the sender of each kind of
 write while it's under way, crash the server and fail its disk during each step of an import, and run
