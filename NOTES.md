@@ -79,7 +79,7 @@ Previewing and adopting
   in between.
 - A missing import's 404, and `not_committed` or `already_undone`, come before the 400 for a field
   that can't be adopted. That comes before `stale_preview`.
-- An undo gets 400 if its body isn't JSON, has an unknown name or has a null `token`, so that a
+- An undo gets 400 if its body isn't JSON, or has an unknown name or a null, so that a
   client's slip doesn't make a blind undo. An empty `token` is stale.
 
 Accounts
