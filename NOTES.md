@@ -28,6 +28,9 @@ None.
     that undo removes.
 17. An adopted value is the one that the field showed, and names the administrator and the time of
     the undo.
+18. Taking back removes just the sender's own top entry of that one field, or nothing. It never
+    removes a contact.
+19. When an edit is taken back, every other entry keeps its value, its source, its time and its place.
 
 ## Other rules that a user would notice
 
@@ -66,8 +69,8 @@ Committing and undoing
 - An undo is final. To get the values back, upload the file again.
 - An import's rows and its undo's report show things as they were at the time.
 - An import that was itself undone no longer counts as having touched a contact. So if a bad file was
-  loaded twice, undoing both imports removes its contacts, in either order. A person's edit or note
-  always counts, and so does an adopted value.
+  loaded twice, undoing both imports removes its contacts, in either order. A note always counts. So
+  does a person's edit or an adopted value, until it's taken back.
 - A contact that has to stay loses all of the import's values but its address. That may still name
   the undone import as its source, with the time of its commit.
 - Only an undo removes a contact. A note can't be edited or removed.
@@ -81,6 +84,14 @@ Previewing and adopting
   that can't be adopted. That comes before `stale_preview`.
 - An undo gets 400 if its body isn't JSON, or has an unknown name or a null, so that a
   client's slip doesn't make a blind undo. An empty `token` is stale.
+
+Taking back
+- An adopted value is an edit, so the administrator who adopted it can take it back. The undo's
+  report still lists it as `adopted`.
+- The 400 for `email` or an unknown field comes before a missing contact's 404, as it does for an edit.
+- A contact whose own import is undone, and whose edits are all taken back, stays with just its
+  address. Unless it has a note, nothing relies on it, so undoing a later import that lists it
+  removes it.
 
 Accounts
 - A server is for one team, and every member sees all of its contacts and imports.
