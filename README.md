@@ -59,6 +59,7 @@ matched to contacts by `email`. NOTES.md has the finer rules.
 | `DELETE /imports/:id` | uploader or administrator | Discards an import that isn't committed |
 | `GET /contacts?email=`, `GET /contacts/:id` | member | Shows contacts, with each value's source. `email` is the start of an address |
 | `POST /contacts`, `PATCH /contacts/:id` | member | Takes `{"fields": {field: value}}`. A null clears a field |
+| `POST /contacts/:id/take-back` | member | Takes `{"field"}`, other than `email`, and removes its top entry if that's the sender's own edit. Returns the contact, or 409 `not_your_edit` |
 | `GET /contacts/:id/history/:field` | member | Lists a field's values, from the top down |
 | `GET`, `POST /contacts/:id/notes` | member | Lists notes, or adds `{"text"}` |
 | `POST /login` | anyone | Takes `{"name", "password"}`, and returns a bearer `token` |

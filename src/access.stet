@@ -3,7 +3,7 @@ import error
 import json { Json }
 import server/members
 import server/saved_state { Tx }
-import ./state { Import }
+import ./state { Import, Layer }
 
 // An owner is an administrator who can also disable administrators and other owners.
 pub table Role  | rank: Int {
@@ -26,6 +26,11 @@ pub fn permit_preparing(tx: Tx, record: Import) {
   if record.uploaded.by != tx.user_id and not is_administrator(tx) {
     fail error.forbidden("another member uploaded this file", code: "not_yours")
   }
+}
+
+// Whether the member who is making the change wrote this layer. No role makes up for that.
+pub fn may_take_back(tx: Tx, layer: Layer) -> Bool {
+  layer.source is :by_member(id) and id == tx.user_id
 }
 
 // Fails unless the member who is making the change may disable this account. The library's

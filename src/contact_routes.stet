@@ -8,12 +8,14 @@ import ./contacts
 import ./fields { Field, Value }
 import ./paging { Page, PageSize }
 import ./state { database, Contact, Layer, Note, NoteText, Source, Stamp, stamp, State }
+import ./take_back
 
 pub fn add_routes(edit router: http.Router<Text>) {
   router.read("GET /contacts", list)
   router.write("POST /contacts", create)
   router.read("GET /contacts/:id", show)
   router.write("PATCH /contacts/:id", update)
+  router.write("POST /contacts/:id/take-back", take_back_edit)
   router.read("GET /contacts/:id/history/:field", history)
   router.read("GET /contacts/:id/notes", list_notes)
   router.write("POST /contacts/:id/notes", add_note)
@@ -100,6 +102,20 @@ fn update(caller: SignedIn<Text>, request: Request, id: Str, typed: TypedFields)
   edits = typed.edits()
   database.write(request, caller, (state, tx) => {
     contacts.update(edit state, tx, id, edits)
+    http.json_of(200, contact_reply(state, id))
+  })
+}
+
+data NamedField is Json { field: Field }
+
+fn take_back_edit(
+  caller: SignedIn<Text>,
+  request: Request,
+  id: Str,
+  named: NamedField,
+) -> Response {
+  database.write(request, caller, (state, tx) => {
+    take_back.take_back(edit state, tx, id, named.field)
     http.json_of(200, contact_reply(state, id))
   })
 }

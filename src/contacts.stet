@@ -35,6 +35,12 @@ pub spec fn has_no_layer(state: State, id: Str, field: Field) -> Bool {
   every height: Int { state.layers.row((id, field.name, height)) is none }
 }
 
+pub fn top_key(state: State, id: Str, field_name: Str) -> LayerKey? {
+  for row in state.layers.all().under((id, field_name)).reversed() { return row.key() }
+
+  none
+}
+
 pub fn top_layer(state: State, id: Str, field: Field) -> Layer? {
   claim has_no_layer(state, id, field)
     or (result is some(layer) and has_on_top(state, id, field, layer))

@@ -6,8 +6,8 @@ import server/request_search
 import server/scenarios { Reply, TestClient, as_user, set_disk_fault, wait }
 import ./scenes {
   add_contact, add_member, add_note, approve_undo, await_dry_run, contact, contact_count, hire,
-  load, logged_in, prepare, preview, send_commit, send_file, send_login, send_mapping, send_undo,
-  set_field, shown, with_server,
+  load, logged_in, prepare, preview, send_commit, send_file, send_login, send_mapping,
+  send_take_back, send_undo, set_field, shown, with_server,
 }
 
 with scenarios
@@ -127,6 +127,7 @@ test "a write that's under way when its sender is disabled is refused, and chang
     ids = [0, 1].map(i => owner.get("/members").text_at("members.{i}.id"))
     (committed, draft) = (load(oz, ["ann@x.com,Acme,1"]), prepare(oz, ["bo@x.com,Bolt,2"]))
     ann = contact(oz, "ann@x.com").text_at("id")
+    expect set_field(oz, ann, "phone", "2").status() == 200
     writes: List<(Text, Text, Text)> = [
       ("DELETE", "/members/{ids[0]}", `{}`),
       ("POST", "/members", `{"name":"pat","password":"pat password","role":"owner"}`),
@@ -134,6 +135,7 @@ test "a write that's under way when its sender is disabled is refused, and chang
       ("POST", "/logout", `{}`),
       ("POST", "/contacts", `{"fields":{"email":"cy@x.com"}}`),
       ("PATCH", "/contacts/{ann}", `{"fields":{"company":"Cog"}}`),
+      ("POST", "/contacts/{ann}/take-back", `{"field":"phone"}`),
       ("POST", "/contacts/{ann}/notes", `{"text":"Met"}`),
       ("POST", "/imports", "Email\ncy@x.com"),
       ("PUT", "/imports/{draft}/mapping", `{"columns":{"email":"Email"}}`),
@@ -239,6 +241,11 @@ fn set_up_people(name: Str) -> Customer {
 
   id = add_contact(member, "{name}@x.com").text_at("id")
   _ = member.patch("/contacts/{id}", `{"fields":{"company":"Acme","phone":"1"}}`)
+
+  // The access test repeats each request, so it needs an edit that's left to take back.
+  _ = set_field(member, id, "job_title", "Buyer")
+  _ = set_field(member, id, "job_title", "Oops")
+  _ = send_take_back(member, id, "job_title")
   _ = member.get("/contacts?email={name}")
   _ = member.post("/contacts/{id}/notes", `{"text":"Met"}`)
   _ = member.get("/contacts/{id}/history/company")

@@ -18,8 +18,10 @@ pub State is saved_state.Stored {
       layer.source is :by_import(id) and after.is_undone(id)
     })
 
-    kept_only_withdrawn =
-      tx.keeps_rule("a value is erased only if its own import is undone", only_withdrawn)
+    kept_only_withdrawn = tx.keeps_rule(
+      "a value is erased only if its own import is undone, or its own writer takes it back",
+      only_withdrawn or is_taking_back(before, after, tx),
+    )
     proved require kept_only_withdrawn
 
     none_left = imports.all_changes(before.imports, (id, _, record) => {
@@ -189,6 +191,21 @@ fn is_writing(before: State, after: State, tx: Tx, source: Source, at: Moment) -
       and status_of(after, id) == :committed
       and after.imports.read(id, record => record.committed?.at == some(at)) == true
   }
+}
+
+// Whether this change removes one top layer that its sender wrote, other than an address, and
+// touches no other layer, no contact and no import. So an undo can't pass for one.
+fn is_taking_back(before: State, after: State, tx: Tx) -> Bool {
+  after.layers.size() == before.layers.size() - 1
+    and after.layers.all_changes(before.layers, (key, old_layer, new_layer) => {
+      new_layer is none
+        and old_layer?.source is some(:by_member(writer))
+        and writer == tx.user_id
+        and key.1 != Field.email.name
+        and top_key(before, key.0, key.1) == some(key)
+    })
+    and after.contacts.all_changes(before.contacts, (_, _, _) => false)
+    and after.imports.all_changes(before.imports, (_, _, _) => false)
 }
 
 fn fits_its_contact(state: State, key: LayerKey, layer: Layer) -> Bool {

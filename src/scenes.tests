@@ -53,6 +53,10 @@ pub fn set_field(by: TestClient, id: Str, field: Str, value: Str) -> Reply {
   )
 }
 
+pub fn send_take_back(by: TestClient, id: Str, field: Str) -> Reply {
+  by.post("/contacts/{id}/take-back", json.object().put("field", field).finish())
+}
+
 pub fn add_note(by: TestClient, email: Str) {
   id = contact(by, email).text_at("id")
   expect by.post("/contacts/{id}/notes", `{"text":"Met"}`).status() == 201
@@ -150,3 +154,10 @@ pub fn next_minute() -> Text {
 pub fn minute_of(timestamp: Str) -> Text { timestamp.first_bytes(16) }
 
 pub fn contact_count(by: TestClient) -> Int { by.get("/contacts").int_at("items.size") }
+
+// Returns one part of each item of a page, as JSON.
+pub fn column(page: Reply, name: Str) -> List<Text> {
+  List.filled_by(page.int_at("items.size"), i => page.json_at("items.{i}.{name}"))
+}
+
+pub fn refusal(reply: Reply) -> Text { "{reply.status()} {reply.text_at("error")}" }

@@ -5,6 +5,7 @@ part rules
 import json { Json }
 import server/saved_state { Tx }
 import server/store
+import ./contacts { top_key }
 import ./fields { address_key, Field, Value }
 import ./plan { Counts, Verdict }
 import ./sheet { Mapping }

@@ -75,6 +75,49 @@ test "a value is neither removed nor overwritten" {
   }).contains(rule)
 }
 
+// Like `broken_by`, but Ada has edited Ann's address, her phone twice, and then her company. The
+// edit is given the keys of those four layers.
+fn broken_after_edits(
+  sender: Str,
+  make_edit: fn(edit State, Tx, World, [LayerKey]) fails error.Error,
+) -> Text {
+  var tx = saved_state.fake_tx("ada", Moment.epoch(), role: 1)
+  var world = new_world(edit tx), keys = List<LayerKey>()
+  for field in [Field.email, :phone, :phone, :company] {
+    contacts.update(edit world.state, tx, world.ann, Map.of_pairs([(field, some("ann@x.com"))]))
+    keys.push((world.ann, field.name, world.state.height))
+  }
+
+  var after = copy world.state, saving = saved_state.fake_tx(sender, Moment.epoch(), role: 2)
+  make_edit(edit after, tx, world, keys)
+  saved_state.run_rules(world.state, after, edit saving)
+  saving.broken_rule.map(rule => "{rule}") else "none"
+}
+
+test "an edit is erased only by its writer, from the top, and never if it's an address" {
+  (sender, at) = (each("ada", "mel"), each(0..4))
+  expected = if sender == "ada" and at >= 2 { "none" } else { "its own writer takes it back" }
+  expect broken_after_edits(sender, (state, _, _, keys) => state.layers.remove(keys[at]))
+    .contains(expected)
+}
+
+test "a change that takes back an edit touches no other value, contact or import" {
+  choice = each(0..6)
+  expect broken_after_edits("ada", (state, tx, world, keys) => {
+    state.layers.remove(keys[3])
+    match choice {
+      0 => state.layers.remove(keys[2])
+      1 => {
+        _ = state.layers.update(keys[2], layer => { layer.value = none })
+      }
+      2 => add_phone(edit state, world.ann, :by_member("ada"))
+      3 => state.contacts.remove(world.ann)
+      4 => imports.discard(edit state, tx, world.ready)
+      else => undo.undo(edit state, tx, world.committed)
+    }
+  }).contains("its own writer takes it back")
+}
+
 test "an undone import leaves no value behind" {
   expect broken_by(1, (state, tx, world) => {
     _ = state.imports.update(world.committed, record => { record.undone = stamp(tx) })

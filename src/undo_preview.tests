@@ -1,19 +1,12 @@
 import json
 import server/scenarios { Reply, TestClient, kill, start }
 import ./scenes {
-  add_contact, add_note, approve_undo, contact, contact_count, file_a, hire, load, load_file,
-  logged_in, member_id, next_minute, prepare_file, preview, send_commit, send_undo, set_field,
-  shown, undo_adopting, with_server,
+  add_contact, add_note, approve_undo, column, contact, contact_count, file_a, hire, load,
+  load_file, logged_in, member_id, next_minute, prepare_file, preview, refusal, send_commit,
+  send_undo, set_field, shown, undo_adopting, with_server,
 }
 
 with scenarios
-
-// Returns one part of each line of a preview or a report, as JSON.
-fn column(lines: Reply, name: Str) -> List<Text> {
-  List.filled_by(lines.int_at("items.size"), i => lines.json_at("items.{i}.{name}"))
-}
-
-fn refusal(reply: Reply) -> Text { "{reply.status()} {reply.text_at("error")}" }
 
 fn holders(shown: Reply) -> List<(Source, Int)> {
   json.decode<List<Holder>>(shown.json_at("held_by")).map(held => (held.source, held.values))
