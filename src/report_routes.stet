@@ -99,11 +99,12 @@ data UndoneReply {
 UndoneReply is Json { writes_null = true }
 
 // Returns none if the line doesn't have the outcome that's wanted.
-fn undone_reply(state: State, contact: Str, line: Line, wanted: Fate?) -> UndoneReply? {
+fn undone_reply(state: State, id: Str, contact: Str, line: Line, wanted: Fate?) -> UndoneReply? {
   Line { email, fate, changes, kept_because, still_shown, adopted: adopted_fields } = line
   if wanted is some(outcome) and fate != outcome { return none }
   adopted = adopted_fields.map(field => {
-    Adopted { field, value: undo_report.adopted_value(state, contact, field) }
+    value = undo_report.adopted_value(state, id, contact, field.name)
+    Adopted { field, value: value else panic("an adopted value is copied before it's erased") }
   })
 
   UndoneReply { contact, email, outcome: fate, changes, kept_because, still_shown, adopted }
@@ -128,7 +129,7 @@ fn list_undone(
 
     lines = state.undo_lines.all().under(id)
     paging.reply(lines.page(wanted.from, wanted.limit, ((_, contact), line) => {
-      undone_reply(state, contact, line, wanted.outcome)
+      undone_reply(state, id, contact, line, wanted.outcome)
     }))
   })
 }
@@ -169,7 +170,7 @@ fn preview_undo(
     page = layers.page(wanted.from, wanted.limit, ((contact, field, _), _) => {
       if field != Field.email.name { return none }
       line = undo_report.describe(state, id, contact, adopt)
-      undone_reply(state, contact, line, wanted.outcome)
+      undone_reply(state, id, contact, line, wanted.outcome)
     })
 
     PreviewReply { items: page.items, next: page.next, counts, held_by, token }

@@ -88,6 +88,6 @@ test "an undo reports its values that are still shown, whether they were repeate
 
 test "a line from an older report adopted nothing, and doesn't say what was still shown" {
   line = Line { email: "ann@x.com", fate: :unchanged, changes: [] }
-  expect json.encode(undone_reply(State {}, "1", line, none))
+  expect json.encode(undone_reply(State {}, "a", "1", line, none))
     .ends_with(`"still_shown":null,"adopted":[]}`)
 }

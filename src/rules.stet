@@ -7,7 +7,17 @@ pub State is saved_state.Stored {
 
   fn rules(before: State, after: State, edit tx: Tx) {
     // A new table won't compile until it's listed here.
-    State { contacts, layers, notes, imports, files, verdicts, undo_lines, height } = after
+    State {
+      contacts,
+      layers,
+      notes,
+      imports,
+      files,
+      verdicts,
+      undo_lines,
+      adopted_copies,
+      height,
+    } = after
 
     // `tx.members` is as the change leaves it, so nobody can disable themselves either. This isn't
     // proved, since it's the library that refuses a disabled account.
@@ -141,6 +151,21 @@ pub State is saved_state.Stored {
       tx.keeps_rule("an undo's report is written once, by that undo", reports_stand)
     proved require kept_reports_stand
 
+    is_copied = only_withdrawn or layers.all_changes(before.layers, (key, old_layer, _) => {
+      has_copies(after, key, (old_layer else return true).written_at)
+    })
+
+    kept_is_copied = tx.keeps_rule("an adopted value is copied before it's erased", is_copied)
+    proved require kept_is_copied
+
+    copies_stand = adopted_copies.all_changes(before.adopted_copies, (key, old_copy, new_copy) => {
+      old_copy is none and new_copy == adopted_value(before, key.0, key.1, key.2)
+    })
+
+    kept_copies_stand =
+      tx.keeps_rule("a report's copy of a value is what it showed, for good", copies_stand)
+    proved require kept_copies_stand
+
     // The rules above only see the rows that changed. These lines never run, and cover all rows.
     if not tx.skips_proof {
       proved require if before.is_valid() { after.is_valid() }
@@ -206,6 +231,15 @@ fn is_taking_back(before: State, after: State, tx: Tx) -> Bool {
     })
     and after.contacts.all_changes(before.contacts, (_, _, _) => false)
     and after.imports.all_changes(before.imports, (_, _, _) => false)
+}
+
+// Whether each undo that adopted this layer's field at that time has a copy of the value.
+fn has_copies(state: State, key: LayerKey, at: Moment) -> Bool {
+  state.imports.all_with_key(it => it.undone_at, at).keys().all(import_id => {
+    line = state.undo_lines.get((import_id, key.0)) else return true
+    line.adopted.all(field => field.name != key.1)
+      or state.adopted_copies.has((import_id, key.0, key.1))
+  })
 }
 
 fn fits_its_contact(state: State, key: LayerKey, layer: Layer) -> Bool {

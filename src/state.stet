@@ -9,7 +9,7 @@ import ./contacts { top_key }
 import ./fields { address_key, Field, Value }
 import ./plan { Counts, Verdict }
 import ./sheet { Mapping }
-import ./undo_report { Line, Totals }
+import ./undo_report { adopted_value, Line, Totals }
 
 // Who wrote something, by the id of an account or of an import.
 pub type Source = by_member(Text) | by_import(Text)
@@ -98,12 +98,17 @@ pub fn Import.status(self) -> Status {
 }
 
 // `drafts` has the imports that aren't committed, by who uploaded them.
-pub data ImportIndexes { drafts: store.Index<Text>, dry_runs: store.Due }
+pub data ImportIndexes {
+  drafts: store.Index<Text>,
+  dry_runs: store.Due,
+  undone_at: store.Index<Moment>,
+}
 
 pub ImportIndexes is store.Indexes<Text, Import> {
   fn add_keys(edit self, _id: Text, record: Import) {
     if record.committed is none { @drafts.add(record.uploaded.by) }
     if record.status() is :checking { @dry_runs.add(record.dry_run?.asked.at) }
+    if record.undone is some(undone) { @undone_at.add(undone.at) }
   }
 }
 
@@ -116,6 +121,10 @@ pub type State {
   pub files: store.Table<Text, Text> = store.Table(),  // by import, until it's committed
   pub verdicts: store.Table<(Text, Int), Verdict> = store.Table(),  // by import and row number
   pub undo_lines: store.Table<(Text, Text), Line> = store.Table(),  // by import and contact
+
+  // The reports' copies of adopted values that were taken back, by import, contact and field's
+  // name.
+  pub adopted_copies: store.Table<(Text, Text, Text), Value> = store.Table(),
 
   // The height of the latest layer. Stacks are ordered by this, since a clock can go back.
   pub height: Int = 0,

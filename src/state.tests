@@ -318,3 +318,26 @@ test "an undo's report isn't changed, added to or erased" {
   expect broken_by(1, (state, _, world) => state.undo_lines.remove((world.undone, world.ann)))
     .contains(rule)
 }
+
+test "a report's copy of a value isn't made up, changed or erased" {
+  (rule, choice) = ("is what it showed, for good", each(0..3))
+  var tx = saved_state.fake_tx("ada", Moment.epoch(), role: 1)
+  var world = new_world(edit tx)
+  key = (world.undone, world.ann, copy Field.phone.name)
+  if choice > 0 { world.state.adopted_copies.insert(key, "1") }
+  var after = copy world.state
+  if choice < 2 { after.adopted_copies.put(key, "2") } else { after.adopted_copies.remove(key) }
+  saved_state.run_rules(world.state, after, edit tx)
+  expect tx.broken_rule is some(broken) and "{broken}".contains(rule)
+}
+
+test "an adopted value isn't erased unless its report has a copy" {
+  var tx = saved_state.fake_tx("ada", Moment.epoch(), role: 1)
+  var world = new_world(edit tx)
+  add_phone(edit world.state, world.ann, :by_import(world.committed))
+  undo.undo(edit world.state, tx, world.committed, [:phone])
+  var after = copy world.state
+  after.layers.remove((world.ann, "phone", after.height))
+  saved_state.run_rules(world.state, after, edit tx)
+  expect tx.broken_rule is some(rule) and "{rule}".contains("copied before it's erased")
+}

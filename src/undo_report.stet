@@ -116,11 +116,25 @@ pub fn describe(state: State, import_id: Str, id: Str, adopt: [Field]) -> Line {
   }
 }
 
-// An adopted value is at the bottom of its stack before the undo, and for good after it, since an
-// edit is never erased. If lines had copies, a few large undos would overfill the server.
-pub fn adopted_value(state: State, id: Str, field: Field) -> Value {
-  bottom = state.layers.all().under((id, field.name)).limit(1).values()
-  bottom.first()?.value else panic("an adopted value is never erased")
+// Returns the value of a field that a line lists as adopted. It's at the bottom of its stack, both
+// before the undo and after it, and is only copied if it's taken back. If every line had copies, a
+// few large undos would overfill the server.
+pub fn adopted_value(state: State, import_id: Str, id: Str, field_name: Str) -> Value? {
+  if state.adopted_copies.get((import_id, id, field_name)) is some(value) { return value }
+  bottom = state.layers.all().under((id, field_name)).limit(1).values()
+  (try bottom.first()).value
+}
+
+// Call this before removing a person's layer. If an undo adopted it, then it has that undo's time,
+// and the report needs a copy. Another layer may share that time, which only makes the copy early.
+pub fn copy_if_adopted(edit state: State, id: Str, field: Field, written_at: Moment) {
+  for import_id in state.imports.all_with_key(it => it.undone_at, written_at).keys() {
+    if state.undo_lines.read((import_id, id), line => line.adopted.has(field)) == true
+        and not state.adopted_copies.has((import_id, id, field.name)) {
+      value = adopted_value(state, import_id, id, field.name) else panic("it's still in its stack")
+      state.adopted_copies.insert((import_id, id, field.name), value)
+    }
+  }
 }
 
 // Whether anything but this import relies on a contact.
