@@ -5,9 +5,9 @@ import server/access_test { Customer }
 import server/request_search
 import server/scenarios { Reply, TestClient, as_user, set_disk_fault, wait }
 import ./scenes {
-  add_contact, add_member, add_note, approve_undo, await_dry_run, contact, contact_count, hire,
-  load, logged_in, prepare, preview, send_commit, send_file, send_login, send_mapping,
-  send_take_back, send_undo, set_field, shown, with_server,
+  add_contact, add_member, add_note, approve_undo, await_dry_run, column, contact, contact_count,
+  hire, load, logged_in, prepare, preview, send_commit, send_file, send_login, send_mapping,
+  send_take_back, send_undo, set_field, shown, undo_adopting, with_server,
 }
 
 with scenarios
@@ -68,6 +68,37 @@ test "of an edit and an undo whose preview didn't list it, just one takes effect
         and shown(mel, "ann@x.com", "company") == "Acme"
     } else {
       expect change.status() == 404 and undo.int_at("undo_counts.removed") == 1
+    }
+  })
+}
+
+test "of two requests at once to take back an edit, one does, and the entry beneath stays" {
+  with_server(() => {
+    (owner, mel) = (logged_in("owner"), hire("mel"))
+    ann = add_contact(owner, "ann@x.com").text_at("id")
+    _ = set_field(owner, ann, "phone", "1")
+    _ = set_field(mel, ann, "phone", "2")
+    statuses =
+      simulate(only: [], () => tasks.map_index(2, _ => send_take_back(mel, ann, "phone").status()))
+    expect statuses.sorted() == [200, 409] and shown(mel, "ann@x.com", "phone") == "1"
+  })
+}
+
+test "taking back never removes another member's edit that races with it" {
+  with_server(() => {
+    (owner, mel) = (logged_in("owner"), hire("mel"))
+    ann = add_contact(owner, "ann@x.com").text_at("id")
+    _ = set_field(mel, ann, "phone", "1")
+    (taking, change) = simulate(only: [], () => {
+      tasks.all(() => send_take_back(mel, ann, "phone"), () => set_field(owner, ann, "phone", "2"))
+    })
+
+    expect change.status() == 200
+    left = column(mel.get("/contacts/{ann}/history/phone"), "value")
+    if taking.status() == 200 {
+      expect left == [`"2"`]
+    } else {
+      expect taking.text_at("error") == "not_your_edit" and left == [`"2"`, `"1"`]
     }
   })
 }
@@ -225,6 +256,27 @@ test "whatever fails, values are adopted just when their undo happens, and a ret
     expect ann.json_at("fields.phone.source").contains("member") == is_undone
     expect approve_undo(retrying, id, token, ["phone"]).status() == 200
     expect owner.get("/contacts/{ann.text_at("id")}/history/phone").int_at("items.size") == 1
+  })
+}
+
+test "whatever fails, a retry takes back just one edit, and an adopted value stays in its report" {
+  with_server(() => {
+    owner = logged_in("owner")
+    id = load(owner, ["ann@x.com,Acme,1"])
+    add_note(owner, "ann@x.com")
+    _ = undo_adopting(owner, id, ["phone"])
+    (ann, report) =
+      (contact(owner, "ann@x.com").text_at("id"), owner.get("/imports/{id}/undo").body)
+    is_covered = each(false, true)
+    if is_covered { _ = set_field(owner, ann, "phone", "2") }
+    retrying = owner.with_header("idempotency-key", "k")
+    reply = simulate(() => send_take_back(retrying, ann, "phone"))
+
+    beneath: Text? = if is_covered { "1" } else { none }
+    if reply.end is :status(200) { expect shown(owner, "ann@x.com", "phone") == beneath }
+    expect owner.get("/imports/{id}/undo").body == report
+    expect send_take_back(retrying, ann, "phone").status() == 200
+    expect shown(owner, "ann@x.com", "phone") == beneath
   })
 }
 

@@ -3,10 +3,12 @@
 import json
 import server/scenarios { Reply, TestClient, kill, start }
 import ./scenes {
-  add_contact, approve_undo, await_dry_run, contact, logged_in, minute_of, next_minute, prepare,
-  preview, send_commit, send_mapping, set_field, undo_adopting, with_server,
+  add_contact, approve_undo, await_dry_run, contact, hire, logged_in, member_id, minute_of,
+  next_minute, prepare, preview, refusal, send_commit, send_mapping, send_take_back, set_field,
+  undo_adopting, with_server,
 }
 
+type Member = owner | mel
 type Person = ann | bo | cy
 type Column = company | phone
 type Cell = blank | one | two
@@ -22,7 +24,9 @@ type Action =
   | preview(u8, Adopting)
   | undo(u8, Adopting)
   | add(Person)
-  | set(Person, Column, Cell)
+  | set(Member, Person, Column, Cell)
+  | take_back(Member, Person, Column)
+  | regret(u8)  // Whoever made one of the edits tries to take back its column.
   | readdress(Person, Person)
   | note(Person)
   | crash
@@ -49,19 +53,20 @@ data Event {
   import_id: Text?,
   minute: Text,
   wrote: (Column, Cell)? = none,
+  member_id: Text? = none,  // the person who wrote that column, if one did
   is_note: Bool = false,
 }
 
-// A value, the import that wrote it if one did, and when.
-data Written { value: Text?, import_id: Text?, minute: Text }
+// A value, the import or the member that wrote it, and when.
+data Written { value: Text?, import_id: Text?, member_id: Text?, minute: Text }
 
 data Change { field: Text, from: Text?, to: Text? }
 
 // What a dry run lists for one line.
 data Listed { outcome: Text, contact_id: Text? = none, changes: List<Change> = [] }
 
-// A value that outlasts an undo, and the import that it's then from, if any.
-data Held { field: Text, value: Text, import_id: Text? }
+// A value that outlasts an undo, and the import or the member that it's then from.
+data Held { field: Text, value: Text, import_id: Text?, member_id: Text? }
 
 // What an undo reports of one contact.
 data Reported {
@@ -79,6 +84,7 @@ data Previewed { token: Text, report: Report }
 data Draft { id: Text, file: File, dry_run: Int, listed: List<Listed> }
 
 type Model {
+  members: List<(Text, TestClient)>,  // each Member's id and client
   ids: Map<Person, Text> = Map(),
   log: List<Event> = [],
   drafts: List<Draft> = [],
@@ -95,7 +101,12 @@ fn Model.history(self, id: Str, column: Column) -> List<Written> {
   var values = List<Written>()
   for _, event in reverse @log {
     if event.contact_id == id and event.wrote is some((written, cell)) and written == column {
-      values.push(Written { value: cell.value(), import_id: event.import_id, minute: event.minute })
+      values.push(Written {
+        value: cell.value(),
+        import_id: event.import_id,
+        member_id: event.member_id,
+        minute: event.minute,
+      })
     }
   }
 
@@ -223,7 +234,11 @@ fn Model.cross_out(edit self, import_id: Str, adopting: Adopting) -> Report {
   before = copy self
   @imports.retain(id => id != import_id)
   @log.retain(event => event.import_id != some(import_id))
-  @ids.retain((_, id) => @log.any(event => event.contact_id == id))
+
+  // Taking back may have left other contacts with no events, and those stay.
+  @ids.retain((_, id) => {
+    @log.any(event => event.contact_id == id) or not before.log.any(event => event.contact_id == id)
+  })
 
   var expected = Map<Text, Reported>()
   for person, id in before.ids {
@@ -242,7 +257,13 @@ fn Model.cross_out(edit self, import_id: Str, adopting: Adopting) -> Report {
 
       [entry] = entries else continue
       if line.outcome != "kept" or entry.import_id != some(import_id) { continue }
-      @log.push(Event { ..entry, import_id: none, minute: @minute })
+      @log.push(Event {
+        ..entry,
+        import_id: none,
+        member_id: @members[Int(Member.owner)].0,
+        minute: @minute,
+      })
+
       line.changes.retain(change => change.field != column.name)
       line.adopted.push((column.name, before.value(id, column) else panic("an import wrote it")))
     }
@@ -258,15 +279,17 @@ fn expect_totals(reply: Reply, name: Str, report: Report) {
 }
 
 fn expect_holders(reply: Reply, report: Report) {
-  // The only member's id sorts after those of imports.
   var held = Map<Text, Int>()
   for _, line in report {
-    for shown in line.still_shown { held.increment(shown.import_id else "member") }
+    for shown in line.still_shown {
+      held.increment(shown.import_id else shown.member_id else panic("it has a source"))
+    }
   }
 
   summary = json.parse(reply.body)
   listed = summary.at("held_by").items().list().map(holder => {
-    (-holder.at("values").int(), holder.at("source").at("import").opt_text() else "member")
+    source = holder.at("source")
+    (-holder.at("values").int(), source.at("import").opt_text() else source.at("member").text())
   })
 
   expect listed == held.map((id, values) => (-values, copy id)).sorted()
@@ -334,7 +357,12 @@ fn Model.reported(self, before: Model, import_id: Str, person: Person, id: Str) 
     own = try history.first_where(written => written.import_id == some(import_id))
     top = try left_over.first()
     if top.value != own.value { return none }
-    some(Held { field: column.name, value: try own.value, import_id: top.import_id })
+    some(Held {
+      field: column.name,
+      value: try own.value,
+      import_id: top.import_id,
+      member_id: top.member_id,
+    })
   })
 
   Reported { email, outcome, changes, kept_because, still_shown }
@@ -354,6 +382,7 @@ fn report_in(body: Str) -> Report {
         field: held.at("field").text(),
         value: held.at("value").text(),
         import_id: held.at("source").at("import").opt_text(),
+        member_id: held.at("source").at("member").opt_text(),
       }),
       adopted: item.at("adopted")
         .items()
@@ -367,6 +396,22 @@ fn report_in(body: Str) -> Report {
 
 fn Model.keep_report(edit self, client: TestClient, path: Str) {
   @reports[path] = client.get(path).body
+}
+
+// Crosses out the last thing that was written to a column, if this member wrote it.
+fn Model.take_back(edit self, member: Member, id: Str, column: Column) {
+  (sender_id, sender) = @members[Int(member)]
+  reply = send_take_back(sender, id, column.name)
+  latest = @log.find_last_where(event => {
+    event.contact_id == id and event.wrote is some((written, _)) and written == column
+  })
+
+  if latest is some(at) and @log[at].member_id == some(sender_id) {
+    expect reply.status() == 200 and reply.body == sender.get("/contacts/{id}").body
+    _ = @log.remove(at)
+  } else {
+    expect refusal(reply) == "409 not_your_edit"
+  }
 }
 
 fn Model.act(edit self, client: TestClient, action: Action) {
@@ -393,9 +438,30 @@ fn Model.act(edit self, client: TestClient, action: Action) {
       @ids[person] = reply.text_at("id")
       @log.push(Event { contact_id: reply.text_at("id"), import_id: none, minute: @minute })
     }
-    :set(person, column, cell) => if @ids.get(person) is some(id) {
-      expect set_field(client, id, column.name, cell.typed()).status() == 200
-      @log.push(Event { contact_id: id, import_id: none, minute: @minute, wrote: (column, cell) })
+    :set(member, person, column, cell) => if @ids.get(person) is some(id) {
+      (sender_id, sender) = @members[Int(member)]
+      expect set_field(sender, id, column.name, cell.typed()).status() == 200
+      @log.push(Event {
+        contact_id: id,
+        import_id: none,
+        minute: @minute,
+        wrote: (column, cell),
+        member_id: sender_id,
+      })
+    }
+    :take_back(member, person, column) => if @ids.get(person) is some(id) {
+      @take_back(member, id, column)
+    }
+    :regret(pick) => {
+      edits = @log.filter(event => event.member_id is not none)
+      if edits.is_empty() { return }
+      chosen = edits[pick % edits.size]
+      (column, _) = chosen.wrote else panic("a member wrote a column")
+      for member in Member.all {
+        if chosen.member_id == some(@members[Int(member)].0) {
+          @take_back(member, chosen.contact_id, column)
+        }
+      }
     }
     :readdress(from, to) => if @ids.get(from) is some(id) {
       is_taken = from != to and @ids.has(to)
@@ -421,6 +487,7 @@ fn written_in(item: json.Node) -> Written {
   Written {
     value: item.at("value").opt_text(),
     import_id: item.at("source").at("import").opt_text(),
+    member_id: item.at("source").at("member").opt_text(),
     minute: minute_of(item.at("written_at").text()),
   }
 }
@@ -460,7 +527,8 @@ fn Model.step(edit self, client: TestClient, action: Action) {
 }
 
 // Random actions seldom commit or undo much. So this begins with a draft that waits through them,
-// and ends by committing every draft and then undoing every import, in a random order.
+// and ends by committing every draft and then undoing every import, in a random order. Last, the
+// owner takes back a value of each column that has one, which is often an adopted one.
 test "the server agrees with a log that imports are crossed out of" (
   first: File,
   waiting: File,
@@ -470,7 +538,8 @@ test "the server agrees with a log that imports are crossed out of" (
   set_time_limit(120s)
   with_server(() => {
     client = logged_in("owner")
-    var model = Model {}
+    mel = hire("mel")
+    var model = Model { members: [(member_id("owner"), client), (member_id("mel"), mel)] }
     model.step(client, :load_file(first))
     model.step(client, :draft(waiting))
     for action in actions { model.step(client, action) }
@@ -484,6 +553,12 @@ test "the server agrees with a log that imports are crossed out of" (
     for (pick, adopting) in picks {
       if model.imports.is_empty() { break }
       model.step(client, :undo(pick, adopting))
+    }
+
+    for _, id in copy model.ids {
+      for column in Column.all {
+        if not model.history(id, column).is_empty() { model.take_back(:owner, id, column) }
+      }
     }
 
     model.step(client, :crash)
