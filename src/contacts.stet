@@ -36,6 +36,11 @@ pub spec fn has_no_layer(state: State, id: Str, field: Field) -> Bool {
 }
 
 pub fn top_key(state: State, id: Str, field_name: Str) -> LayerKey? {
+  claim match result {
+    some(key) => key.0 == id and key.1 == field_name and is_top(state, key)
+    none => every height: Int { state.layers.row((id, field_name, height)) is none }
+  }
+
   for row in state.layers.all().under((id, field_name)).reversed() { return row.key() }
 
   none

@@ -120,14 +120,43 @@ pub fn describe(state: State, import_id: Str, id: Str, adopt: [Field]) -> Line {
 // before the undo and after it, and is only copied if it's taken back. If every line had copies, a
 // few large undos would overfill the server.
 pub fn adopted_value(state: State, import_id: Str, id: Str, field_name: Str) -> Value? {
+  claim match state.adopted_copies.row((import_id, id, field_name)) {
+    some(value) => result == some(value)
+    none => undo_spec.is_bottom_value(state, id, field_name, result)
+  }
+
   if state.adopted_copies.get((import_id, id, field_name)) is some(value) { return value }
-  bottom = state.layers.all().under((id, field_name)).limit(1).values()
-  (try bottom.first()).value
+  for row in state.layers.all().under((id, field_name)) {
+    spec key = row.key()
+    prove key.0 == id and key.1 == field_name
+    prove state.layers.row((id, field_name, key.2)) == some(row.value())
+    prove every below: Int {
+      if below < key.2 { state.layers.row((id, field_name, below)) is none }
+    }
+
+    return row.value().value
+  }
+
+  none
 }
 
 // Call this before removing a person's layer. If an undo adopted it, then it has that undo's time,
 // and the report needs a copy. Another layer may share that time, which only makes the copy early.
 pub fn copy_if_adopted(edit state: State, id: Str, field: Field, written_at: Moment) {
+  claim every import_id: Text {
+    if state.imports.row(import_id)?.undone?.at == some(written_at)
+        and state.undo_lines.row((import_id, id)) is some(line)
+        and line.adopted.has(field) {
+      state.adopted_copies.row((import_id, id, field.name)) is not none
+    }
+  }
+
+  claim every key: (Text, Text, Text) {
+    state.adopted_copies.row(key) == (old state).adopted_copies.row(key)
+      or ((old state).adopted_copies.row(key) is none
+        and undo_spec.is_bottom_value(old state, key.1, key.2, state.adopted_copies.row(key)))
+  }
+
   for import_id in state.imports.all_with_key(it => it.undone_at, written_at).keys() {
     if state.undo_lines.read((import_id, id), line => line.adopted.has(field)) == true
         and not state.adopted_copies.has((import_id, id, field.name)) {

@@ -101,6 +101,18 @@ pub spec fn are_adopted(
   }
 }
 
+// Whether this is the value of a field's lowest layer. It's none if there's no layer.
+pub spec fn is_bottom_value(state: State, id: Str, field_name: Str, value: Value?) -> Bool {
+  (value is none and every height: Int { state.layers.row((id, field_name, height)) is none })
+    or any height: Int {
+      state.layers.row((id, field_name, height)) is some(layer)
+        and layer.value == value
+        and every below: Int {
+          if below < height { state.layers.row((id, field_name, below)) is none }
+        }
+    }
+}
+
 // Each change will happen, and each of the other fields is adopted or will show what it does now.
 pub spec fn are_changes(
   state: State,
