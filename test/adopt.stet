@@ -1,4 +1,5 @@
-// Previews the largest imports, and adopts all of their values, on a built server that's full.
+// Previews the largest imports, adopts all of their values and takes some of those back, on a built
+// server that's full.
 import error
 import json { Json }
 import web
@@ -8,7 +9,7 @@ import ./client {
 
 data Preview is Json { counts: UndoCounts, held_by: List<json.RawJson>, token: Text }
 data Entry is Json { value: Text }
-data Line is Json { adopted: List<Entry> }
+data Line is Json { contact: Text, adopted: List<Entry> }
 data Lines is Json { items: List<Line>, next: Text? }
 data Contact is Json { fields: Map<Text, Entry> }
 data Contacts is Json { items: List<Contact>, next: Text? }
@@ -63,6 +64,18 @@ fn count_shown(api: web.Client, value: Str) -> Int {
   }
 }
 
+// Takes back the adopted values in the first 100 lines of an undo's report.
+fn take_back_some(api: web.Client, id: Str) {
+  for line in api.get_json<Lines>("/imports/{id}/undo?limit=100").items {
+    for field in details {
+      _ = api.post(
+        "/contacts/{line.contact}/take-back",
+        :json(json.object().put("field", field).finish()),
+      )
+    }
+  }
+}
+
 // Fills the server as far as imports can, and then undoes each large import in turn. Adopting frees
 // nothing, so these are the undos that are likeliest not to fit.
 fn main() {
@@ -91,5 +104,9 @@ fn main() {
   for id in kept { adopt_everything(api, id) }
   if count_adopted(api, kept[0], value) != 50_000 { panic("some values weren't adopted") }
   if count_shown(api, value) != shown { panic("some contacts don't show what they did") }
+
+  timed("taking back 500 values", () => take_back_some(api, kept[0]))
+  if count_shown(api, value) != shown - 500 { panic("some values weren't taken back") }
+  if count_adopted(api, kept[0], value) != 50_000 { panic("the report has changed") }
   stop(server)
 }
