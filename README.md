@@ -5,7 +5,7 @@ each field, so that any one import can be withdrawn months later.
 
 Each field of a contact is a stack of values, and shows the top one. An edit or an import adds to
 the stack. An undo takes one import's values out, wherever they are, which uncovers those beneath
-and leaves those above.
+and leaves those above. A member can also take back their own edit, while it's on top.
 
 ## Running it
 
@@ -107,7 +107,9 @@ The proofs are about the stored data, and take the store's own code on trust.
 
 Of every change, whichever route or job makes it (src/rules.stet):
 
-- No value is removed or overwritten, except by the undo of its own import, and no note is erased.
+- No value is removed or overwritten, except by the undo of its own import, or when the member who
+  wrote it takes it back. That removes one top value, never an address, and touches no other value,
+  contact record or import. No note is erased.
 - A new value goes above all the earlier ones, and names the member who is making the change, or
   the import that's being committed. A new contact names its creator in the same way.
 - A new value or contact has the time of that change, which for an import is the time on its commit.
@@ -119,12 +121,18 @@ Of every change, whichever route or job makes it (src/rules.stet):
 - A finished dry run's rows stay as they are until the import is mapped again, under a higher
   number, or discarded. A committed import's rows and record, and its undo's report, are never
   changed or erased, but for marking the import as undone.
+- A report stores just the names of adopted fields, and reads each value from the bottom of its
+  history. If an entry of that field that has the undo's time is taken back, the report gets a copy
+  of the value that it showed, which is never changed or erased.
 
 Of each step:
 
 - **Reading.** A field shows its top value. An address with no value left is the record's, and has
   the time that the contact was created.
 - **An edit** stores each value that it's given, and no other.
+- **Taking back** goes through just when the contact is there, the field isn't `email`, and its top
+  entry is the sender's own edit, whatever their role. That entry goes, and every other keeps its
+  value, source, time and place. No contact is removed, and a refusal changes nothing.
 - **A dry run** accepts no two rows with the same address. An accepted row is `created` just when
   its address is free, and otherwise lists just the fields that differ. The four counts count the
   rows with each outcome, and add up to the rows that were read.
@@ -175,15 +183,17 @@ Of each step:
   hash of those.
 - That a preview's pages have each of the lines, which fields are in `still_shown`, and the values
   that are listed in `adopted`.
+- That a retry with an `idempotency-key` takes back no second edit.
 - Reading requests and writing replies, paging, signing in, and who may add an account.
 - That an administrator can disable a member, that a disabled account can't read or log in, and what
   a restart does with `OWNER_NAME`.
 
-The tests compare the server with a plain model over random histories, in which edits, changes of
-address and undos come between a dry run and its commit. That checks each row's outcome and changes,
-the history of two fields, the date on each value shown, every line of each preview and each undo's
-report, with and without adopting, and whether an earlier preview's token is still good. A
-second model follows accounts that are added and disabled, with restarts between. Other tests break
-each rule about stored data on purpose, race the server's writes, disable the sender of each kind of
-write while it's under way, crash the server and fail its disk during each step of an import, and run
-the largest files through the built program, including more than fit in its memory.
+The tests compare the server with a plain model over random histories, in which two members make
+edits and take them back. Those, changes of address and undos come between a dry run and its commit.
+That checks each row's outcome and changes, the history of two fields, the date on each value shown,
+every line of each preview and each undo's report, with and without adopting, and whether an earlier
+preview's token is still good. A second model follows accounts that are added and disabled, with
+restarts between. Other tests break each rule about stored data on purpose, race the server's writes,
+disable the sender of each kind of write while it's under way, crash the server and fail its disk
+during each step of an import and while an edit is taken back, and run the largest files through the
+built program, including more than fit in its memory.
