@@ -108,8 +108,8 @@ The proofs are about the stored data, and take the store's own code on trust.
 Of every change, whichever route or job makes it (src/rules.stet):
 
 - No value is removed or overwritten, except by the undo of its own import, or when the member who
-  wrote it takes it back. That removes one top value, never an address, and touches no other value,
-  contact record or import. No note is erased.
+  wrote it takes it back. Taking back removes one top value, never an address, and touches no other
+  value, contact record or import. No note is erased.
 - A new value goes above all the earlier ones, and names the member who is making the change, or
   the import that's being committed. A new contact names its creator in the same way.
 - A new value or contact has the time of that change, which for an import is the time on its commit.
@@ -119,38 +119,38 @@ Of every change, whichever route or job makes it (src/rules.stet):
   That's always the address that the contact shows.
 - Only an administrator commits or undoes an import, and each happens at most once.
 - A finished dry run's rows stay as they are until the import is mapped again, under a higher
-  number, or discarded. A committed import's rows and record, and its undo's report, are never
-  changed or erased, but for marking the import as undone.
-- A report stores just the names of adopted fields, and reads each value from the bottom of its
-  history. If an entry of that field that has the undo's time is taken back, the report gets a copy
-  of the value that it showed, which is never changed or erased.
+  number, or discarded.
+- A committed import's rows and record are never changed or erased, but for marking it as undone.
+- An undo's report is never changed or erased. Of its `adopted` lists, that covers just which fields
+  they name. That their values are right, and stay so when one is taken back, is only tested.
 
 Of each step:
 
-- **Reading.** A field shows its top value. An address with no value left is the record's, and has
-  the time that the contact was created.
+- **Reading.** A field shows its top value. If an undo has emptied an address's history, the contact
+  still shows that address, with the source and the time of its own creation.
 - **An edit** stores each value that it's given, and no other.
 - **Taking back** goes through just when the contact is there, the field isn't `email`, and its top
   entry is the sender's own edit, whatever their role. That entry goes, and every other keeps its
   value, source, time and place. No contact is removed, and a refusal changes nothing.
 - **A dry run** accepts no two rows with the same address. An accepted row is `created` just when
-  its address is free, and otherwise lists just the fields that differ. The four counts count the
-  rows with each outcome, and add up to the rows that were read.
+  its address is free, and otherwise lists just the fields that differ. Each outcome is counted
+  rightly, and the four counts add up to the rows that were read.
 - **A commit** goes through only for the latest dry run, and only if what that listed of each
   accepted row is still true. It writes every listed value to the listed contact, or to a new one if
   that's what was listed, and adds no other value or contact. A listed contact keeps its own
   spelling of the address.
-- **An undo** of a committed import is never refused to an administrator by the service's own
-  checks, except that it's always refused if its token isn't the one that a preview would have now.
-  It removes all of that import's values and no others, so each field then shows the highest value
-  that's left. It removes just those of the import's contacts that had no other value and no note,
-  whatever is adopted.
-- **Adopting** writes to just the named fields, other than the address, of kept contacts in which
-  only this import had an entry. Each new value is the one that the field showed, and names the
+- **An undo** goes through just when an administrator asks for it, the import is committed, and any
+  token is the one that a preview would have now.
+- **An undo removes** all of its import's values and no others, so each field then shows the highest
+  value that's left. Of the contacts that the import wrote to, it removes just those that had no
+  other value and no note, whatever is adopted. That can include one which an earlier import created,
+  if that import has been undone.
+- **Adopting** writes to a named field just when its contact is kept, it isn't the address, and only
+  this import had an entry in it. Each new value is the one that the field showed, and names the
   administrator and the time of the change. An undo adds no other value.
 - **An undo's report** has a line for just the contacts that the import wrote to.
-- **A line** of a report or a preview has the address, outcome, changes and adopted fields of an undo
-  that's made at that moment. For a kept contact, it says rightly whether it was `edited` or
+- **A line** of a report or a preview gives its contact's address, outcome, changes and adopted
+  fields, for an undo at that moment. For a kept contact, it says rightly whether it was `edited` or
   `has_notes`. Each entry of `still_shown` has the value and the source that its field then shows.
 - **Disabling an account** goes through only if it isn't the sender's own, and for an owner or an
   administrator, only if the sender is an owner. The service's own check never refuses an owner any
@@ -158,14 +158,16 @@ Of each step:
 
 ### Where the proofs stop
 
-- They cover calls that return. A change that panics or passes a limit saves nothing.
+- A step that's proved to go through, even an undo, can still fail if the request is malformed, or
+  the server runs short of memory, disk or time. A change that panics or passes a limit saves nothing.
 - That a new value is above all the earlier ones, and that the shown address is the record's, are
   proved of a new server and kept by each change. Nothing checks them of data that's already saved.
-- A claim about a step doesn't see the route that calls it, or the reply.
+- A step's proof doesn't cover the route that calls it, or the reply.
 
 ### Checked as the server runs
 
-- The rows that a dry run read and stored are as many as were uploaded.
+- A dry run has as many rows as were counted at the upload. The same code reads the file both times,
+  so this wouldn't notice a file that was misread.
 - No two contacts have the same address.
 - No change is saved whose sender is disabled, or would be by that change. Since only an owner
   disables an owner, that always leaves one who isn't disabled.
@@ -175,16 +177,17 @@ Of each step:
 
 - Reading the file, and which rows are rejected and why.
 - Which spellings are the same address. The claims use the code's own `address_key`.
-- That the rows which a dry run stores are the ones that it judged.
+- That a dry run stores the rows and the counts that it worked out.
 - That a valid upload, mapping, edit or commit is accepted.
-- That imports leave enough memory to undo or discard one.
+- That imports leave enough memory to undo or discard one. They may not if many large ones are
+  committed at once (see REVIEWS.md).
 - The totals of an undo and a preview, `held_by`, and the reason `in_other_import`.
-- That two previews have the same token just when they have the same import and lines. It's a SHA-256
-  hash of those.
-- That a preview's pages have each of the lines, which fields are in `still_shown`, and the values
-  that are listed in `adopted`.
+- That two previews have the same token just when they have the same import and lines, and so that an
+  undo with a token does what that preview listed. The token is a SHA-256 hash of those.
+- That a preview's pages have each of the lines, and which fields are in `still_shown`.
 - That a retry with an `idempotency-key` takes back no second edit.
-- Reading requests and writing replies, paging, signing in, and who may add an account.
+- Reading requests and writing replies, paging, signing in, who may add an account, and who may map
+  or discard a draft.
 - That an administrator can disable a member, that a disabled account can't read or log in, and what
   a restart does with `OWNER_NAME`.
 
