@@ -1,5 +1,67 @@
 # Reviews
 
+## 2027-01-07, a second review, of 7b0f4cc
+
+One new bug, which loses no data. The code hasn't changed since the review below, so its two bugs
+are still open.
+
+### Bug
+
+**Plain undos use up the room that's kept for undoing, and the next is refused until a restart.**
+With `STET_MEMORY=3G`, load one list over and over, one request at a time, until a step gets 507.
+That's 27 imports. The list has the same 10,000 addresses of 251 bytes each time, and a column of
+255 bytes that's mapped to the other five fields, and holds another letter each time. Discard any
+draft, and wait a minute. Then undo the imports from the newest down, five seconds apart, with no body.
+
+- Right: each undo gets 200. SPEC.md says that any one import can be withdrawn, and NOTES.md that
+  imports stop short of the limit. It names two things that can use up the rest: edits and notes,
+  and a dozen or so undos that adopt everything. This server had no edit, no note and no adopting.
+  README.md says that an undo "frees little", and not that it leaves less room for the next.
+- Seen: the third undo got 507 `memory`, "the service's memory is full", in both runs. At 4 GB it
+  was the second in one run, and the seventh in two. Retries over three minutes got 507 too. A
+  restart let it through each time, but undoing all 36 imports at 4 GB took six restarts.
+- It differs from bug 2 below, since nothing is sent at once and waiting doesn't help. It takes a
+  full server and long values, and the first undo always went through. At 2 GB it was the 15th undo,
+  in one run of two. I didn't see it at 1 GB, in 20 undos at 8 GB, with values of 20 bytes, with new
+  addresses in each file, or from the oldest up (tried at 2 GB).
+
+### For the owner to decide
+
+I saw each of these. None breaks a written rule.
+
+- **A server with no contacts can be too full to import.** At 2 GB, after 18 of the imports above
+  were all undone, a file of one row got 507, and a restart didn't help. The message says to discard
+  some imports, but an undone one can't be discarded. Should old rows and reports be removable?
+- **A Turkish capital makes a second contact.** With ali@x.com there, `ALİ@X.COM` is `created`. It's
+  stored with an `i` and a combining dot (U+0307), which looks much the same but is another address.
+  That's Unicode's usual lower case, though in Turkish the two differ only in case.
+- **A page of a dry run's rows doesn't say which run it's from.** If the uploader maps the file again
+  between two pages, the cursor carries on into the new run without a sign. Committing the old number
+  is refused, as it should be. But a client that fetches the number last would approve rows that
+  nobody read. Should each page have the number, as a preview's has its token?
+- **A first line that isn't the header is taken for one.** A file that begins with Excel's `sep=;`
+  gets 201 with the columns `sep=` and a blank one, and an upload as a multipart form gets its boundary
+  as a column. In a file with no header, the first contact becomes the headings, and isn't counted.
+
+### What I tried
+
+All of it was on the built server, and all but the above held.
+
+- Upgrading data that was saved by 8157cd1, 53fb871 and 331e321. Contacts, histories, rows and reports
+  read the same, and an old draft, import, edit and adopted value could still be committed, undone or
+  taken back. Data from 8157cd1 with one address in two encodings stops the server from starting. It
+  names the two contacts, and changes nothing.
+- 10,000 random files from Python's CSV writer, with each separator, line ending and kind of quoting,
+  compared cell by cell. One was misread, with a rival separator in a heading, as in bug 1 below.
+- 37 kills and shutdowns during or just after a mapping, a commit or an undo of 10,000 rows, each then
+  retried with its key. A commit and an undo on a disk that refused to grow. Data behind a link.
+- Uploads and undos whose bodies were cut short, chunked or of the wrong type. One upload sent eight
+  times at once with one key. Odd cursors, queries, searches, addresses and account names.
+- The largest files with addresses in Greek, Korean and other scripts, or full of combining marks.
+  An undo beside 100 previews took 4 seconds, and one beneath 20,000 edits of a contact took under one.
+- Disabling an uploader just after they'd asked for 20 dry runs. README.md's example, and its way back
+  in after a thief.
+
 ## 2027-01-07, of 24cac86
 
 Two bugs, neither of which loses data. I found no fault in taking back, or in what an undo keeps
