@@ -1,5 +1,5 @@
 import json
-import server/scenarios { Reply, TestClient, kill, start }
+import server/scenarios { Reply, TestClient, anonymous, kill, start }
 import ./scenes {
   add_contact, add_note, approve_undo, column, contact, contact_count, file_a, hire, load,
   load_file, logged_in, member_id, next_minute, prepare_file, preview, refusal, send_commit,
@@ -152,6 +152,47 @@ test "a slip in sending a token doesn't make a blind undo" {
 
     expect refusal(approve_undo(ada, a, "")) == "409 stale_preview"
     expect ada.post("/imports/{a}/undo", `{}`).status() == 200
+  })
+}
+
+const file_with_phones = "email,company,phone\nann@x.com,Acme,111\nbo@x.com,Bolt,222"
+
+test "an undo with a query is refused, and the same approval in its body is followed" {
+  with_server(() => {
+    (ada, mel) = (logged_in("owner"), hire("mel"))
+    id = load_file(ada, file_with_phones)
+    add_note(mel, "ann@x.com")
+    (token, before) = (preview(ada, id, "adopt=phone").text_at("token"), ada.get("/contacts").body)
+    for (query, body) in [("token=bad&adopt=phone", ""), ("token={token}", ""), ("x=1", `{}`)] {
+      reply = ada.post("/imports/{id}/undo?{query}", body)
+      expect reply.status() == 400
+      expect reply.text_at("message").contains("token and adopt go in the body")
+    }
+
+    expect ada.get("/imports/{id}").text_at("status") == "committed"
+    expect ada.get("/contacts").body == before
+
+    undone = approve_undo(ada, id, token, ["phone"])
+    expect undone.int_at("undo_counts.removed") == 1 and undone.int_at("undo_counts.kept") == 1
+    ann = contact(ada, "ann@x.com")
+    expect ann.text_at("fields.phone.value") == "111"
+    expect ann.text_at("fields.phone.source.member") == member_id("owner")
+  })
+}
+
+test "an undo's query is refused where a malformed body is, and whatever the body holds" {
+  with_server(() => {
+    (ada, mel) = (logged_in("owner"), hire("mel"))
+    (draft, undone) = (prepare_file(ada, file_a), load(ada, ["di@x.com,Dot,1"]))
+    expect ada.post("/imports/{undone}/undo?", "").status() == 200  // That has no parameter.
+    for id in ["nothing", draft, undone] {
+      expect anonymous().post("/imports/{id}/undo?x", "").status() == 401
+      expect mel.post("/imports/{id}/undo?x", "").status() == 403
+      for body in ["", `{"token":"x"}`, `{"adopt":["city"]}`, `{"token":`] {
+        reply = ada.post("/imports/{id}/undo?x", body)
+        expect reply.status() == 400 and reply.text_at("message").contains("go in the body")
+      }
+    }
   })
 }
 
