@@ -196,6 +196,57 @@ test "an undo's query is refused where a malformed body is, and whatever the bod
   })
 }
 
+// Where a client puts one part of its approval, and under what name.
+type Placing = left_out | in_body | misnamed_in_body | in_query | misnamed_in_query
+
+// `value` is as a query has it, and `encoded` is its JSON.
+data Part { placing: Placing, name: Text, value: Text, encoded: Text }
+
+fn send_parts(by: TestClient, id: Str, parts: [Part]) -> Reply {
+  var query = List<Text>(), members = List<Text>()
+  for Part { placing, name, value, encoded } in parts {
+    match placing {
+      :left_out => {}
+      :in_body => members.push("\"{name}\":{encoded}")
+      :misnamed_in_body => members.push("\"{name.upper_ascii()}\":{encoded}")
+      :in_query => query.push("{name}={value}")
+      :misnamed_in_query => query.push("{name}%5B%5D={value}")
+    }
+  }
+
+  body = if members.is_empty() { "" } else { "\{{members.join(",")}}" }
+  by.post("/imports/{id}/undo?{query.join("&")}", body)
+}
+
+test "however a token or a field to adopt is sent, an undo follows it or changes nothing" {
+  with_server(() => {
+    ada = logged_in("owner")
+    id = load_file(ada, file_with_phones)
+    add_note(ada, "ann@x.com")
+    before = ada.get("/contacts").body
+    (token_at, adopt_at, is_stale) = (each(Placing.all), each(Placing.all), each(false, true))
+    (sends_token, adopts) = (token_at is not :left_out, adopt_at is not :left_out)
+    seen = preview(ada, id, if adopts { "adopt=phone" } else { "" })
+    token = if is_stale { "bad" } else { seen.text_at("token") }
+    reply = send_parts(ada, id, [
+      Part { placing: token_at, name: "token", value: token, encoded: json.quote(token) },
+      Part { placing: adopt_at, name: "adopt", value: "phone", encoded: `["phone"]` },
+    ])
+
+    if reply.status() == 200 {
+      expect not (sends_token and is_stale)
+      expect (shown(ada, "ann@x.com", "phone") == "111") == adopts
+    } else {
+      expect ada.get("/imports/{id}").text_at("status") == "committed"
+      expect ada.get("/contacts").body == before
+    }
+
+    is_well_formed = [token_at, adopt_at].all(placing => placing is :left_out | :in_body)
+    expect reply.status()
+      == if not is_well_formed { 400 } else if sends_token and is_stale { 409 } else { 200 }
+  })
+}
+
 test "an adopted value is an edit by whoever undoes, and keeps its contact through later undos" {
   with_server(() => {
     (ada, al, mel) = (logged_in("owner"), hire("al", "administrator"), hire("mel"))
