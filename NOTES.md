@@ -31,6 +31,7 @@ None.
 18. Taking back removes just the sender's own top entry of that one field, or nothing. It never
     removes a contact.
 19. When an edit is taken back, every other entry keeps its value, its source, its time and its place.
+20. An undo never goes ahead while ignoring a token or a field to adopt.
 
 ## Other rules that a user would notice
 
@@ -84,6 +85,8 @@ Previewing and adopting
   that can't be adopted. That comes before `stale_preview`.
 - An undo gets 400 if its body isn't JSON, or has an unknown name or a null, so that a
   client's slip doesn't make a blind undo. An empty `token` is stale.
+- So does one with any query parameter, whatever its body. Both come after a 401 or a 403, and before
+  a 404 or a 409. A bare `?` isn't a parameter.
 
 Taking back
 - An adopted value is an edit, so the administrator who adopted it can take it back. The undo's

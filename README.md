@@ -54,7 +54,7 @@ matched to contacts by `email`. NOTES.md has the finer rules.
 | `GET /imports/:id/rows?outcome=` | member | Lists rows as `created`, `updated`, `unchanged` or `rejected`, with their changes or problems |
 | `POST /imports/:id/commit` | administrator | Takes `{"dry_run": number}`, and does what that dry run listed |
 | `GET /imports/:id/undo-preview?adopt=&outcome=` | member | Lists what the undo would report now. Every page has the `counts`, `held_by` and `token` of the whole |
-| `POST /imports/:id/undo` | administrator | Withdraws the import, and returns it with its `undo_counts`. May take `{"adopt", "token"}`, or either |
+| `POST /imports/:id/undo` | administrator | Withdraws the import, and returns it with its `undo_counts`. Its body may have `{"adopt", "token"}`, or either. A query gets 400 |
 | `GET /imports/:id/undo?outcome=` | member | Lists contacts as `removed`, `kept`, `reverted` or `unchanged`. One that's kept says why: `edited`, `has_notes` or `in_other_import` |
 | `DELETE /imports/:id` | uploader or administrator | Discards an import that isn't committed |
 | `GET /contacts?email=`, `GET /contacts/:id` | member | Shows contacts, with each value's source. `email` is the start of an address |
@@ -184,6 +184,7 @@ Of each step:
 - The totals of an undo and a preview, `held_by`, and the reason `in_other_import`.
 - That two previews have the same token just when they have the same import and lines, and so that an
   undo with a token does what that preview listed. The token is a SHA-256 hash of those.
+- That an undo is refused if its token or its fields are in the query, or misnamed in the body.
 - That a preview's pages have each of the lines, and which fields are in `still_shown`.
 - That a retry with an `idempotency-key` takes back no second edit.
 - Reading requests and writing replies, paging, signing in, who may add an account, and who may map

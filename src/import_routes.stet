@@ -131,6 +131,11 @@ fn withdraw(
   body: http.Body,
   sent: http.Later<UndoApproval>,
 ) -> Response {
+  // The preview takes a query, so a client may well send one here. An undo mustn't ignore it.
+  if has_query(request) {
+    fail error.bad_request("an undo takes no query, so token and adopt go in the body")
+  }
+
   approval = if body.bytes.is_empty() { UndoApproval {} } else { sent.read() }
   database.write(request, caller, (state, tx) => {
     tx.allow_when_full()          // The import that filled the server may be the one to withdraw.
@@ -138,6 +143,11 @@ fn withdraw(
     undo.undo(edit state, tx, id, undo.read_adopt(approval.adopt), approval.token)
     http.json_of(200, import_reply(state, id))
   })
+}
+
+fn has_query(request: Request) -> Bool {
+  query = request.target().cut('?').1 else return false
+  query.split('&').any(parameter => not parameter.is_empty())
 }
 
 fn discard(caller: SignedIn<Text>, request: Request, id: Str) -> Response {
