@@ -1,10 +1,10 @@
 // Previews the largest imports, adopts all of their values and takes some of those back, on a built
 // server that's full.
-import error
 import json { Json }
 import web
 import ./client {
-  details, dry_run, Import, largest_file, logged_in, rows, start, stop, timed, UndoCounts, upload,
+  commit, details, discard, had_room, prepare, Import, largest_file, logged_in, rows, start, stop,
+  timed, UndoCounts, upload,
 }
 
 data Preview is Json { counts: UndoCounts, held_by: List<json.RawJson>, token: Text }
@@ -13,19 +13,6 @@ data Line is Json { contact: Text, adopted: List<Entry> }
 data Lines is Json { items: List<Line>, next: Text? }
 data Contact is Json { fields: Map<Text, Entry> }
 data Contacts is Json { items: List<Contact>, next: Text? }
-
-fn prepare(api: web.Client, file: Str, filled: [Text]) -> Text {
-  id = upload(api, file)
-  _ = dry_run(api, id, filled)
-  id
-}
-
-fn commit(api: web.Client, id: Str) { _ = api.post("/imports/{id}/commit", :json(`{"dry_run":1}`)) }
-
-fn had_room(step: fn() fails error.Error | json.Error) -> Bool {
-  step() catch error.Error { code: "507", .. } { return false }
-  true
-}
 
 // Every contact of this import has to be kept, and have values that nobody else wrote.
 fn adopt_everything(api: web.Client, id: Str) {
@@ -94,8 +81,7 @@ fn main() {
   // A commit may begin with next to no room, and so takes imports past their share.
   while had_room(() => spares.push(upload(api, largest_file("z")))) {}
   while not had_room(() => commit(api, last)) {
-    id = spares.pop() else panic("discarding makes room")
-    _ = api.request("/imports/{id}", web.Request { method: "DELETE" })
+    discard(api, spares.pop() else panic("discarding makes room"))
   }
 
   if kept.size < 2 { panic("there was room for some") }

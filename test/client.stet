@@ -1,4 +1,5 @@
 // What the scripts have in common.
+import error
 import exec
 import json { Json }
 import settings
@@ -10,13 +11,13 @@ data Session is Json { token: Text }
 pub data Counts is Json { created: Int, updated: Int }
 pub data DryRun is Json { counts: Counts? }
 pub data UndoCounts is Json { removed: Int, kept: Int }
-pub data Import is Json { id: Text, dry_run: DryRun?, undo_counts: UndoCounts? }
+pub data Import is Json { id: Text, status: Text, dry_run: DryRun?, undo_counts: UndoCounts? }
 
 pub const rows = 10_000
 pub const details: List<Text> = ["first_name", "last_name", "company", "job_title", "phone"]
 
 // Starts the server, and waits until it says that it's ready.
-pub fn start(data_folder: Setting) -> exec.Child {
+pub fn start(data_folder: Setting, memory: Setting = "1G") -> exec.Child {
   program = settings.program("PROGRAM") else panic("PROGRAM isn't set")
   options = exec.Start {
     output: :pipe,
@@ -25,7 +26,7 @@ pub fn start(data_folder: Setting) -> exec.Child {
       exec.EnvVar { name: "OWNER_NAME", value: "owner" },
       exec.EnvVar { name: "OWNER_PASSWORD", value: "a long password" },
       exec.EnvVar { name: "DATA", value: data_folder },
-      exec.EnvVar { name: "STET_MEMORY", value: "1G" },
+      exec.EnvVar { name: "STET_MEMORY", value: memory },
     ],
     overrides: exec.any_environment(),
   }
@@ -85,10 +86,29 @@ pub fn await_dry_run(api: web.Client, id: Str) -> Counts {
   panic("the dry run didn't end")
 }
 
-pub fn logged_in() -> web.Client {
+pub fn prepare(api: web.Client, file: Str, filled: [Text]) -> Text {
+  id = upload(api, file)
+  _ = dry_run(api, id, filled)
+  id
+}
+
+pub fn commit(api: web.Client, id: Str) {
+  _ = api.post("/imports/{id}/commit", :json(`{"dry_run":1}`))
+}
+
+pub fn had_room(step: fn() fails error.Error | json.Error) -> Bool {
+  step() catch error.Error { code: "507", .. } { return false }
+  true
+}
+
+pub fn discard(api: web.Client, id: Str) {
+  _ = api.request("/imports/{id}", web.Request { method: "DELETE" })
+}
+
+pub fn logged_in(name: Str = "owner") -> web.Client {
   url = settings.url("URL") else panic("URL isn't set")
   var api = web.Client { site: web.site(url), timeout: 60s }
-  login = Login { name: "owner", password: "a long password" }
+  login = Login { name, password: "a long password" }
   token = api.post_json<Session>("/login", json.encode(login)).token
   api.auth = web.bearer_from_secret(copy token, url)
   api
