@@ -67,6 +67,8 @@ Committing and undoing
   A dry run that's waiting counts as if its values were the longest. Edits and notes can still use
   up what's left, and a large undo then gets a 5xx until the limit is raised. So can a dozen or so
   of the largest undos that adopt everything, since each frees nothing and saves a report.
+- Uploads, mappings, commits and undos take turns, so as many fit whether they're sent together or
+  one at a time. A commit that gets 507 stays `ready`.
 - An undo is final. To get the values back, upload the file again.
 - An import's rows and its undo's report show things as they were at the time.
 - An import that was itself undone no longer counts as having touched a contact. So if a bad file was

@@ -179,8 +179,7 @@ Of each step:
 - Which spellings are the same address. The claims use the code's own `address_key`.
 - That a dry run stores the rows and the counts that it worked out.
 - That a valid upload, mapping, edit or commit is accepted.
-- That imports leave enough memory to undo or discard one. They may not if many large ones are
-  committed at once (see REVIEWS.md).
+- That imports leave enough memory to undo or discard one, and stop at their share however they're sent.
 - The totals of an undo and a preview, `held_by`, and the reason `in_other_import`.
 - That two previews have the same token just when they have the same import and lines, and so that an
   undo with a token does what that preview listed. The token is a SHA-256 hash of those.

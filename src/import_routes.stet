@@ -88,35 +88,33 @@ data Naming is http.Query { name: FileName = "" }
 fn upload(caller: SignedIn<Text>, request: Request, naming: Naming, body: http.Body) -> Response {
   file = body.bytes.utf8() else fail sheet.bad_file("the file has to be CSV, saved as UTF-8")
   outline = request.compute(() => sheet.outline(file))
-  spare = room.measure()
-  database.write(request, caller, (state, tx) => {
+  room.in_turn(spare => database.write(request, caller, (state, tx) => {
     id = imports.upload(edit state, edit tx, naming.name, file, outline)
-    spare.permit(state)
+    spare.permit(file.size)
     http.json_of(201, import_reply(state, id))
-  })
+  }))
 }
 
 data NewMapping is Json { columns: Mapping }
 
 fn map_columns(caller: SignedIn<Text>, request: Request, id: Str, new: NewMapping) -> Response {
-  spare = room.measure()
-  database.write(request, caller, (state, tx) => {
+  room.in_turn(spare => database.write(request, caller, (state, tx) => {
     imports.map_columns(edit state, tx, id, new.columns)
-    spare.permit(state)
-    http.json_of(202, import_reply(state, id))
-  })
+    reply = import_reply(state, id)
+    spare.permit(room.dry_run_bytes(reply.row_count))
+    http.json_of(202, reply)
+  }))
 }
 
 // The number of the dry run that the administrator has read.
 data Approval is Json { dry_run: Int }
 
 fn commit(caller: Staff<Text>, request: Request, id: Str, approval: Approval) -> Response {
-  spare = room.measure()
-  database.write(request, caller, (state, tx) => {
+  room.in_turn(spare => database.write(request, caller, (state, tx) => {
     imports.commit(edit state, edit tx, id, approval.dry_run)
-    spare.permit(state)
+    spare.permit(0)
     http.json_of(200, import_reply(state, id))
-  })
+  }))
 }
 
 data UndoApproval { adopt: List<Text> = [], token: Text? = none }
@@ -137,12 +135,14 @@ fn withdraw(
   }
 
   approval = if body.bytes.is_empty() { UndoApproval {} } else { sent.read() }
-  database.write(request, caller, (state, tx) => {
+
+  // An undo needs no permit. It takes a turn, so that nobody measures the room halfway through it.
+  room.in_turn(_ => database.write(request, caller, (state, tx) => {
     tx.allow_when_full()          // The import that filled the server may be the one to withdraw.
     _ = undo.undoable(state, id)  // Its refusals come before that of a field.
     undo.undo(edit state, tx, id, undo.read_adopt(approval.adopt), approval.token)
     http.json_of(200, import_reply(state, id))
-  })
+  }))
 }
 
 fn has_query(request: Request) -> Bool {

@@ -1,5 +1,6 @@
 // A service that imports contact spreadsheets, and can withdraw any one import later.
 import cores
+import semaphore
 import settings
 import system
 import server/auth
@@ -12,6 +13,7 @@ import ./accounts
 import ./contact_routes
 import ./import_routes
 import ./report_routes
+import ./room
 import ./state { database }
 
 // Whichever route disables an account, it has just asked access.stet about that account.
@@ -43,7 +45,7 @@ pub fn main() {
 
   // Check the settings first, since opening the data may upgrade it, and that can't be undone.
   http_config.validate(host)
-  with saved_state.Store = database.open() {
+  with saved_state.Store = database.open(), room.Turns = semaphore.Semaphore.new(1) {
     members.add_admin_from_env("OWNER_NAME", "OWNER_PASSWORD", database, Role.owner.rank)
     cores.each(config.core_count(port), _ => {
       http.serve(

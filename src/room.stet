@@ -1,8 +1,11 @@
 // How much memory imports may take. The store's own limit isn't enough: it doesn't apply to a dry
 // run, which is made in the background, and an undo or a discard takes memory before it frees any.
 import error
+import semaphore
 import serving
-import ./state { State }
+import tasks
+import server/http { Response }
+import ./state { database, State }
 
 const store_limit_percent = 75
 
@@ -16,28 +19,47 @@ const least_percent = 50
 const row_bytes = 5_000
 const page_bytes = 4_096
 
-// How many more rows of dry runs would fit. A change can't measure that, so its route does.
-pub type Room { rows: Int }
+// Imports' writes take turns, so that none uses up the room that another has measured.
+pub locked port Turns = semaphore.Semaphore
 
-pub fn measure() -> Room {
-  var rows = 0
+// How many more bytes imports may take. A change can't measure that, so its route does.
+pub type Room { bytes: Int }
+
+// Waits for a turn, and gives `write` the room that's left then.
+pub fn in_turn(write: fn(Room) -> Response fails error.Error) -> Response {
+  semaphore.with_permit(Turns, () => write(measure())) catch tasks.CancelReason(_) {
+    fail error.unavailable("other imports kept this one waiting", code: "unavailable")
+  }
+}
+
+// Dry runs take no turn. They're counted first, so that one which ends meanwhile isn't missed.
+fn measure() -> Room {
+  waiting = waiting_bytes(database.state())
+  var pages = 0
   for bit in reverse 0..32 {
-    if fits((rows + (1 << bit)) * row_bytes) { rows += 1 << bit }
+    if fits(pages + (1 << bit)) { pages += 1 << bit }
   }
 
-  Room { rows }
+  Room { bytes: pages * page_bytes - waiting }
 }
 
-fn fits(bytes: Int) -> Bool {
-  not serving.lasts_past(least_percent, bytes / page_bytes)
-    or not serving.lasts_past(store_limit_percent, (bytes + working_bytes) / page_bytes)
+fn fits(pages: Int) -> Bool {
+  not serving.lasts_past(least_percent, pages)
+    or not serving.lasts_past(store_limit_percent, pages + working_bytes / page_bytes)
 }
 
-// Fails unless there's room left after the dry runs that are waiting. Call it at the end of a
-// change, so that those include its own, and any that were asked for at the same time.
-pub fn Room.permit(self, state: State) {
-  waiting = state.imports.all_by(it => it.dry_runs.index).map(row => row.value().row_count).sum()
-  if waiting >= @rows {
+fn waiting_bytes(state: State) -> Int {
+  state.imports
+    .all_by(it => it.dry_runs.index)
+    .map(row => dry_run_bytes(row.value().row_count))
+    .sum()
+}
+
+pub fn dry_run_bytes(rows: Int) -> Int { rows * row_bytes }
+
+// Fails unless there's room for a change that adds this many bytes.
+pub fn Room.permit(self, added: Int) {
+  if added >= @bytes {
     fail error.with_client_message(
       error.new(507, "imports have used their share of memory", code: "memory"),
       "the server has no room for more imports, so discard some or raise its memory limit",
