@@ -3,8 +3,9 @@
 import json { Json }
 import tasks
 import web
-import ./client { commit, details, had_room, Import, logged_in, prepare, rows, start, stop }
+import ./client { commit, details, discard, had_room, Import, logged_in, prepare, rows, start, stop }
 
+data Imports is Json { items: List<Import> }
 data Contacts is Json { items: List<json.RawJson> }
 
 // Returns a file of the longest values. Files with the same `list` have the same addresses.
@@ -61,4 +62,25 @@ pub fn commit_together(memory: Setting, drafts: Int) {
   in_turn = count_commits("in_turn", memory, drafts, at_once: 1)
   together = count_commits("together", memory, drafts, at_once: drafts)
   if (together - in_turn).abs() > 1 { panic("how commits are sent changes how many fit") }
+}
+
+// Loads files one request at a time until a step gets 507, and returns the committed imports.
+fn fill(api: web.Client, nth_file: fn(Int) -> Text) -> List<Text> {
+  var ids = List<Text>()
+  while had_room(() => {
+    id = prepare(api, nth_file(ids.size), details)
+    commit(api, id)
+    ids.push(id)
+  }) {}
+
+  newest = api.get_json<Imports>("/imports?limit=1").items[0]
+  if newest.status != "committed" { discard(api, newest.id) }
+  ids
+}
+
+pub fn undo_from_newest(memory: Setting) {
+  server = start("undone", memory)
+  api = logged_in()
+  undo_all(api, fill(api, n => long_file(0, n)).reversed())
+  stop(server)
 }
