@@ -32,6 +32,7 @@ None.
     removes a contact.
 19. When an edit is taken back, every other entry keeps its value, its source, its time and its place.
 20. An undo never goes ahead while ignoring a token or a field to adopt.
+21. Imports and their plain undos alone never leave a committed import without room to be undone.
 
 ## Other rules that a user would notice
 
@@ -64,9 +65,11 @@ Committing and undoing
 - A commit gets `stale_dry_run` if any row would now do something other than what was listed, and
   `wrong_dry_run` if the import was mapped again. Sending the mapping again makes a new dry run.
 - Imports stop 192 MB short of three quarters of the memory limit, or at half of it if that's more.
-  A dry run that's waiting counts as if its values were the longest. Edits and notes can still use
-  up what's left, and a large undo then gets a 5xx until the limit is raised. So can a dozen or so
-  of the largest undos that adopt everything, since each frees nothing and saves a report.
+  They stop sooner if undoing them all could take more than that leaves, as when a list has been
+  loaded many times. A dry run that's waiting counts as if its values were the longest.
+- Edits and notes can still use up what's left, and a large undo then gets a 5xx until the limit is
+  raised. So can a dozen or so of the largest undos that adopt everything, since each frees nothing
+  and saves a report.
 - Uploads, mappings, commits and undos take turns, so as many fit whether they're sent together or
   one at a time. A commit that gets 507 stays `ready`.
 - An undo is final. To get the values back, upload the file again.

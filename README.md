@@ -95,8 +95,18 @@ committed import of 10,000 full rows, or 70 MB if every value is as long as it m
 
 `STET_MEMORY` is the memory limit, which is the machine's by default. Give it at least 1 GB for the
 largest files. An upload, a mapping or a commit gets 507 once imports have used their share of it,
-which leaves room to undo or discard one. To make more room, discard drafts or raise the limit, since
-an undo frees little.
+which leaves room to discard any draft, and to undo every committed import without adopting, one
+after another and in any order. About this many imports of 10,000 rows fit, if every value is as
+long as it may be:
+
+| `STET_MEMORY` | 1G | 2G | 3G | 4G |
+|-|-|-|-|-|
+| One list, with new values each time | 6 | 15 | 23 | 30 |
+| Lists with no address in common | 10 | 25 | 41 | 56 |
+
+With values of a dozen bytes, one list fits about 30 times in 1 GB. To make more room, discard drafts
+or raise the limit, since an undo frees little. A server that was filled before it kept room for
+every undo may need a higher limit to undo them all.
 
 Members are trusted colleagues, so there's no quota beyond the 20 drafts that each may have. What's
 kept for retries with an `idempotency-key` can take up to half of the memory for a day.
@@ -179,7 +189,8 @@ Of each step:
 - Which spellings are the same address. The claims use the code's own `address_key`.
 - That a dry run stores the rows and the counts that it worked out.
 - That a valid upload, mapping, edit or commit is accepted.
-- That imports leave enough memory to undo or discard one, and stop at their share however they're sent.
+- That imports stop at their share of memory however they're sent, and leave enough to discard a draft
+  and to undo them all. The room that's kept is an estimate, from sizes measured on the built server.
 - The totals of an undo and a preview, `held_by`, and the reason `in_other_import`.
 - That two previews have the same token just when they have the same import and lines, and so that an
   undo with a token does what that preview listed. The token is a SHA-256 hash of those.
@@ -200,3 +211,7 @@ restarts between. Other tests break each rule about stored data on purpose, race
 disable the sender of each kind of write while it's under way, crash the server and fail its disk
 during each step of an import and while an edit is taken back, and run the largest files through the
 built program, including more than fit in its memory.
+
+The scripts in slow/ fill servers of 2 to 4 GB with several kinds of list, and undo them in several
+orders. They take about half an hour, so `stet test --scripts` leaves them out. Run `slow/run.sh` after
+changing what an import or an undo stores, or moving to another version of Stet.

@@ -14,7 +14,7 @@ pub Field is FromText {
   fn read(text: Str) -> Field? { Field.from_name(text) }
 }
 
-const max_value_bytes = 255
+pub const max_value_bytes = 255
 
 pub type Value = Text where 1 <= it.size <= max_value_bytes
 

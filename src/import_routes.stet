@@ -11,6 +11,7 @@ import ./sheet { Mapping }
 import ./state { database, DryRun, FileName, Import, Stamp, State, Status }
 import ./undo
 import ./undo_report { Totals }
+import ./undo_room
 
 const max_file_bytes = 10 << 20
 
@@ -90,7 +91,7 @@ fn upload(caller: SignedIn<Text>, request: Request, naming: Naming, body: http.B
   outline = request.compute(() => sheet.outline(file))
   room.in_turn(spare => database.write(request, caller, (state, tx) => {
     id = imports.upload(edit state, edit tx, naming.name, file, outline)
-    spare.permit(file.size)
+    spare.permit(state, file.size)
     http.json_of(201, import_reply(state, id))
   }))
 }
@@ -101,7 +102,7 @@ fn map_columns(caller: SignedIn<Text>, request: Request, id: Str, new: NewMappin
   room.in_turn(spare => database.write(request, caller, (state, tx) => {
     imports.map_columns(edit state, tx, id, new.columns)
     reply = import_reply(state, id)
-    spare.permit(room.dry_run_bytes(reply.row_count))
+    spare.permit(state, room.dry_run_bytes(reply.row_count))
     http.json_of(202, reply)
   }))
 }
@@ -112,7 +113,7 @@ data Approval is Json { dry_run: Int }
 fn commit(caller: Staff<Text>, request: Request, id: Str, approval: Approval) -> Response {
   room.in_turn(spare => database.write(request, caller, (state, tx) => {
     imports.commit(edit state, edit tx, id, approval.dry_run)
-    spare.permit(0)
+    spare.permit(state, undo_room.commit_bytes(state, id))
     http.json_of(200, import_reply(state, id))
   }))
 }

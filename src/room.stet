@@ -6,13 +6,14 @@ import serving
 import tasks
 import server/http { Response }
 import ./state { database, State }
+import ./undo_room
 
 const store_limit_percent = 75
 
-// Imports leave this much below the store's limit, which is more than the largest undo takes.
-const working_bytes = 192 << 20
+// Imports leave this much below the store's limit, or more if their undos need it.
+const spare_bytes = 192 << 20
 
-// But on a small server, they may still fill this much.
+// But on a small server, they may still fill this much, if their undos allow it.
 const least_percent = 50
 
 // A row of a dry run takes this much if it changes every field, and each value is the longest.
@@ -22,8 +23,9 @@ const page_bytes = 4_096
 // Imports' writes take turns, so that none uses up the room that another has measured.
 pub locked port Turns = semaphore.Semaphore
 
-// How many more bytes imports may take. A change can't measure that, so its route does.
-pub type Room { bytes: Int }
+// How many more bytes fit in the imports' share, and below the store's limit. A change can't
+// measure that, so its route does.
+pub type Room { in_share: Int, in_store: Int }
 
 // Waits for a turn, and gives `write` the room that's left then.
 pub fn in_turn(write: fn(Room) -> Response fails error.Error) -> Response {
@@ -35,17 +37,19 @@ pub fn in_turn(write: fn(Room) -> Response fails error.Error) -> Response {
 // Dry runs take no turn. They're counted first, so that one which ends meanwhile isn't missed.
 fn measure() -> Room {
   waiting = waiting_bytes(database.state())
-  var pages = 0
-  for bit in reverse 0..32 {
-    if fits(pages + (1 << bit)) { pages += 1 << bit }
-  }
-
-  Room { bytes: pages * page_bytes - waiting }
+  in_store = bytes_below(store_limit_percent)
+  share = max(in_store - spare_bytes, bytes_below(least_percent))
+  Room { in_share: share - waiting, in_store: in_store - waiting }
 }
 
-fn fits(pages: Int) -> Bool {
-  not serving.lasts_past(least_percent, pages)
-    or not serving.lasts_past(store_limit_percent, pages + working_bytes / page_bytes)
+// Returns how much more would fit below this much of the memory limit.
+fn bytes_below(percent: Int) -> Int {
+  var pages = 0
+  for bit in reverse 0..32 {
+    if not serving.lasts_past(percent, pages + (1 << bit)) { pages += 1 << bit }
+  }
+
+  pages * page_bytes
 }
 
 fn waiting_bytes(state: State) -> Int {
@@ -57,9 +61,10 @@ fn waiting_bytes(state: State) -> Int {
 
 pub fn dry_run_bytes(rows: Int) -> Int { rows * row_bytes }
 
-// Fails unless there's room for a change that adds this many bytes.
-pub fn Room.permit(self, added: Int) {
-  if added >= @bytes {
+// Fails unless there's room for a change that adds this many bytes, and then to undo every import.
+// Call it at the end of the change, so that those include one that it commits.
+pub fn Room.permit(self, state: State, added: Int) {
+  if added >= @in_share or added + undo_room.undo_bytes(state) >= @in_store {
     fail error.with_client_message(
       error.new(507, "imports have used their share of memory", code: "memory"),
       "the server has no room for more imports, so discard some or raise its memory limit",

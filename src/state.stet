@@ -44,13 +44,14 @@ pub fn Layer.is_from(self, import_id: Str) -> Bool { @source is :by_import(id) a
 // The contact's id, the field's name, and the layer's height.
 pub type LayerKey = (Text, Text, Int)
 
-// `edits` has the layers that people wrote, by contact.
+// `of_import` also totals the bytes of each import's values. `edits` has the layers that people
+// wrote, by contact.
 pub data LayerIndexes { of_import: store.Index<Text>, edits: store.Index<Text> }
 
 pub LayerIndexes is store.Indexes<LayerKey, Layer> {
   fn add_keys(edit self, key: LayerKey, layer: Layer) {
     match layer.source {
-      :by_import(id) => @of_import.add(id)
+      :by_import(id) => @of_import.add_amount(id, layer.value?.size else 0)
       :by_member(_) => @edits.add(key.0)
     }
   }

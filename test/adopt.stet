@@ -78,7 +78,7 @@ fn main() {
     kept.push(id)
   }) {}
 
-  // A commit may begin with next to no room, and so takes imports past their share.
+  // This commit takes the last of the room.
   while had_room(() => spares.push(upload(api, largest_file("z")))) {}
   while not had_room(() => commit(api, last)) {
     discard(api, spares.pop() else panic("discarding makes room"))

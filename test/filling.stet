@@ -4,7 +4,9 @@ import io
 import json { Json }
 import tasks
 import web
-import ./client { commit, details, discard, had_room, Import, logged_in, prepare, rows, start, stop }
+import ./client {
+  commit, details, discard, had_room, Import, logged_in, prepare, rows, start, stop,
+}
 
 data Imports is Json { items: List<Import> }
 data Contacts is Json { items: List<json.RawJson> }
@@ -15,7 +17,10 @@ fn list_file(list: Int, letter: Int, value_bytes: Int = 255, is_long_address: Bo
   digits = if is_long_address { 64 } else { 8 }
   value = "{Char(u8('a' + letter % 26))}".repeat(value_bytes)
   var file = "Email,Text\n"
-  for row in 0..rows { file.add("{(list * rows + row).zero_pad(digits)}@{domain},{value}\n") }
+  for row in 0..rows {
+    file.add("{(list * rows + row).zero_pad(digits)}@{domain},{value}\n")
+  }
+
   file
 }
 
