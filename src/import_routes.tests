@@ -4,11 +4,19 @@ import server/scenarios {
   Reply, TestClient, anonymous, kill, set_disk_fault, start, stored_rows, wait,
 }
 import ./scenes {
-  add_contact, await_dry_run, contact, load, send_commit, set_field, shown, hire, send_mapping,
-  prepare, send_file, send_undo, with_server, contact_count, logged_in, refusal,
+  add_contact, await_dry_run, column, contact, load, send_commit, set_field, shown, hire,
+  send_mapping, prepare, send_file, send_undo, with_server, contact_count, logged_in, refusal,
 }
 
 with scenarios
+
+// Maps an upload's columns, and returns the rows of its dry run.
+fn dry_run_rows(by: TestClient, uploaded: Reply, columns: Str) -> Reply {
+  id = uploaded.text_at("id")
+  expect by.put("/imports/{id}/mapping", "\{\"columns\":{columns}}").status() == 202
+  _ = await_dry_run(by, id)
+  by.get("/imports/{id}/rows")
+}
 
 test "a space before a cell's opening quote, or anything after its closing one, refuses the file" {
   with_server(() => {
@@ -29,6 +37,40 @@ test "an upload shows its columns, for the member to map" {
     shown = mel.get("/imports/{id}")
     expect shown.json_at("columns") == `["Email","Firm"]` and shown.int_at("row_count") == 1
     expect mel.get("/imports").int_at("items.size") == 1
+  })
+}
+
+test "a regular file isn't split inside a heading" {
+  with_server(() => {
+    mel = hire("mel")
+    file = """
+      Email;Company;Address (street, city, state, zip)
+      ann@x.com;Acme;1 High St, York
+      bo@x.com;Bolt;2 Low Rd, Leeds
+      """
+    uploaded = send_file(mel, file.replace(";", each(";", "\t")))
+    expect uploaded.json_at("columns") == `["Email","Company","Address (street, city, state, zip)"]`
+    rows = dry_run_rows(mel, uploaded, `{"email":"Email","company":"Company"}`)
+    expect column(rows, "outcome") == [`"created"`, `"created"`]
+    expect rows.text_at("items.0.values.company") == "Acme"
+
+    tagged = send_file(mel, "Email,Company,Tags (hot|warm|cold|lost)\nann@x.com,Acme,hot|warm")
+    expect tagged.json_at("columns") == `["Email","Company","Tags (hot|warm|cold|lost)"]`
+  })
+}
+
+test "the separator is guessed if two fit a file, or none does" {
+  with_server(() => {
+    mel = hire("mel")
+    expect send_file(mel, "Email;Name (last, first)\nann@x.com;Lee, Ann").json_at("columns")
+      == `["Email","Name (last, first)"]`
+
+    uploaded = send_file(mel, "Email;Company\nann@x.com;Acme, Inc\nbo@x.com;Bolt;extra")
+    expect uploaded.json_at("columns") == `["Email","Company"]`
+    rows = dry_run_rows(mel, uploaded, `{"email":"Email"}`)
+    expect column(rows, "outcome") == [`"created"`, `"rejected"`]
+      and rows.int_at("items.1.row") == 3
+    expect rows.text_at("items.1.problems.0.error") == "wrong_cell_count"
   })
 }
 
