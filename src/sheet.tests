@@ -117,7 +117,6 @@ type Shape = whole | short | long | tagged
 type Shapes = List<Shape> where 1 <= it.size <= 8
 
 test "whatever its rows hold, a file is split as its header is" (picks: [u8; 2], shapes: Shapes) {
-  marks = [",", ";", "\t", "|"]
   (separator, other) = (marks[picks[0] % 4], marks[(picks[0] % 4 + 1 + picks[1] % 3) % 4])
   quote = each("", "\"")
   var file = "{quote}Email{quote}{separator}Tags\n"
@@ -133,4 +132,45 @@ test "whatever its rows hold, a file is split as its header is" (picks: [u8; 2],
   expect outline(file) == Outline { columns: ["Email", "Tags"], row_count: shapes.size }
   rows = read_rows(file, ["Email", "Tags"], Map.of_pairs([(:email, "Email")]))
   expect rows.map(row => row.content is :valid(_)) == shapes.map(it => it is :whole | :tagged)
+}
+
+const marks: List<Text> = [",", ";", "\t", "|"]
+
+// How many times a line's last cell has each of the marks.
+type Strays = [u8; 4]
+type StrayRows = List<Strays> where 1 <= it.size <= 25
+
+fn last_cell(strays: Strays, separator: Str) -> Text {
+  var cell = "z"
+  for i, mark in marks {
+    if mark != separator { cell.add("{mark}z".repeat(strays[i] % 5)) }
+  }
+
+  cell
+}
+
+test "a regular file gives back its cells, unless another separator fits it as well" (
+  pick: u8,
+  in_header: Strays,
+  in_rows: StrayRows,
+) {
+  (separator, ending) = (marks[pick % 4], each("\n", "\r\n"))
+  heading = last_cell(in_header, separator)
+  cells = in_rows.map(strays => last_cell(strays, separator))
+  var file = "Email{separator}{heading}"
+  for i, cell in cells { file.add("{ending}p{i}@x.com{separator}{cell}") }
+
+  has_rival = marks.any(mark => {
+    heading.contains(mark) and cells.all(cell => cell.count(mark) == heading.count(mark))
+  })
+
+  if has_rival { return }
+  found = outline(file)
+  expect found.columns == ["Email", heading] and found.row_count == cells.size
+
+  // A tab isn't allowed in a value, so the last column isn't mapped.
+  rows = read_rows(file, found.columns, Map.of_pairs([(:email, "Email")]))
+  for i, row in rows {
+    expect row.content == :valid(Entry { email: "p{i}@x.com", details: [] })
+  }
 }
