@@ -37,8 +37,8 @@ None.
 ## Other rules that a user would notice
 
 Files
-- A file is UTF-8, and its separator is guessed: a comma, a semicolon, a tab or a bar. Its first
-  row is the header, and a separator that splits that row wins over one that doesn't.
+- A file is UTF-8. Where its separator has to be guessed, one that splits the header wins over one
+  that doesn't. A draft keeps the columns that it had at its upload, even across an upgrade.
 - A file that can't be split into rows, has no rows or passes a limit is refused whole, with `bad_file`.
 - So is one whose line endings are so mixed that a lone CR might or might not begin a row.
 - An empty line isn't a row. A row of blank cells is one, and is rejected for having no address.

@@ -85,6 +85,10 @@ or a report has three lists:
   value is adopted if its contact is `kept`, and it's the only entry in its field's history. `email`
   can't be named.
 
+A file's separator is a comma, a semicolon, a tab or a bar. If just one of those splits the header and
+gives every row one cell for each heading, that one is used. Otherwise it's guessed, and the guess
+can be wrong, so check an upload's `columns`.
+
 A file is refused whole, naming the line, if it has a space before a cell's opening quote, as in
 `a, "b"`, or anything after its closing quote.
 

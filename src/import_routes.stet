@@ -57,7 +57,18 @@ ImportReply is Json { writes_null = true }
 
 fn import_reply(state: State, id: Str) -> ImportReply {
   record = error.found(state.imports.get(id))
-  Import { name, uploaded, columns, row_count, dry_run, committed, undone, undo_counts } = record
+  Import {
+    name,
+    uploaded,
+    columns,
+    row_count,
+    separator: _,
+    dry_run,
+    committed,
+    undone,
+    undo_counts,
+  } = record
+
   ImportReply {
     id,
     name,

@@ -22,8 +22,8 @@ pub fn upload(edit state: State, edit tx: Tx, name: FileName, file: Str, outline
   }
 
   id = tx.new_id()
-  Outline { columns, row_count } = outline
-  state.imports.insert(id, Import { name, uploaded: stamp(tx), columns, row_count })
+  Outline { separator, columns, row_count } = outline
+  state.imports.insert(id, Import { name, uploaded: stamp(tx), columns, row_count, separator })
   state.files.insert(id, file)
   id
 }
@@ -43,7 +43,8 @@ pub fn finish_dry_run(edit state: State, id: Str) {
   if record.status() is not :checking { panic("an import that's due is waiting for its dry run") }
   var dry_run = record.dry_run else panic("an import that's due has been mapped")
   file = state.files.get(id) else panic("a draft has its file")
-  rows = sheet.read_rows(file, record.columns, dry_run.mapping)
+  separator = record.separator else sheet.guess_separator(file)
+  rows = sheet.read_rows(file, separator, record.columns, dry_run.mapping)
   verdicts = plan.judge(state, rows)
   dry_run.counts = plan.count(verdicts)
   record.dry_run = dry_run

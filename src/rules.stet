@@ -270,11 +270,23 @@ fn is_draft(state: State, id: Str) -> Bool {
 
 fn keeps_its_past(was: Import, now: Import) -> Bool {
   // A new field won't compile until it's listed here. Nothing changes once an import is undone.
-  Import { name, uploaded, columns, row_count, dry_run, committed, undone: _, undo_counts: _ } = was
+  Import {
+    name,
+    uploaded,
+    columns,
+    row_count,
+    separator,
+    dry_run,
+    committed,
+    undone: _,
+    undo_counts: _,
+  } = was
+
   now.name == name
     and now.uploaded == uploaded
     and now.columns == columns
     and now.row_count == row_count
+    and now.separator == separator
     and (committed is none or now.committed == committed)
     and (now.dry_run == dry_run or (now.committed is none and may_follow(dry_run, now.dry_run)))
 }

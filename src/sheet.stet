@@ -9,7 +9,7 @@ const max_rows = 10_000
 const max_columns = 200
 const max_heading_bytes = 1_000
 
-pub data Outline { columns: List<Text>, row_count: Size }
+pub data Outline { separator: csv.Separator, columns: List<Text>, row_count: Size }
 
 // Checks that the whole file can be split into rows. If it can't, as when a quote is never closed,
 // nobody can say how many rows were submitted, so the file is refused and not just one row.
@@ -29,8 +29,9 @@ pub fn outline(file: Str) -> Outline {
 }
 
 fn outline_as_read(file: Str) -> Outline {
+  separator = separator_of(file)
   var row_count: Size = 0
-  columns = each_row(file, (_, _) => {
+  columns = each_row(file, separator, (_, _) => {
     if row_count >= max_rows { fail bad_file("a file may have at most {max_rows} rows") }
     row_count += 1
   })
@@ -40,7 +41,7 @@ fn outline_as_read(file: Str) -> Outline {
     fail bad_file("a heading may have at most {max_heading_bytes} bytes")
   }
 
-  Outline { columns, row_count }
+  Outline { separator, columns, row_count }
 }
 
 // The heading of the column that each field is read from.
@@ -102,12 +103,17 @@ spec fn has_no_address_twice(rows: [Row]) -> Bool {
 }
 
 // Returns every row below the header.
-pub fn read_rows(file: Str, columns: [Text], mapping: Mapping) -> List<Row> {
+pub fn read_rows(
+  file: Str,
+  separator: csv.Separator,
+  columns: [Text],
+  mapping: Mapping,
+) -> List<Row> {
   claim if succeeds { has_no_address_twice(result) }
 
   positions = locate(mapping, columns)
   var rows = List<Row>(), first_rows = Map<Text, Int>()
-  _ = each_row(file, (number, cells) => {
+  _ = each_row(file, separator, (number, cells) => {
     invariant every row in rows {
       if row.content is :valid(entry) { first_rows.has(address_key(entry.email)) }
     }
@@ -151,8 +157,11 @@ fn read_cells(cells: [Text], positions: [(Field, Int)]) -> Content {
 }
 
 // Gives `visit` the number and the cells of each row below the header, and returns the headings.
-fn each_row(file: Str, visit: fn(Int, [Text]) fails error.Error) -> List<Text> {
-  separator = separator_of(file)
+fn each_row(
+  file: Str,
+  separator: csv.Separator,
+  visit: fn(Int, [Text]) fails error.Error,
+) -> List<Text> {
   text = repaired(file, separator)
   var reader = csv.reader(text, separator)
   reader.max_cells = max_columns
@@ -164,8 +173,30 @@ fn each_row(file: Str, visit: fn(Int, [Text]) fails error.Error) -> List<Text> {
 
 const separators: List<csv.Separator> = [',', ';', '\t', '|']
 
-// The library's guess may take the header for a title, but here the first row is always the header.
 fn separator_of(file: Str) -> csv.Separator {
+  [only] = separators.filter(separator => fits(file, separator)) else return guess_separator(file)
+  only
+}
+
+// Whether a separator splits the header, and gives every row one cell for each heading.
+fn fits(file: Str, separator: csv.Separator) -> Bool {
+  text = repaired(file, separator)
+  var reader = csv.reader(text, separator)
+
+  // This bounds the memory. A header that has more is too long under any separator.
+  reader.max_cells = max_columns * (max_heading_bytes + 1)
+  has_header = reader.next() catch _ { return false }
+  headings = reader.row.size
+  if not has_header or headings < 2 { return false }
+  while (reader.next() catch _ { return false }) {
+    if reader.row.size != headings { return false }
+  }
+
+  true
+}
+
+// The library's guess may take the header for a title, but here the first row is always the header.
+pub fn guess_separator(file: Str) -> csv.Separator {
   guess = csv.guess_separator(file)
   if splits_header(file, guess) { return guess }
   separators.first_where(separator => splits_header(file, separator)) else guess

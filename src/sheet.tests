@@ -1,3 +1,7 @@
+fn as_separator(mark: Str) -> csv.Separator {
+  separators.first_where(separator => separator == mark[0]) else panic("it's one of the four")
+}
+
 test "a file is read however a spreadsheet saved it" {
   (separator, ending) = (each(",", ";", "\t"), each("\n", "\r\n", "\r"))
   lines = [
@@ -6,12 +10,13 @@ test "a file is read however a spreadsheet saved it" {
     "",
     "b@x.com{separator}5\" Nails",
   ]
-  expect outline(lines.join(ending)) == Outline { columns: ["Email", "Firm"], row_count: 2 }
+  expect outline(lines.join(ending))
+    == Outline { separator: as_separator(separator), columns: ["Email", "Firm"], row_count: 2 }
 }
 
 test "a short row doesn't hide the header's separator" {
   file = "Email,Tags\nann@x.com\nbo@x.com,lead;uk\ncy@x.com,lead;fr\n"
-  expect outline(file) == Outline { columns: ["Email", "Tags"], row_count: 3 }
+  expect outline(file) == Outline { separator: ',', columns: ["Email", "Tags"], row_count: 3 }
 }
 
 test "a line break inside quotes doesn't begin a row" {
@@ -39,7 +44,8 @@ test "a file may reach each limit, and not pass it" {
 
 fn rows_of(lines: [Str]) -> List<Row> {
   file = "Firm,Email,Age\n" + lines.join("\n")
-  read_rows(file, outline(file).columns, Map.of_pairs([(:company, "Firm"), (:email, "Email")]))
+  Outline { separator, columns, .. } = outline(file)
+  read_rows(file, separator, columns, Map.of_pairs([(:company, "Firm"), (:email, "Email")]))
 }
 
 test "mapped cells are read, and blank or unmapped ones are left out" {
@@ -79,8 +85,13 @@ test "a mapping needs the address, and names each column without doubt" {
 test "any file that's accepted is read as the rows that were counted" (pieces: List<u8>) {
   alphabet = [",", ";", "\n", "\r", "\"", " ", "a@x.com", "b"]
   file = "Email,Firm\n" + pieces.map(piece => alphabet[piece % 8]).join("")
-  Outline { columns, row_count } = outline(file) catch error.Error { status: 400, .. } { return }
-  expect read_rows(file, columns, Map.of_pairs([(:email, columns[0])])).size == row_count
+  Outline { separator, columns, row_count, .. } = outline(
+    file
+  ) catch error.Error { status: 400, .. } {
+    return
+  }
+
+  expect read_rows(file, separator, columns, Map.of_pairs([(:email, columns[0])])).size == row_count
 }
 
 table Ending | text: Str {
@@ -104,12 +115,14 @@ test "a file gives back each row that was written, or is refused for mixing its 
     expected.push(:valid(Entry { email: "p{i}@x.com", details: [(:company, "Acme")] }))
   }
 
-  Outline { columns, row_count } = outline(file) catch error.Error { status: 400, .. } {
+  Outline { separator, columns, row_count, .. } = outline(
+    file
+  ) catch error.Error { status: 400, .. } {
     expect first is not :cr and written[..written.size - 1].any(row => row.ending is :cr)
     return
   }
 
-  rows = read_rows(file, columns, Map.of_pairs([(:email, "Email"), (:company, "Firm")]))
+  rows = read_rows(file, separator, columns, Map.of_pairs([(:email, "Email"), (:company, "Firm")]))
   expect row_count == written.size and rows.map(row => row.content) == expected
 }
 
@@ -129,8 +142,14 @@ test "whatever its rows hold, a file is split as its header is" (picks: [u8; 2],
     })
   }
 
-  expect outline(file) == Outline { columns: ["Email", "Tags"], row_count: shapes.size }
-  rows = read_rows(file, ["Email", "Tags"], Map.of_pairs([(:email, "Email")]))
+  expect outline(file) == Outline {
+    separator: as_separator(separator),
+    columns: ["Email", "Tags"],
+    row_count: shapes.size,
+  }
+
+  rows =
+    read_rows(file, as_separator(separator), ["Email", "Tags"], Map.of_pairs([(:email, "Email")]))
   expect rows.map(row => row.content is :valid(_)) == shapes.map(it => it is :whole | :tagged)
 }
 
@@ -169,8 +188,20 @@ test "a regular file gives back its cells, unless another separator fits it as w
   expect found.columns == ["Email", heading] and found.row_count == cells.size
 
   // A tab isn't allowed in a value, so the last column isn't mapped.
-  rows = read_rows(file, found.columns, Map.of_pairs([(:email, "Email")]))
+  rows = read_rows(file, found.separator, found.columns, Map.of_pairs([(:email, "Email")]))
   for i, row in rows {
     expect row.content == :valid(Entry { email: "p{i}@x.com", details: [] })
   }
+}
+
+test "a row that doesn't fit leaves the separator to the guess, however far down it is" {
+  regular = "Email;Place (a, b, c)\n" + "a@x.com;York, UK\n".repeat(9_999)
+  expect outline(regular).separator == ';'
+  file = regular + each("b@x.com", "b@x.com;York;UK", "b@x.com;\"York\"s")
+  expect outline(file).separator == guess_separator(file) and guess_separator(file) == ','
+}
+
+test "a file that's too wide is refused, and isn't split at another mark" {
+  file = "a,".repeat(200) + "a|b\n" + "a,".repeat(200) + "a\n"
+  expect outline(file) fails error.Error { status: 400, .. }
 }

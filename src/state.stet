@@ -2,6 +2,7 @@
 // rules.stet has the rules that every change has to follow.
 part rules
 
+import csv
 import json { Json }
 import server/saved_state { Tx }
 import server/store
@@ -76,6 +77,7 @@ pub data Import {
   uploaded: Stamp,
   columns: List<Text>,
   row_count: Size,
+  separator: csv.Separator? = none,  // none if it's from when the separator was always guessed
   dry_run: DryRun? = none,
   committed: Stamp? = none,
   undone: Stamp? = none,
