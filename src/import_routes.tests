@@ -74,6 +74,46 @@ test "the separator is guessed if two fit a file, or none does" {
   })
 }
 
+test "a row that two stray quotes run on is pointed out, from the upload on" {
+  with_server(() => {
+    (ada, mel) = (logged_in("owner"), hire("mel"))
+    uploaded = send_file(mel, """
+      email,company,city
+      ann@x.com,Acme,York
+      bo@x.com,Bolt,"
+      cy@x.com,Cog,"
+      di@x.com,Dot,Leeds
+      """)
+    (id, listed) = (uploaded.text_at("id"), `[{"row":3,"lines":2}]`)
+    expect uploaded.int_at("row_count") == 3 and uploaded.json_at("multiline_rows") == listed
+    rows = dry_run_rows(mel, uploaded, `{"email":"email","company":"company"}`)
+    expect column(rows, "values.email") == [`"ann@x.com"`, `"bo@x.com"`, `"di@x.com"`]
+    expect mel.get("/imports/{id}").int_at("dry_run.counts.created") == 3
+    expect send_commit(ada, id).json_at("multiline_rows") == listed
+    expect send_undo(ada, id).json_at("multiline_rows") == listed
+
+    kill()
+    start([])
+    expect mel.get("/imports/{id}").json_at("multiline_rows") == listed
+    expect mel.get("/imports").json_at("items.0.multiline_rows") == listed
+    plain = send_file(mel, "email,company,phone\nann@x.com,Acme,111\nbo@x.com,Bolt,222\n")
+    expect plain.json_at("multiline_rows") == "[]"
+  })
+}
+
+test "the 20 rows with the most lines are listed, and ties are in order of row" {
+  with_server(() => {
+    mel = hire("mel")
+    var file = "email,note\r\n"
+    for i in 0..24 { file.add("p{i}@x.com,\"a\r\nb\"\r\n") }
+    uploaded = send_file(mel, file + "last@x.com,\"a\r\nb\r\nc\"\r\n")
+    ties = List.filled_by(19, i => "\{\"row\":{i + 2},\"lines\":2}")
+    expect uploaded.json_at("multiline_rows") == `[{"row":26,"lines":3},` + ties.join(",") + "]"
+    rows = dry_run_rows(mel, uploaded, `{"email":"email"}`)
+    expect column(rows, "outcome") == List.filled(25, `"created"`)
+  })
+}
+
 test "a draft is discarded only by its uploader or an administrator" {
   with_server(() => {
     (ada, mel, bo) = (hire("ada", "administrator"), hire("mel"), hire("bo"))
