@@ -114,6 +114,38 @@ test "the 20 rows with the most lines are listed, and ties are in order of row" 
   })
 }
 
+data Span is Json { row: Int, lines: Int }
+type Dittos = List<Bool> where 1 <= it.size <= 12
+
+test "each line of a file begins a row of its dry run, or is in one that's pointed out" (
+  has_ditto: Dittos,
+) {
+  ending = each("\n", "\r\n", "\r")
+  var file = "email,city"
+  for i, is_ditto in has_ditto {
+    file.add("{ending}p{i}@x.com," + if is_ditto { `"` } else { "York" })
+  }
+
+  with_server(() => {
+    owner = logged_in("owner")
+    uploaded = send_file(owner, file)
+    if has_ditto.count(is_ditto => is_ditto) % 2 == 1 {
+      expect refusal(uploaded) == "400 bad_file"
+      return
+    }
+
+    spans = json.decode<List<Span>>(uploaded.json_at("multiline_rows"))
+    rows = dry_run_rows(owner, uploaded, `{"email":"email"}`)
+    var line = 0
+    for i, address in column(rows, "values.email") {
+      expect address == "\"p{line}@x.com\""
+      line += spans.first_where(span => span.row == rows.int_at("items.{i}.row"))?.lines else 1
+    }
+
+    expect line == has_ditto.size and spans.all(span => span.lines > 1)
+  })
+}
+
 test "a draft is discarded only by its uploader or an administrator" {
   with_server(() => {
     (ada, mel, bo) = (hire("ada", "administrator"), hire("mel"), hire("bo"))
