@@ -43,6 +43,8 @@ Files
 - So is one whose line endings are so mixed that a lone CR might or might not begin a row.
 - An empty line isn't a row. A row of blank cells is one, and is rejected for having no address.
 - Rows have the numbers that a spreadsheet shows, so the first below the header is 2.
+- `multiline_rows` has those numbers too, and lists the header if it takes several lines. Inside
+  quotes, a CRLF, an LF and a lone CR are each one line break.
 - A row is rejected whole if any mapped cell is bad, or if it doesn't have one cell for each heading.
 - Of the rows that share an address, the first valid one is used, and the later ones are rejected.
 - A mapping needs `email`, and can't use a heading that's in the file twice. A heading has at most 1,000 bytes.

@@ -89,6 +89,11 @@ A file's separator is a comma, a semicolon, a tab or a bar. If just one of those
 gives every row one cell for each heading, that one is used. Otherwise it's guessed, and the guess
 can be wrong, so check an upload's `columns`.
 
+A quoted cell may span lines, so two stray quotes, such as ditto marks, make one row of all the lines
+between them. To show that, an import has `multiline_rows` from its upload on, with a
+`{"row", "lines"}` for each row that takes more than one line. It lists at most 20, those with the
+most lines first and then by row. It's null for an import that was uploaded before this was recorded.
+
 A file is refused whole, naming the line, if it has a space before a cell's opening quote, as in
 `a, "b"`, or anything after its closing quote.
 
@@ -189,7 +194,7 @@ Of each step:
 
 ### Only tested
 
-- Reading the file, and which rows are rejected and why.
+- Reading the file, choosing its separator, `multiline_rows`, and which rows are rejected and why.
 - Which spellings are the same address. The claims use the code's own `address_key`.
 - That a dry run stores the rows and the counts that it worked out.
 - That a valid upload, mapping, edit or commit is accepted.

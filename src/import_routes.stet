@@ -7,7 +7,7 @@ import server/verbs { Verbs }
 import ./imports
 import ./paging { Page }
 import ./room
-import ./sheet { Mapping }
+import ./sheet { Mapping, MultilineRow }
 import ./state { database, DryRun, FileName, Import, Stamp, State, Status }
 import ./undo
 import ./undo_report { Totals }
@@ -47,6 +47,7 @@ data ImportReply {
   uploaded: Stamp,
   columns: List<Text>,
   row_count: Int,
+  multiline_rows: List<MultilineRow>?,
   dry_run: DryRun?,
   committed: Stamp?,
   undone: Stamp?,
@@ -63,6 +64,7 @@ fn import_reply(state: State, id: Str) -> ImportReply {
     columns,
     row_count,
     separator: _,
+    multiline_rows,
     dry_run,
     committed,
     undone,
@@ -76,6 +78,7 @@ fn import_reply(state: State, id: Str) -> ImportReply {
     uploaded,
     columns,
     row_count,
+    multiline_rows,
     dry_run,
     committed,
     undone,

@@ -146,6 +146,13 @@ test "each line of a file begins a row of its dry run, or is in one that's point
   })
 }
 
+test "an import from before multiline rows were listed shows null for them" {
+  var state = State {}
+  uploaded = Stamp { by: "mel", at: Moment.epoch() }
+  state.imports.insert("old", Import { name: "", uploaded, columns: ["Email"], row_count: 1 })
+  expect json.encode(import_reply(state, "old")).contains(`"multiline_rows":null`)
+}
+
 test "a draft is discarded only by its uploader or an administrator" {
   with_server(() => {
     (ada, mel, bo) = (hire("ada", "administrator"), hire("mel"), hire("bo"))

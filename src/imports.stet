@@ -22,8 +22,16 @@ pub fn upload(edit state: State, edit tx: Tx, name: FileName, file: Str, outline
   }
 
   id = tx.new_id()
-  Outline { separator, columns, row_count } = outline
-  state.imports.insert(id, Import { name, uploaded: stamp(tx), columns, row_count, separator })
+  Outline { separator, columns, row_count, multiline_rows } = outline
+  state.imports.insert(id, Import {
+    name,
+    uploaded: stamp(tx),
+    columns,
+    row_count,
+    separator,
+    multiline_rows,
+  })
+
   state.files.insert(id, file)
   id
 }

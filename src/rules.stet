@@ -276,6 +276,7 @@ fn keeps_its_past(was: Import, now: Import) -> Bool {
     columns,
     row_count,
     separator,
+    multiline_rows,
     dry_run,
     committed,
     undone: _,
@@ -287,6 +288,7 @@ fn keeps_its_past(was: Import, now: Import) -> Bool {
     and now.columns == columns
     and now.row_count == row_count
     and now.separator == separator
+    and now.multiline_rows == multiline_rows
     and (committed is none or now.committed == committed)
     and (now.dry_run == dry_run or (now.committed is none and may_follow(dry_run, now.dry_run)))
 }

@@ -1,6 +1,7 @@
 // Reading an uploaded spreadsheet, which is CSV with a header row.
 import csv
 import error
+import json { Json }
 import unicode
 import ./fields { address_key, Field, Flaw, Value }
 
@@ -9,7 +10,17 @@ const max_rows = 10_000
 const max_columns = 200
 const max_heading_bytes = 1_000
 
-pub data Outline { separator: csv.Separator, columns: List<Text>, row_count: Size }
+const max_multiline_rows = 20
+
+// A row that takes several lines of the file. Two stray quotes make one, and hide the rows between.
+pub data MultilineRow is Json { row: Int, lines: Int }
+
+pub data Outline {
+  separator: csv.Separator,
+  columns: List<Text>,
+  row_count: Size,
+  multiline_rows: List<MultilineRow> = [],  // those with the most lines first
+}
 
 // Checks that the whole file can be split into rows. If it can't, as when a quote is never closed,
 // nobody can say how many rows were submitted, so the file is refused and not just one row.
@@ -30,18 +41,36 @@ pub fn outline(file: Str) -> Outline {
 
 fn outline_as_read(file: Str) -> Outline {
   separator = separator_of(file)
-  var row_count: Size = 0
-  columns = each_row(file, separator, (_, _) => {
+  var row_count: Size = 0, spans = List<MultilineRow>()
+  (header_number, header) = each_row(file, separator, (number, cells) => {
     if row_count >= max_rows { fail bad_file("a file may have at most {max_rows} rows") }
     row_count += 1
+    if span_of(number, cells) is some(span) { spans.push(span) }
   })
 
   if row_count == 0 { fail bad_file("the file needs a header, and a row below it") }
+  columns: List<Text> = header.map(heading => copy unicode.trim(heading))
   if columns.any(heading => heading.size > max_heading_bytes) {
     fail bad_file("a heading may have at most {max_heading_bytes} bytes")
   }
 
-  Outline { separator, columns, row_count }
+  if span_of(header_number, header) is some(span) { spans.push(span) }
+  spans.sort_by(span => (-span.lines, span.row))
+  spans.truncate(max_multiline_rows)
+  Outline { separator, columns, row_count, multiline_rows: spans }
+}
+
+// Returns none for a row that takes one line.
+fn span_of(row: Int, cells: [Text]) -> MultilineRow? {
+  var lines = 1
+  for cell in cells {
+    for i, byte in cell.bytes {
+      if byte == '\n' or (byte == '\r' and cell.get(i + 1) != some('\n')) { lines += 1 }
+    }
+  }
+
+  if lines == 1 { return none }
+  MultilineRow { row, lines }
 }
 
 // The heading of the column that each field is read from.
@@ -156,19 +185,19 @@ fn read_cells(cells: [Text], positions: [(Field, Int)]) -> Content {
   :valid(Entry { email: email else panic("a blank address is a problem"), details })
 }
 
-// Gives `visit` the number and the cells of each row below the header, and returns the headings.
+// Gives `visit` the number and the cells of each row below the header, and returns the header's.
 fn each_row(
   file: Str,
   separator: csv.Separator,
   visit: fn(Int, [Text]) fails error.Error,
-) -> List<Text> {
+) -> (Int, List<Text>) {
   text = repaired(file, separator)
   var reader = csv.reader(text, separator)
   reader.max_cells = max_columns
-  if not next_row(edit reader) { return [] }
-  columns: List<Text> = reader.row.map(heading => copy unicode.trim(heading))
+  if not next_row(edit reader) { return (1, []) }
+  header: (Int, List<Text>) = (reader.row_number, reader.row)
   while next_row(edit reader) { visit(reader.row_number, reader.row) }
-  columns
+  header
 }
 
 const separators: List<csv.Separator> = [',', ';', '\t', '|']

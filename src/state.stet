@@ -9,7 +9,7 @@ import server/store
 import ./contacts { top_key }
 import ./fields { address_key, Field, Value }
 import ./plan { Counts, Verdict }
-import ./sheet { Mapping }
+import ./sheet { Mapping, MultilineRow }
 import ./undo_report { adopted_value, Line, Totals }
 
 // Who wrote something, by the id of an account or of an import.
@@ -78,6 +78,7 @@ pub data Import {
   columns: List<Text>,
   row_count: Size,
   separator: csv.Separator? = none,  // none if it's from when the separator was always guessed
+  multiline_rows: List<MultilineRow>? = none,  // none if it's from before these were listed
   dry_run: DryRun? = none,
   committed: Stamp? = none,
   undone: Stamp? = none,

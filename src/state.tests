@@ -261,7 +261,7 @@ test "only an administrator commits or undoes an import, which then can't go bac
 }
 
 test "an undo doesn't rewrite what was uploaded, approved or committed" {
-  choice = each(0..6)
+  choice = each(0..7)
   expect broken_by(1, (state, tx, world) => {
     undo.undo(edit state, tx, world.committed)
     _ = state.imports.update(world.committed, record => match choice {
@@ -270,6 +270,7 @@ test "an undo doesn't rewrite what was uploaded, approved or committed" {
       2 => record.columns = []
       3 => record.committed = Stamp { by: "mel", at: tx.now }
       4 => record.separator = ';'
+      5 => record.multiline_rows = none
       else => record.dry_run = record.dry_run.map(run => DryRun { ..run, number: 2 })
     })
   }).contains("past isn't rewritten")
