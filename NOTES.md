@@ -41,6 +41,7 @@ Files
   that doesn't. A draft keeps the columns that it had at its upload, even across an upgrade.
 - A file that can't be split into rows, has no rows or passes a limit is refused whole, with `bad_file`.
 - So is one whose line endings are so mixed that a lone CR might or might not begin a row.
+- The first row is always the header, even if it's Excel's `sep=;`.
 - An empty line isn't a row. A row of blank cells is one, and is rejected for having no address.
 - Rows have the numbers that a spreadsheet shows, so the first below the header is 2.
 - `multiline_rows` has those numbers too, and lists the header if it takes several lines. Inside
@@ -56,13 +57,17 @@ Values
 - An address is kept in lower case and belongs to one contact. A person can change it, but not clear it.
 - Two addresses are the same if they differ only in case, or in how an accent is encoded. An import
   leaves a contact's spelling as it is. `müller.de` and its `xn--` form count as different domains.
+- `İ` isn't the capital of `i` in an address, so `ALİ@X.COM` and `ali@x.com` are two contacts.
 - A blank cell leaves its field alone, so only a person can clear a field.
 - An import covers whatever a field shows, even a person's edit. Its dry run lists that as an update.
 - Imports are stacked in the order that they're committed, and not uploaded.
 - Repeating a value counts as writing it. So an `unchanged` row, or an edit that changes nothing,
   becomes the value's source, and keeps the value and the contact when an earlier import is undone.
+- An edit that names `email` counts as a touch for good, even if the address is the same, since it
+  can't be taken back. So a form should send only what changed.
 
 Committing and undoing
+- A page of rows doesn't name its dry run, so read the run's `number` first, and commit with that.
 - A commit skips the rejected rows.
 - A commit gets `stale_dry_run` if any row would now do something other than what was listed, and
   `wrong_dry_run` if the import was mapped again. Sending the mapping again makes a new dry run.
@@ -75,7 +80,8 @@ Committing and undoing
 - Uploads, mappings, commits and undos take turns, so as many fit whether they're sent together or
   one at a time. A commit that gets 507 stays `ready`.
 - An undo is final. To get the values back, upload the file again.
-- An import's rows and its undo's report show things as they were at the time.
+- An import's rows and its undo's report show things as they were at the time. They stay for good, and
+  take memory, so a server whose imports are all undone can still be too full for another.
 - An import that was itself undone no longer counts as having touched a contact. So if a bad file was
   loaded twice, undoing both imports removes its contacts, in either order. A note always counts. So
   does a person's edit or an adopted value, until it's taken back.
