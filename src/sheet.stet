@@ -203,22 +203,27 @@ fn each_row(
 const separators: List<csv.Separator> = [',', ';', '\t', '|']
 
 fn separator_of(file: Str) -> csv.Separator {
-  [only] = separators.filter(separator => fits(file, separator)) else return guess_separator(file)
-  only
+  rivals = separators.filter(separator => splits_header(file, separator))
+
+  // The guess takes one that has no rival, so most files needn't be read through.
+  if rivals.size > 1 and rivals.filter(separator => is_regular(file, separator)) is [only] {
+    return only
+  }
+
+  guess_separator(file)
 }
 
-// Whether a separator splits the header, and gives every row one cell for each heading.
-fn fits(file: Str, separator: csv.Separator) -> Bool {
+// Whether a separator gives every row one cell for each heading.
+fn is_regular(file: Str, separator: csv.Separator) -> Bool {
   text = repaired(file, separator)
   var reader = csv.reader(text, separator)
 
   // This bounds the memory. A header that has more is too long under any separator.
   reader.max_cells = max_columns * (max_heading_bytes + 1)
-  has_header = reader.next() catch _ { return false }
-  headings = reader.row.size
-  if not has_header or headings < 2 { return false }
+  var headings: Int? = none
   while (reader.next() catch _ { return false }) {
-    if reader.row.size != headings { return false }
+    if headings is none { headings = reader.row.size }
+    if headings != some(reader.row.size) { return false }
   }
 
   true

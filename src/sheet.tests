@@ -214,6 +214,12 @@ test "a row that doesn't fit leaves the separator to the guess, however far down
   expect outline(file).separator == guess_separator(file) and guess_separator(file) == ','
 }
 
+test "a regular file's separator is found behind the longest headings, and among the most" {
+  first = "\"" + "\"\"".repeat(1_000) + "\""
+  expect outline("\u{feff}\r\n{first};{first};a,b,c,d,e\nx;y;z,z").columns.size == 3
+  expect outline("Email;Tags{",".repeat(900)}\nann@x.com;a,b").columns.size == 2
+}
+
 test "a file that's too wide is refused, and isn't split at another mark" {
   file = "a,".repeat(200) + "a|b\n" + "a,".repeat(200) + "a\n"
   expect outline(file) fails error.Error { status: 400, .. }
