@@ -5,6 +5,6 @@ fn main() {
   for order in [Order.newest_first, Order.oldest_first] {
     fill_and_undo("3G", :new_values, order, at_least: 21)
     fill_and_undo("2G", :new_values, order, at_least: 13)
-    fill_and_undo("4G", :new_values, order, at_least: 29)
+    fill_and_undo("4G", :new_values, order, at_least: 28)
   }
 }

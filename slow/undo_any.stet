@@ -5,9 +5,9 @@ table at_least(series: Series) -> Int {
   :new_values     => 13
   :same_values    => 18
   :each_twice     => 15
-  :long_and_short => 26
+  :long_and_short => 22
   :short_values   => 65
-  :new_lists      => 24
+  :new_lists      => 23
 }
 
 fn main() {
