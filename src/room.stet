@@ -20,6 +20,11 @@ const least_percent = 50
 const row_bytes = 5_000
 const page_bytes = 4_096
 
+// The runtime samples memory every 10 ms or so, and reports too little just after a large change.
+// So once this much is in use, and that could matter, a turn waits for a new sample.
+const careful_percent = 25
+const settling_time = 20ms
+
 // Imports' writes take turns, so that none uses up the room that another has measured.
 pub locked port Turns = semaphore.Semaphore
 
@@ -37,6 +42,7 @@ pub fn in_turn(write: fn(Room) -> Response fails error.Error) -> Response {
 // Dry runs take no turn. They're counted first, so that one which ends meanwhile isn't missed.
 fn measure() -> Room {
   waiting = waiting_bytes(database.state())
+  if serving.lasts_past(careful_percent, 0) { _ = tasks.sleep(settling_time) }
   in_store = bytes_below(store_limit_percent)
   share = max(in_store - spare_bytes, bytes_below(least_percent))
   Room { in_share: share - waiting, in_store: in_store - waiting }
