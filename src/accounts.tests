@@ -141,3 +141,12 @@ test "a member can replace the password that they were given" {
     expect anonymous().post("/login", `{"name":"mel","password":"only mel knows"}`).status() == 200
   })
 }
+
+test "logging out ends just that session" {
+  with_server(() => {
+    (first, second) = (hire("mel"), logged_in("mel"))
+    expect first.post("/logout", "").status() == 204
+    expect first.get("/contacts").status() == 401
+    expect second.get("/contacts").status() == 200
+  })
+}

@@ -122,3 +122,14 @@ test "a contact's notes are listed in the order that they were written" {
     expect owner.get("/contacts/{ids[1]}/notes").int_at("items.size") == 0
   })
 }
+
+test "a note's limit is 4,000 bytes, and not 4,000 letters" {
+  with_server(() => {
+    mel = hire("mel")
+    (id, longest) = (add_contact(mel, "ann@x.com").text_at("id"), "é".repeat(2_000))
+    for (text, status) in [(longest, 201), (longest + "a", 400)] {
+      expect mel.post("/contacts/{id}/notes", json.object().put("text", text).finish()).status()
+        == status
+    }
+  })
+}

@@ -1,5 +1,8 @@
 import server/scenarios
-import ./scenes { add_contact, load, logged_in, prepare, send_undo, set_field, with_server }
+import ./scenes {
+  add_contact, column, load, load_file, prepare_file, logged_in, prepare, send_undo, set_field,
+  with_server,
+}
 
 with scenarios
 
@@ -9,6 +12,17 @@ test "a file finds its contacts when it has an accent or a sigma in another form
     _ = load(owner, ["jos\u{e9}@x.com,Acme,", "νικος.παπας@x.gr,Acme,"])
     id = prepare(owner, ["jose\u{301}@x.com,Acme,", "ΝΙΚΟΣ.ΠΑΠΑΣ@X.GR,Acme,"])
     expect owner.get("/imports/{id}").int_at("dry_run.counts.unchanged") == 2
+  })
+}
+
+test "a Turkish dotted capital isn't the capital of i" {
+  with_server(() => {
+    owner = logged_in("owner")
+    _ = load_file(owner, "email\nali@x.com")
+    id = prepare_file(owner, "email\nALİ@X.COM\nALI@X.COM")
+    expect column(owner.get("/imports/{id}/rows"), "outcome") == [`"created"`, `"unchanged"`]
+    expect owner.get("/imports/{id}").json_at("dry_run.counts")
+      == `{"created":1,"updated":0,"unchanged":1,"rejected":0}`
   })
 }
 

@@ -6,6 +6,7 @@ import server/scenarios {
 import ./scenes {
   add_contact, await_dry_run, column, contact, load, send_commit, set_field, shown, hire,
   send_mapping, prepare, send_file, send_undo, with_server, contact_count, logged_in, refusal,
+  prepare_file,
 }
 
 with scenarios
@@ -37,6 +38,21 @@ test "an upload shows its columns, for the member to map" {
     shown = mel.get("/imports/{id}")
     expect shown.json_at("columns") == `["Email","Firm"]` and shown.int_at("row_count") == 1
     expect mel.get("/imports").int_at("items.size") == 1
+  })
+}
+
+test "an upload's name may have 255 bytes, and no more" {
+  with_server(() => {
+    mel = hire("mel")
+    expect mel.post("/imports?name={"a".repeat(255)}", "email\nann@x.com", :text).status() == 201
+    expect mel.post("/imports?name={"a".repeat(256)}", "email\nann@x.com", :text).status() == 400
+  })
+}
+
+test "the first row is the header, even if it's Excel's line that names the separator" {
+  with_server(() => {
+    uploaded = send_file(hire("mel"), "sep=;\nEmail;Company\nann@x.com;Acme")
+    expect uploaded.json_at("columns") == `["sep=",""]` and uploaded.int_at("row_count") == 2
   })
 }
 
@@ -174,6 +190,27 @@ test "a member has at most 20 drafts" {
   })
 }
 
+test "committing or discarding a draft makes room for one more, and an undo doesn't" {
+  with_server(() => {
+    (ada, mel, file) = (logged_in("owner"), hire("mel"), "email\nann@x.com")
+    ids = List.filled_by(20, _ => send_file(mel, file).text_at("id"))
+    expect refusal(send_file(mel, file)) == "409 too_many_drafts"
+
+    expect ada.put("/imports/{ids[0]}/mapping", `{"columns":{"email":"email"}}`).status() == 202
+    _ = await_dry_run(ada, ids[0])
+    expect send_commit(ada, ids[0]).status() == 200
+    expect send_file(mel, file).status() == 201
+    expect refusal(send_file(mel, file)) == "409 too_many_drafts"
+
+    expect send_undo(ada, ids[0]).status() == 200
+    expect refusal(send_file(mel, file)) == "409 too_many_drafts"
+
+    expect mel.delete("/imports/{ids[1]}").status() == 204
+    expect send_file(mel, file).status() == 201
+    expect refusal(send_file(mel, file)) == "409 too_many_drafts"
+  })
+}
+
 test "a dry run is made after the mapping, even across a crash, and changes no contact" {
   with_server(() => {
     mel = hire("mel")
@@ -230,6 +267,32 @@ test "an import is committed once, after its dry run, and is then fixed" {
     for reply in [send_commit(ada, id), send_mapping(ada, id), ada.delete("/imports/{id}")] {
       expect reply.text_at("error") == "already_committed"
     }
+  })
+}
+
+test "imports are stacked in the order of their commits, and listed in that of their uploads" {
+  with_server(() => {
+    (ada, mel) = (logged_in("owner"), hire("mel"))
+    acme = prepare_file(mel, "email,company\nann@x.com,Acme")
+    bolt = prepare_file(mel, "email,company\nann@x.com,Bolt")
+    expect send_commit(ada, bolt).status() == 200
+    expect refusal(send_commit(ada, acme)) == "409 stale_dry_run"
+
+    mapping = `{"columns":{"email":"email","company":"company"}}`
+    expect mel.put("/imports/{acme}/mapping", mapping).status() == 202
+    again = await_dry_run(mel, acme)
+    expect again.int_at("dry_run.number") == 2 and again.int_at("dry_run.counts.updated") == 1
+    expect send_commit(ada, acme, dry_run: 2).status() == 200
+    ann = contact(mel, "ann@x.com").text_at("id")
+    expect column(mel.get("/contacts/{ann}/history/company"), "value") == [`"Acme"`, `"Bolt"`]
+
+    first = mel.get("/imports?limit=1")
+    second = mel.get("/imports?limit=1&from={first.text_at("next")}")
+    expect column(first, "id") == [json.quote(bolt)] and column(second, "id") == [json.quote(acme)]
+    expect second.json_at("next") == "null"
+
+    expect send_undo(ada, acme).int_at("undo_counts.reverted") == 1
+    expect shown(mel, "ann@x.com", "company") == "Bolt"
   })
 }
 

@@ -94,6 +94,25 @@ test "an edit's other fields stay, and so does a contact that's left with only i
   })
 }
 
+test "an edit that repeats the address still keeps its contact once the rest is taken back" {
+  with_server(() => {
+    (ada, mel) = (logged_in("owner"), hire("mel"))
+    id = load_file(ada, "email,company\nann@x.com,Acme")
+    ann = contact(mel, "ann@x.com").text_at("id")
+    form = `{"fields":{"email":"ann@x.com","company":"Oops"}}`
+    expect mel.patch("/contacts/{ann}", form).status() == 200
+    expect send_take_back(mel, ann, "company").status() == 200
+    expect send_undo(ada, id).status() == 200
+
+    report = mel.get("/imports/{id}/undo")
+    expect column(report, "outcome") == [`"kept"`]
+    expect column(report, "kept_because") == [`["edited"]`]
+    left = contact(mel, "ann@x.com")
+    expect field_names(left) == ["email"]
+    expect left.text_at("fields.email.source.member") == member_id("mel")
+  })
+}
+
 test "nobody takes back another's edit, or their own while an import covers it" {
   with_server(() => {
     (ada, mel, a) = set_up()
