@@ -1,4 +1,4 @@
-// The routes for imports.
+// The routes that take an import from its upload to its commit.
 import error
 import json { Json }
 import server/http { Request, Response, SignedIn, Staff }
@@ -9,7 +9,6 @@ import ./paging { Page }
 import ./room
 import ./sheet { Mapping, MultilineRow }
 import ./state { database, DryRun, FileName, Import, Stamp, State, Status }
-import ./undo
 import ./undo_report { Totals }
 import ./undo_room
 
@@ -32,15 +31,13 @@ pub fn add_routes(edit router: http.Router<Text>) {
     group.write("POST /imports", upload)
   })
 
-  // The largest import takes about a second, which is all that a change usually gets. It mustn't
-  // become impossible to undo on a slower machine.
+  // The largest import takes about a second, which is all that a change usually gets.
   router.with(http.Options { cpu: 30s, time_limit: 120s }, group => {
     group.write("POST /imports/:id/commit", commit)
-    group.write("POST /imports/:id/undo", withdraw)
   })
 }
 
-data ImportReply {
+pub data ImportReply {
   id: Text,
   name: Text,
   status: Status,
@@ -54,9 +51,9 @@ data ImportReply {
   undo_counts: Totals?,
 }
 
-ImportReply is Json { writes_null = true }
+pub ImportReply is Json { writes_null = true }
 
-fn import_reply(state: State, id: Str) -> ImportReply {
+pub fn import_reply(state: State, id: Str) -> ImportReply {
   record = error.found(state.imports.get(id))
   Import {
     name,
@@ -130,39 +127,6 @@ fn commit(caller: Staff<Text>, request: Request, id: Str, approval: Approval) ->
     spare.permit(state, undo_room.commit_bytes(state, id))
     http.json_of(200, import_reply(state, id))
   }))
-}
-
-data UndoApproval { adopt: List<Text> = [], token: Text? = none }
-
-// A client that sends a null has probably lost its token, and doesn't mean to undo without one.
-UndoApproval is Json { null_is_none = false }
-
-fn withdraw(
-  caller: Staff<Text>,
-  request: Request,
-  id: Str,
-  body: http.Body,
-  sent: http.Later<UndoApproval>,
-) -> Response {
-  // The preview takes a query, so a client may well send one here. An undo mustn't ignore it.
-  if has_query(request) {
-    fail error.bad_request("an undo takes no query, so token and adopt go in the body")
-  }
-
-  approval = if body.bytes.is_empty() { UndoApproval {} } else { sent.read() }
-
-  // An undo needs no permit. It takes a turn, so that nobody measures the room halfway through it.
-  room.in_turn(_ => database.write(request, caller, (state, tx) => {
-    tx.allow_when_full()          // The import that filled the server may be the one to withdraw.
-    _ = undo.undoable(state, id)  // Its refusals come before that of a field.
-    undo.undo(edit state, tx, id, undo.read_adopt(approval.adopt), approval.token)
-    http.json_of(200, import_reply(state, id))
-  }))
-}
-
-fn has_query(request: Request) -> Bool {
-  query = request.target().cut('?').1 else return false
-  query.split('&').any(parameter => not parameter.is_empty())
 }
 
 fn discard(caller: SignedIn<Text>, request: Request, id: Str) -> Response {

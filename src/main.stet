@@ -12,9 +12,10 @@ import ./access { Role }
 import ./accounts
 import ./contact_routes
 import ./import_routes
-import ./report_routes
 import ./room
+import ./row_routes
 import ./state { database }
+import ./undo_routes
 
 // Whichever route disables an account, it has just asked access.stet about that account.
 claim before members.disable(_, id, _, _) inside saved_state.Database.write {
@@ -25,7 +26,8 @@ fn add_routes(edit router: http.Router<Text>) {
   accounts.add_routes(edit router)
   contact_routes.add_routes(edit router)
   import_routes.add_routes(edit router)
-  report_routes.add_routes(edit router)
+  row_routes.add_routes(edit router)
+  undo_routes.add_routes(edit router)
   router.health("/healthz", () => true)
 }
 

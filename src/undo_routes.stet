@@ -1,92 +1,67 @@
-// The routes that list what an import would do, or did, to each row, and likewise for its undo.
+// The routes that undo an import, preview that and report on it.
 import error
 import json { Json }
-import server/http { Request, SignedIn }
+import server/http { Request, Response, SignedIn, Staff }
 import server/verbs { Verbs }
 import ./fields { Field, Value }
-import ./imports
+import ./import_routes { import_reply }
 import ./paging { Page, PageSize }
-import ./plan { Change, Outcome, Verdict }
-import ./sheet { Problem }
+import ./plan { Change }
+import ./room
 import ./state { database, State }
 import ./undo
 import ./undo_preview { Holder, Summary }
 import ./undo_report { Fate, Line, Reason, StillShown, Totals }
 
 pub fn add_routes(edit router: http.Router<Text>) {
-  router.read("GET /imports/:id/rows", list_rows)
-  router.read("GET /imports/:id/undo", list_undone)
+  router.read("GET /imports/:id/undo", list_report)
 
-  // Every page goes through the whole import, so it gets as long as an undo does.
+  // The largest undo takes about a second, which is all that a change usually gets. It mustn't
+  // become impossible on a slower machine. Each page of a preview goes through the whole import
+  // too.
   router.with(http.Options { cpu: 30s, time_limit: 120s }, group => {
+    group.write("POST /imports/:id/undo", undo_import)
     group.read("GET /imports/:id/undo-preview", preview_undo)
   })
 }
 
-data ProblemReply is Json { field: Field? = none, error: Text, message: Text }
+data UndoApproval { adopt: List<Text> = [], token: Text? = none }
 
-fn problem_reply(problem: Problem) -> ProblemReply {
-  match problem {
-    :bad_cell(field, flaw) => ProblemReply { field, error: flaw.name, message: "{flaw.message}" }
-    :wrong_cell_count => ProblemReply {
-      error: "wrong_cell_count",
-      message: "doesn't have one cell for each heading",
-    }
-    :same_email_as_row(first) => ProblemReply {
-      field: :email,
-      error: "duplicate",
-      message: "is the same as in row {first}",
-    }
-  }
-}
+// A client that sends a null has probably lost its token, and doesn't mean to undo without one.
+UndoApproval is Json { null_is_none = false }
 
-data RowReply is Json {
-  row: Int,
-  outcome: Outcome,
-  values: Map<Field, Value>? = none,
-  contact: Text? = none,
-  changes: List<Change>? = none,
-  problems: List<ProblemReply>? = none,
-}
-
-fn row_reply(row: Int, verdict: Verdict) -> RowReply {
-  var reply = RowReply { row, outcome: verdict.outcome() }
-  match verdict {
-    :reject(problems) => reply.problems = problems.map(problem_reply)
-    :accept(entry, effect) => {
-      reply.values = Map.of_pairs(entry.values())
-      if effect is :matches(contact, changes) {
-        reply.contact = contact
-        reply.changes = changes
-      }
-    }
+fn undo_import(
+  caller: Staff<Text>,
+  request: Request,
+  id: Str,
+  body: http.Body,
+  sent: http.Later<UndoApproval>,
+) -> Response {
+  // The preview takes a query, so a client may well send one here. An undo mustn't ignore it.
+  if has_query(request) {
+    fail error.bad_request("an undo takes no query, so token and adopt go in the body")
   }
 
-  reply
+  approval = if body.bytes.is_empty() { UndoApproval {} } else { sent.read() }
+
+  // An undo needs no permit. It takes a turn, so that nobody measures the room halfway through it.
+  room.in_turn(_ => database.write(request, caller, (state, tx) => {
+    tx.allow_when_full()          // The import that filled the server may be the one to withdraw.
+    _ = undo.undoable(state, id)  // Its refusals come before that of a field.
+    undo.undo(edit state, tx, id, undo.read_adopt(approval.adopt), approval.token)
+    http.json_of(200, import_reply(state, id))
+  }))
 }
 
-data WantedRows is http.Query {
-  outcome: Outcome? = none,
-  from: Text = "",
-  limit: PageSize = paging.usual_size,
-}
-
-fn list_rows(_: SignedIn<Text>, request: Request, id: Str, wanted: WantedRows) -> Page<RowReply> {
-  database.read(request, state => {
-    // An empty list would look like a file with no errors.
-    if error.found(state.imports.get(id)).dry_run?.counts is none { fail imports.not_ready() }
-
-    rows = state.verdicts.all().under(id)
-    paging.reply(rows.page(wanted.from, wanted.limit, ((_, row), verdict) => {
-      if wanted.outcome is some(outcome) and verdict.outcome() != outcome { return none }
-      some(row_reply(row, verdict))
-    }))
-  })
+fn has_query(request: Request) -> Bool {
+  query = request.target().cut('?').1 else return false
+  query.split('&').any(parameter => not parameter.is_empty())
 }
 
 data Adopted is Json { field: Field, value: Value }
 
-data UndoneReply {
+// One line of a preview or of a report.
+data LineReply {
   contact: Text,
   email: Text,
   outcome: Fate,
@@ -96,10 +71,10 @@ data UndoneReply {
   adopted: List<Adopted>,
 }
 
-UndoneReply is Json { writes_null = true }
+LineReply is Json { writes_null = true }
 
 // Returns none if the line doesn't have the outcome that's wanted.
-fn undone_reply(state: State, id: Str, contact: Str, line: Line, wanted: Fate?) -> UndoneReply? {
+fn line_reply(state: State, id: Str, contact: Str, line: Line, wanted: Fate?) -> LineReply? {
   Line { email, fate, changes, kept_because, still_shown, adopted: adopted_fields } = line
   if wanted is some(outcome) and fate != outcome { return none }
   adopted = adopted_fields.map(field => {
@@ -107,7 +82,7 @@ fn undone_reply(state: State, id: Str, contact: Str, line: Line, wanted: Fate?) 
     Adopted { field, value: value else panic("an adopted value is copied before it's erased") }
   })
 
-  UndoneReply { contact, email, outcome: fate, changes, kept_because, still_shown, adopted }
+  LineReply { contact, email, outcome: fate, changes, kept_because, still_shown, adopted }
 }
 
 data WantedLines is http.Query {
@@ -116,12 +91,12 @@ data WantedLines is http.Query {
   limit: PageSize = paging.usual_size,
 }
 
-fn list_undone(
+fn list_report(
   _: SignedIn<Text>,
   request: Request,
   id: Str,
   wanted: WantedLines,
-) -> Page<UndoneReply> {
+) -> Page<LineReply> {
   database.read(request, state => {
     if error.found(state.imports.get(id)).undone is none {
       fail error.conflict("the import hasn't been undone", code: "not_undone")
@@ -129,13 +104,13 @@ fn list_undone(
 
     lines = state.undo_lines.all().under(id)
     paging.reply(lines.page(wanted.from, wanted.limit, ((_, contact), line) => {
-      undone_reply(state, id, contact, line, wanted.outcome)
+      line_reply(state, id, contact, line, wanted.outcome)
     }))
   })
 }
 
 data PreviewReply {
-  items: List<UndoneReply>,
+  items: List<LineReply>,
   next: Text?,
   counts: Totals,
   held_by: List<Holder>,
@@ -170,7 +145,7 @@ fn preview_undo(
     page = layers.page(wanted.from, wanted.limit, ((contact, field, _), _) => {
       if field != Field.email.name { return none }
       line = undo_report.describe(state, id, contact, adopt)
-      undone_reply(state, id, contact, line, wanted.outcome)
+      line_reply(state, id, contact, line, wanted.outcome)
     })
 
     PreviewReply { items: page.items, next: page.next, counts, held_by, token }
