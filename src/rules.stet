@@ -159,7 +159,7 @@ pub State is saved_state.Stored {
     proved require kept_is_copied
 
     copies_stand = adopted_copies.all_changes(before.adopted_copies, (key, old_copy, new_copy) => {
-      old_copy is none and new_copy == adopted_value(before, key.0, key.1, key.2)
+      old_copy is none and new_copy == adopting.reported_value(before, key.0, key.1, key.2)
     })
 
     kept_copies_stand =

@@ -5,6 +5,8 @@ import server/scenarios {
   Reply, TestClient, anonymous, as_user, becomes_true, checkpoint, start, wait,
 }
 import ./main
+import ./state { Source }
+import ./undo_preview { Holder }
 
 pub fn with_server(scene: fn()) { with_first_owner("owner", scene) }
 
@@ -161,3 +163,13 @@ pub fn column(page: Reply, name: Str) -> List<Text> {
 }
 
 pub fn refusal(reply: Reply) -> Text { "{reply.status()} {reply.text_at("error")}" }
+
+// Returns a preview's `held_by`.
+pub fn holders(reply: Reply) -> List<(Source, Int)> {
+  json.decode<List<Holder>>(reply.json_at("held_by")).map(held => (held.source, held.values))
+}
+
+// Returns the names of the fields that a contact has.
+pub fn field_names(found: Reply) -> List<Text> {
+  json.decode<Map<Text, json.RawJson>>(found.json_at("fields")).keys()
+}

@@ -6,11 +6,12 @@ import csv
 import json { Json }
 import server/saved_state { Tx }
 import server/store
+import ./adopting
 import ./contacts { top_key }
 import ./fields { address_key, Field, Value }
 import ./plan { Counts, Verdict }
 import ./sheet { Mapping, MultilineRow }
-import ./undo_report { adopted_value, Line, Totals }
+import ./undo_report { Line, Totals }
 
 // Who wrote something, by the id of an account or of an import.
 pub type Source = by_member(Text) | by_import(Text)
@@ -101,7 +102,8 @@ pub fn Import.status(self) -> Status {
   if dry_run.counts is none { :checking } else { :ready }
 }
 
-// `drafts` has the imports that aren't committed, by who uploaded them.
+// `drafts` has the imports that aren't committed, by who uploaded them. `undone_at` finds the undo
+// that adopted a layer.
 pub data ImportIndexes {
   drafts: store.Index<Text>,
   dry_runs: store.Due,
@@ -127,7 +129,7 @@ pub type State {
   pub undo_lines: store.Table<(Text, Text), Line> = store.Table(),  // by import and contact
 
   // The reports' copies of adopted values that were taken back, by import, contact and field's
-  // name.
+  // name. See adopting.stet.
   pub adopted_copies: store.Table<(Text, Text, Text), Value> = store.Table(),
 
   // The height of the latest layer. Stacks are ordered by this, since a clock can go back.

@@ -2,10 +2,10 @@
 import error
 import server/saved_state { Tx }
 import ./access
+import ./adopting
 import ./contacts
 import ./fields { Field }
 import ./state { LayerKey, State }
-import ./undo_report
 
 // Removes a field's top layer, if the member who is making the change wrote it.
 pub fn take_back(edit state: State, tx: Tx, id: Str, field: Field) {
@@ -45,7 +45,7 @@ pub fn take_back(edit state: State, tx: Tx, id: Str, field: Field) {
   key = contacts.top_key(state, id, field.name) else fail not_your_edit()
   layer = state.layers.get(key) else panic("the top layer is there")
   if not access.may_take_back(tx, layer) { fail not_your_edit() }
-  undo_report.copy_if_adopted(edit state, id, field, layer.written_at)
+  adopting.copy_if_adopted(edit state, id, field, layer.written_at)
   state.layers.remove(key)
 }
 

@@ -1,13 +1,9 @@
-import json
 import server/scenarios { Reply, TestClient, anonymous, kill, start }
-import ./imports
 import ./scenes {
-  add_note, approve_undo, column, contact, file_a, hire, load_file, logged_in, member_id,
+  approve_undo, column, contact, field_names, file_a, hire, load_file, logged_in, member_id,
   next_minute, prepare_file, preview, refusal, send_commit, send_take_back, send_undo, set_field,
-  shown, undo_adopting, with_server,
+  shown, with_server,
 }
-import ./sheet
-import ./undo
 
 with scenarios
 
@@ -22,10 +18,6 @@ fn set_up() -> (TestClient, TestClient, Text) {
 
 fn history(by: TestClient, id: Str, field: Str) -> Reply {
   by.get("/contacts/{id}/history/{field}")
-}
-
-fn field_names(found: Reply) -> List<Text> {
-  json.decode<Map<Text, json.RawJson>>(found.json_at("fields")).keys()
 }
 
 test "an imported value gets its origin back, and its contact counts as untouched" {
@@ -163,66 +155,5 @@ test "taking back an edit spoils a dry run and a preview that relied on it" {
     expect send_take_back(mel, ann, "company").status() == 200
     expect refusal(send_commit(ada, draft)) == "409 stale_dry_run"
     expect refusal(approve_undo(ada, a, token)) == "409 stale_preview"
-  })
-}
-
-test "reports keep their own values even if every undo and edit has the same time" {
-  var state = State {}, tx = saved_state.fake_tx("ada", Moment.epoch(), role: 1)
-  creator = commit_row(edit state, edit tx, "ann@x.com,")
-  _ = commit_row(edit state, edit tx, "ann@x.com,")
-  undo.undo(edit state, tx, creator)
-  ann = contacts.find_by_email(state, "ann@x.com") else panic("she was kept")
-
-  var adopted = Map<Text, Text>()
-  for phone in ["1", "2", "3"] {
-    id = commit_row(edit state, edit tx, "ann@x.com,{phone}")
-    undo.undo(edit state, tx, id, [:phone])
-    adopted[id] = phone
-    contacts.update(edit state, tx, ann, Map.of_pairs([(:phone, some("0"))]))
-    for _ in 0..2 {
-      take_back(edit state, tx, ann, :phone)
-      for undone, value in adopted {
-        expect undo_report.adopted_value(state, undone, ann, "phone") == some(value)
-      }
-    }
-  }
-}
-
-// Commits one row of an address and a phone number, with no server. Returns the import's id.
-fn commit_row(edit state: State, edit tx: Tx, row: Str) -> Text {
-  file = "Email,Tel\n{row}"
-  id = imports.upload(edit state, edit tx, "", file, sheet.outline(file))
-  imports.map_columns(edit state, tx, id, Map<Field, Text>.of_pairs([
-    (:email, "Email"),
-    (:phone, "Tel"),
-  ]))
-  imports.finish_dry_run(edit state, id)
-  imports.commit(edit state, edit tx, id, 1)
-  id
-}
-
-test "an adopted value can be taken back, and each report still shows what it adopted" {
-  with_server(() => {
-    (ada, mel, a) = set_up()
-    add_note(mel, "ann@x.com")
-    ann = contact(mel, "ann@x.com").text_at("id")
-    var reports = Map<Text, Text>()
-    for company in ["Acme", "Gear", "Hub"] {
-      id = if company == "Acme" { a } else { load_file(ada, "email,company\nann@x.com,{company}") }
-      expect preview(ada, id, "adopt=company").text_at("items.0.adopted.0.value") == company
-      expect undo_adopting(ada, id, ["company"]).status() == 200
-      reports["/imports/{id}/undo"] = mel.get("/imports/{id}/undo").body
-
-      expect refusal(send_take_back(mel, ann, "company")) == "409 not_your_edit"
-      expect set_field(ada, ann, "company", "Oops").status() == 200
-      expect send_take_back(ada, ann, "company").text_at("fields.company.value") == company
-      expect field_names(send_take_back(ada, ann, "company")) == ["email"]
-      for path, body in reports { expect mel.get(path).body == body }
-    }
-
-    expect set_field(mel, ann, "company", each("Other", "")).status() == 200
-    kill()
-    start([])
-    for path, body in reports { expect mel.get(path).body == body }
   })
 }

@@ -2,12 +2,15 @@
 import error
 import server/saved_state { Tx }
 import ./access
+import ./adopting
 import ./contacts
 import ./fields { Field, Value }
-import ./state { Import, Layer, LayerKey, stamp, State }
+import ./state { Import, LayerKey, stamp, State }
 import ./undo_preview
 import ./undo_report { Line, Totals }
-import ./undo_spec { has_layer_from, is_from, is_highest_survivor, may_adopt, will_stay }
+import ./undo_spec {
+  has_adopted, has_layer_from, is_adoption, is_from, is_highest_survivor, may_adopt, will_stay,
+}
 
 // `token` is from the preview that the administrator has read, if any.
 pub fn undo(edit state: State, tx: Tx, id: Str, adopt: [Field] = [], token: Text? = none) {
@@ -108,7 +111,7 @@ pub fn undo(edit state: State, tx: Tx, id: Str, adopt: [Field] = [], token: Text
     is_unused(state, contact_id) == not will_stay(before, id, contact_id)
   }
 
-  adopt_values(before, edit state, tx, contact_ids, lines)
+  adopting.write_values(before, edit state, tx, contact_ids, lines)
   prove every key: LayerKey {
     if not undo_spec.survives(before, key, id) and state.layers.row(key) is not none {
       any field: Field {
@@ -143,23 +146,6 @@ pub fn undoable(state: State, id: Str) -> Import {
   }
 }
 
-// Returns the fields that a client has asked to adopt.
-pub fn read_adopt(names: [Text]) -> List<Field> {
-  var named = List<Field>()
-  for name in names {
-    if Field.from_name(name) is some(field) and field is not :email {
-      named.push_unique(field)
-    } else {
-      fail error.with_field(
-        error.bad_request("may only have first_name, last_name, company, job_title and phone"),
-        "adopt",
-      )
-    }
-  }
-
-  named
-}
-
 spec fn is_unused(state: State, id: Str) -> Bool {
   state.layers.count_in(:under(id)) == 0 and state.notes.count_in(:under(id)) == 0
 }
@@ -181,22 +167,6 @@ spec fn are_layers_left(before: State, after: State, id: Str, adopt: [Field], tx
         }
       }
     }
-}
-
-// A layer has the value that its field showed, and names the member and the time of this change.
-spec fn is_adoption(before: State, after: State, key: LayerKey, field: Field, tx: Tx) -> Bool {
-  key.1 == field.name
-    and after.layers.row(key) is some(layer)
-    and contacts.shows(before, key.0, field, layer.value)
-    and layer.source is :by_member(member)
-    and member == tx.user_id
-    and layer.written_at == tx.now
-}
-
-spec fn has_adopted(before: State, after: State, contact_id: Str, field: Field, tx: Tx) -> Bool {
-  any key: LayerKey {
-    key.0 == contact_id and is_adoption(before, after, key, field, tx)
-  }
 }
 
 spec fn shows_as_listed(
@@ -268,32 +238,6 @@ fn remove_unused(edit state: State, ids: [Text]) {
   for id in ids {
     if state.layers.count_under(id) == 0 and state.notes.count_under(id) == 0 {
       state.contacts.remove(id)
-    }
-  }
-}
-
-fn adopt_values(before: State, edit state: State, tx: Tx, contact_ids: [Text], lines: [Line]) {
-  proved require contact_ids.size == lines.size
-  claim contacts.is_stacked_on(old state, state)
-  claim every i, line in lines {
-    every field in line.adopted { has_adopted(before, state, contact_ids[i], field, tx) }
-  }
-
-  claim every key: LayerKey {
-    state.layers.row(key) == (old state).layers.row(key)
-      or ((old state).layers.row(key) is none and any i, line in lines {
-        key.0 == contact_ids[i]
-          and any field in line.adopted { is_adoption(before, state, key, field, tx) }
-      })
-  }
-
-  for i, line in lines {
-    for field in line.adopted {
-      contacts.add_layer(edit state, contact_ids[i], field, Layer {
-        value: contacts.shown_value(before, contact_ids[i], field),
-        source: :by_member(tx.user_id),
-        written_at: tx.now,
-      })
     }
   }
 }

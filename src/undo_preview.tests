@@ -1,16 +1,11 @@
-import json
-import server/scenarios { Reply, kill, start }
+import server/scenarios { kill, start }
 import ./scenes {
-  add_contact, add_note, approve_undo, column, contact, contact_count, file_a, hire, load,
-  load_file, logged_in, member_id, next_minute, prepare_file, preview, refusal, send_commit,
-  send_undo, set_field, shown, undo_adopting, with_server,
+  add_contact, add_note, approve_undo, column, contact, file_a, hire, holders, load, load_file,
+  logged_in, member_id, prepare_file, preview, refusal, send_commit, send_undo, set_field,
+  undo_adopting, with_server,
 }
 
 with scenarios
-
-fn holders(shown: Reply) -> List<(Source, Int)> {
-  json.decode<List<Holder>>(shown.json_at("held_by")).map(held => (held.source, held.values))
-}
 
 test "a preview changes nothing, and lists what the undo then reports" {
   with_server(() => {
@@ -142,83 +137,6 @@ test "a preview has the undo's refusals, which come before a token's" {
   })
 }
 
-test "an adopted value is an edit by whoever undoes, and keeps its contact through later undos" {
-  with_server(() => {
-    (ada, al, mel) = (logged_in("owner"), hire("al", "administrator"), hire("mel"))
-    a = load_file(ada, file_a)
-    add_note(mel, "ann@x.com")
-    b = load_file(ada, "email,company\ncy@x.com,Cog")
-    listed = preview(mel, a, "adopt=first_name")
-    _ = next_minute()
-    undone = approve_undo(al, a, listed.text_at("token"), ["first_name"])
-    expect undone.status() == 200
-
-    expect shown(mel, "ann@x.com", "company") is none and contact_count(mel) == 2
-    history = mel.get("/contacts/{contact(mel, "ann@x.com").text_at("id")}/history/first_name")
-    expect column(history, "value") == [`"Ann"`]
-    expect history.text_at("items.0.source.member") == member_id("al")
-    expect history.text_at("items.0.written_at") == undone.text_at("undone.at")
-
-    report = mel.get("/imports/{a}/undo")
-    expect report.json_at("items") == listed.json_at("items")
-    expect column(report, "adopted")
-      == [`[{"field":"first_name","value":"Ann"}]`, `[]`, `[{"field":"first_name","value":"Cy"}]`]
-
-    expect report.json_at("items.0.changes") == `[{"field":"company","from":"Acme","to":null}]`
-    expect column(report, "outcome") == [`"kept"`, `"removed"`, `"kept"`]
-    expect column(report, "kept_because") == [`["has_notes"]`, `[]`, `["in_other_import"]`]
-
-    expect send_undo(ada, b).int_at("undo_counts.kept") == 1
-    expect column(mel.get("/imports/{b}/undo"), "kept_because") == [`["edited"]`]
-    expect shown(mel, "cy@x.com", "first_name") == "Cy"
-    expect shown(mel, "cy@x.com", "company") is none
-  })
-}
-
-test "a value is adopted only on a kept contact, and only if it's alone in its field's history" {
-  with_server(() => {
-    (ada, mel) = (logged_in("owner"), hire("mel"))
-    _ = mel.post("/contacts", `{"fields":{"email":"ann@x.com","company":"Old"}}`)
-    a = load_file(ada, file_a)
-    _ = set_field(mel, contact(mel, "bo@x.com").text_at("id"), "first_name", "")
-    _ = set_field(mel, contact(mel, "cy@x.com").text_at("id"), "company", "Cog")
-    expect undo_adopting(ada, a, ["company", "first_name"]).status() == 200
-
-    report = mel.get("/imports/{a}/undo")
-    expect column(report, "outcome") == [`"reverted"`, `"kept"`, `"kept"`]
-    expect column(report, "kept_because") == [`[]`, `["edited"]`, `["edited"]`]
-    expect column(report, "changes")[1..] == ["[]", "[]"]
-    expect column(report, "adopted")
-      == [`[]`, `[{"field":"company","value":"Bolt"}]`, `[{"field":"first_name","value":"Cy"}]`]
-    cog = `[{"field":"company","value":"Cog","source":{"member":"ID"}}]`
-    expect column(report, "still_shown") == ["[]", "[]", cog.replace("ID", member_id("mel"))]
-
-    people = ["ann@x.com", "bo@x.com", "cy@x.com"]
-    expect people.map(email => shown(mel, email, "first_name") else "") == ["", "", "Cy"]
-    expect people.map(email => shown(mel, email, "company") else "") == ["Old", "Bolt", "Cog"]
-  })
-}
-
-test "nothing is adopted from a file that was loaded twice, so undoing both leaves no contact" {
-  with_server(() => {
-    ada = logged_in("owner")
-    ids = [load_file(ada, file_a), load_file(ada, file_a)]
-    for i, outcome in ["kept", "unchanged"] {
-      listed = preview(ada, ids[i], "adopt=first_name,company")
-      expect listed.int_at("counts.{outcome}") == 3
-      for name in ["changes", "adopted"] { expect column(listed, name) == ["[]", "[]", "[]"] }
-      expect holders(listed) == [(Source.by_import(ids[1 - i]), 6)]
-    }
-
-    first = each(0, 1)
-    for i in [first, 1 - first] {
-      expect undo_adopting(ada, ids[i], ["first_name", "company"]).status() == 200
-    }
-
-    expect contact_count(ada) == 0
-  })
-}
-
 test "a token is good with any list of fields that gives the same lines" {
   with_server(() => {
     ada = logged_in("owner")
@@ -256,20 +174,5 @@ test "a line's three lists order their fields alike" {
       expect List.filled_by(5, i => listed.text_at("items.0.{list}.{i}.field"))
         == ["first_name", "last_name", "company", "job_title", "phone"]
     }
-  })
-}
-
-test "a report shows the value that was adopted, whatever happens to its field afterwards" {
-  with_server(() => {
-    ada = logged_in("owner")
-    id = load(ada, ["ann@x.com,Acme,1"])
-    add_note(ada, "ann@x.com")
-    _ = undo_adopting(ada, id, ["company", "phone"])
-
-    _ = set_field(ada, contact(ada, "ann@x.com").text_at("id"), "phone", "")
-    _ = send_undo(ada, load(ada, ["ann@x.com,Bolt,2"]))
-    _ = load(ada, ["ann@x.com,Cog,"])
-    expect column(ada.get("/imports/{id}/undo"), "adopted")
-      == [`[{"field":"company","value":"Acme"},{"field":"phone","value":"1"}]`]
   })
 }

@@ -24,7 +24,7 @@ pub data Line is Json {
   changes: List<Change>,
   kept_because: List<Reason> = [],        // empty unless the contact was kept
   still_shown: List<StillShown>? = none,  // none in a report from before this was recorded
-  adopted: List<Field> = [],              // See `adopted_value`.
+  adopted: List<Field> = [],              // adopting.stet has their values.
 }
 
 pub data Totals is Json {
@@ -113,56 +113,6 @@ pub fn describe(state: State, import_id: Str, id: Str, adopt: [Field]) -> Line {
     kept_because: if is_kept { reasons_to_stay(state, import_id, id) } else { [] },
     still_shown: still_shown(state, import_id, id, stacks),
     adopted,
-  }
-}
-
-// Returns the value of a field that a line lists as adopted. It's at the bottom of its stack, both
-// before the undo and after it, and is only copied if it's taken back. If every line had copies, a
-// few large undos would overfill the server.
-pub fn adopted_value(state: State, import_id: Str, id: Str, field_name: Str) -> Value? {
-  claim match state.adopted_copies.row((import_id, id, field_name)) {
-    some(value) => result == some(value)
-    none => undo_spec.is_bottom_value(state, id, field_name, result)
-  }
-
-  if state.adopted_copies.get((import_id, id, field_name)) is some(value) { return value }
-  for row in state.layers.all().under((id, field_name)) {
-    spec key = row.key()
-    prove key.0 == id and key.1 == field_name
-    prove state.layers.row((id, field_name, key.2)) == some(row.value())
-    prove every below: Int {
-      if below < key.2 { state.layers.row((id, field_name, below)) is none }
-    }
-
-    return row.value().value
-  }
-
-  none
-}
-
-// Call this before removing a person's layer. If an undo adopted it, then it has that undo's time,
-// and the report needs a copy. Another layer may share that time, which only makes the copy early.
-pub fn copy_if_adopted(edit state: State, id: Str, field: Field, written_at: Moment) {
-  claim every import_id: Text {
-    if state.imports.row(import_id)?.undone?.at == some(written_at)
-        and state.undo_lines.row((import_id, id)) is some(line)
-        and line.adopted.has(field) {
-      state.adopted_copies.row((import_id, id, field.name)) is not none
-    }
-  }
-
-  claim every key: (Text, Text, Text) {
-    state.adopted_copies.row(key) == (old state).adopted_copies.row(key)
-      or ((old state).adopted_copies.row(key) is none
-        and undo_spec.is_bottom_value(old state, key.1, key.2, state.adopted_copies.row(key)))
-  }
-
-  for import_id in state.imports.all_with_key(it => it.undone_at, written_at).keys() {
-    if state.undo_lines.read((import_id, id), line => line.adopted.has(field)) == true
-        and not state.adopted_copies.has((import_id, id, field.name)) {
-      value = adopted_value(state, import_id, id, field.name) else panic("it's still in its stack")
-      state.adopted_copies.insert((import_id, id, field.name), value)
-    }
   }
 }
 

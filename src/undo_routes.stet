@@ -3,6 +3,7 @@ import error
 import json { Json }
 import server/http { Request, Response, SignedIn, Staff }
 import server/verbs { Verbs }
+import ./adopting
 import ./fields { Field, Value }
 import ./import_routes { import_reply }
 import ./paging { Page, PageSize }
@@ -48,7 +49,7 @@ fn undo_import(
   room.in_turn(_ => database.write(request, caller, (state, tx) => {
     tx.allow_when_full()          // The import that filled the server may be the one to withdraw.
     _ = undo.undoable(state, id)  // Its refusals come before that of a field.
-    undo.undo(edit state, tx, id, undo.read_adopt(approval.adopt), approval.token)
+    undo.undo(edit state, tx, id, adopting.read_fields(approval.adopt), approval.token)
     http.json_of(200, import_reply(state, id))
   }))
 }
@@ -78,7 +79,7 @@ fn line_reply(state: State, id: Str, contact: Str, line: Line, wanted: Fate?) ->
   Line { email, fate, changes, kept_because, still_shown, adopted: adopted_fields } = line
   if wanted is some(outcome) and fate != outcome { return none }
   adopted = adopted_fields.map(field => {
-    value = undo_report.adopted_value(state, id, contact, field.name)
+    value = adopting.reported_value(state, id, contact, field.name)
     Adopted { field, value: value else panic("an adopted value is copied before it's erased") }
   })
 
@@ -120,9 +121,9 @@ data PreviewReply {
 PreviewReply is Json { writes_null = true }
 
 // Each `?adopt=` has names with commas between them.
-data Adopting is http.Query { adopt: List<Text> = [] }
+data FieldsToAdopt is http.Query { adopt: List<Text> = [] }
 
-fn Adopting.names(self) -> List<Text> {
+fn FieldsToAdopt.names(self) -> List<Text> {
   @adopt
     .filter(list => not list.is_empty())
     .flat_map(list => list.split(',').map(name => copy name))
@@ -133,11 +134,11 @@ fn preview_undo(
   request: Request,
   id: Str,
   wanted: WantedLines,
-  adopting: Adopting,
+  to_adopt: FieldsToAdopt,
 ) -> PreviewReply {
   database.read(request, state => {
     _ = undo.undoable(state, id)
-    adopt = undo.read_adopt(adopting.names())
+    adopt = adopting.read_fields(to_adopt.names())
     Summary { counts, held_by, token } = undo_preview.summarize(state, id, adopt)
 
     // An import has one layer for the address of each of its contacts, in the report's order.

@@ -1,4 +1,5 @@
 // What an undo should do and report, in the terms that its claims use. None of this runs.
+import server/saved_state { Tx }
 import ./contacts { shows }
 import ./fields { Field, Value }
 import ./plan { Change }
@@ -54,6 +55,28 @@ pub spec fn may_adopt(state: State, import_id: Str, id: Str, field: Field) -> Bo
     and field is not :email
     and not shows(state, id, field, none)
     and has_no_survivor(state, import_id, id, field)
+}
+
+// A layer has the value that its field showed, and names the member and the time of this change.
+pub spec fn is_adoption(before: State, after: State, key: LayerKey, field: Field, tx: Tx) -> Bool {
+  key.1 == field.name
+    and after.layers.row(key) is some(layer)
+    and shows(before, key.0, field, layer.value)
+    and layer.source is :by_member(member)
+    and member == tx.user_id
+    and layer.written_at == tx.now
+}
+
+pub spec fn has_adopted(
+  before: State,
+  after: State,
+  contact_id: Str,
+  field: Field,
+  tx: Tx,
+) -> Bool {
+  any key: LayerKey {
+    key.0 == contact_id and is_adoption(before, after, key, field, tx)
+  }
 }
 
 // What a field shows after the undo, unless it's adopted.
