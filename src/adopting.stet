@@ -17,9 +17,9 @@ import error
 import server/saved_state { Tx }
 import ./contacts
 import ./fields { Field, Value }
-import ./state { Layer, LayerKey, State }
+import ./state { Layer, State }
 import ./undo_report { Line }
-import ./undo_spec { has_adopted, is_adoption }
+import ./undo_spec
 
 // Returns the fields that a client has asked to adopt.
 pub fn read_fields(names: [Text]) -> List<Field> {
@@ -42,17 +42,8 @@ pub fn read_fields(names: [Text]) -> List<Field> {
 pub fn write_values(before: State, edit state: State, tx: Tx, contact_ids: [Text], lines: [Line]) {
   proved require contact_ids.size == lines.size
   claim contacts.is_stacked_on(old state, state)
-  claim every i, line in lines {
-    every field in line.adopted { has_adopted(before, state, contact_ids[i], field, tx) }
-  }
-
-  claim every key: LayerKey {
-    state.layers.row(key) == (old state).layers.row(key)
-      or ((old state).layers.row(key) is none and any i, line in lines {
-        key.0 == contact_ids[i]
-          and any field in line.adopted { is_adoption(before, state, key, field, tx) }
-      })
-  }
+  claim undo_spec.adopts_each(before, state, tx, contact_ids, lines)
+  claim undo_spec.adopts_no_other(before, old state, state, tx, contact_ids, lines)
 
   for i, line in lines {
     for field in line.adopted {

@@ -1,15 +1,17 @@
-// Withdrawing a committed import.
+// Withdrawing a committed import. undo_spec.stet has the terms that these claims use.
+part undo_proof
+
 import error
 import server/saved_state { Tx }
 import ./access
 import ./adopting
-import ./contacts
-import ./fields { Field, Value }
+import ./fields { Field }
 import ./state { Import, LayerKey, stamp, State }
 import ./undo_preview
 import ./undo_report { Line, Totals }
 import ./undo_spec {
-  has_adopted, has_layer_from, is_adoption, is_from, is_highest_survivor, may_adopt, will_stay,
+  are_layers_left, has_layer_from, is_adoption, is_unused, is_without_import, may_adopt,
+  shows_as_listed, will_stay,
 }
 
 // `token` is from the preview that the administrator has read, if any.
@@ -26,59 +28,22 @@ pub fn undo(edit state: State, tx: Tx, id: Str, adopt: [Field] = [], token: Text
 
   // Each field's top layer is then the highest that isn't the import's. So a later value is still
   // shown, and an earlier one is uncovered.
-  claim if succeeds {
-    every key: LayerKey {
-      if is_highest_survivor(old state, key, id) { contacts.is_top(state, key) }
-    }
-  }
+  claim if succeeds { undo_spec.are_survivors_on_top(old state, state, id) }
 
   // A contact goes only if it had no note, and this import had written all of its layers.
-  claim if succeeds {
-    every contact_id: Text {
-      if (old state).contacts.row(contact_id) is not none
-          and state.contacts.row(contact_id) is none {
-        (every note_id: Text { (old state).notes.row((contact_id, note_id)) is none })
-          and every key: LayerKey {
-            if key.0 == contact_id and (old state).layers.row(key) is some(layer) {
-              is_from(layer, id)
-            }
-          }
-      }
-    }
-  }
+  claim if succeeds { undo_spec.removes_only_untouched(old state, state, id) }
 
   // A contact that stays has the record that it had.
-  claim every contact_id: Text {
-    state.contacts.row(contact_id) is none
-      or state.contacts.row(contact_id) == (old state).contacts.row(contact_id)
-  }
+  claim undo_spec.keeps_records(old state, state)
 
   // Each contact that the import wrote to is gone if nothing else needed it, and is truly reported.
-  claim if succeeds {
-    every contact_id: Text {
-      if has_layer_from(old state, contact_id, id) {
-        (state.contacts.row(contact_id) is not none) == will_stay(old state, id, contact_id)
-          and state.undo_lines.row((id, contact_id)) is some(line)
-          and undo_spec.is_line(old state, id, contact_id, adopt, line)
-      }
-    }
-  }
+  claim if succeeds { undo_spec.reports_each_contact(old state, state, id, adopt) }
 
   // Each field then shows what its line took it to. One that's adopted shows what it did before.
-  claim if succeeds {
-    every contact_id: Text {
-      if has_layer_from(old state, contact_id, id) {
-        shows_as_listed(old state, state, id, contact_id, adopt)
-      }
-    }
-  }
+  claim if succeeds { undo_spec.all_show_as_listed(old state, state, id, adopt) }
 
   // No other contact is reported.
-  claim every line: (Text, Text) {
-    if state.undo_lines.row(line) != (old state).undo_lines.row(line) {
-      line.0 == id and has_layer_from(old state, line.1, id)
-    }
-  }
+  claim undo_spec.reports_no_other(old state, state, id)
 
   access.permit_administering(tx)
   var record = undoable(state, id)
@@ -89,50 +54,21 @@ pub fn undo(edit state: State, tx: Tx, id: Str, adopt: [Field] = [], token: Text
     )
   }
 
+  // The lines are worked out first, just as a preview's are.
   before = copy state
   contact_ids = undo_report.contacts_of(before, id)
   lines = contact_ids.map(contact_id => undo_report.describe(before, id, contact_id, adopt))
-  prove every i, line in lines {
-    undo_spec.are_adopted(before, id, contact_ids[i], adopt, line.adopted)
-  }
+  spec listed = lines
 
-  prove every contact_id: Text {
-    every field in adopt {
-      if may_adopt(before, id, contact_id, field) {
-        has_layer_from(before, contact_id, id)
-          and any i, line in lines { contact_ids[i] == contact_id and line.adopted.has(field) }
-      }
-    }
-  }
-
-  withdraw_layers(edit state, id)
+  remove_layers(edit state, id)
   remove_unused(edit state, contact_ids)
-  prove every contact_id: Text {
-    is_unused(state, contact_id) == not will_stay(before, id, contact_id)
-  }
-
+  spec emptied = state
   adopting.write_values(before, edit state, tx, contact_ids, lines)
-  prove every key: LayerKey {
-    if not undo_spec.survives(before, key, id) and state.layers.row(key) is not none {
-      any field: Field {
-        adopt.has(field)
-          and may_adopt(before, id, key.0, field)
-          and is_adoption(before, state, key, field, tx)
-      }
-    }
-  }
 
-  prove are_layers_left(before, state, id, adopt, tx)
   record.undone = stamp(tx)
   record.undo_counts = write_report(edit state, id, contact_ids, lines)
   state.imports.put(id, record)
-
-  prove are_layers_left(before, state, id, adopt, tx)
-  prove every contact_id in contact_ids {
-    shows_as_listed(before, state, id, contact_id, adopt)
-  } by {
-    fields_follow_layers(before, state, id, contact_id, adopt, tx)
-  }
+  proof steps_add_up(before, emptied, state, tx, id, adopt, contact_ids, listed)
 }
 
 // Returns an import, or fails if it can't be undone.
@@ -146,75 +82,8 @@ pub fn undoable(state: State, id: Str) -> Import {
   }
 }
 
-spec fn is_unused(state: State, id: Str) -> Bool {
-  state.layers.count_in(:under(id)) == 0 and state.notes.count_in(:under(id)) == 0
-}
-
-spec fn are_layers_left(before: State, after: State, id: Str, adopt: [Field], tx: Tx) -> Bool {
-  (every key: LayerKey {
-    if undo_spec.survives(before, key, id) {
-      after.layers.row(key) == before.layers.row(key)
-    } else {
-      after.layers.row(key) is none or any field in adopt {
-        may_adopt(before, id, key.0, field) and is_adoption(before, after, key, field, tx)
-      }
-    }
-  })
-    and every contact_id: Text {
-      every field in adopt {
-        if may_adopt(before, id, contact_id, field) {
-          has_adopted(before, after, contact_id, field, tx)
-        }
-      }
-    }
-}
-
-spec fn shows_as_listed(
-  before: State,
-  after: State,
-  id: Str,
-  contact_id: Str,
-  adopt: [Field],
-) -> Bool {
-  every field: Field {
-    every value: Value? {
-      is_listed = if adopt.has(field) and may_adopt(before, id, contact_id, field) {
-        contacts.shows(before, contact_id, field, value)
-      } else {
-        undo_spec.will_show(before, id, contact_id, field, value)
-      }
-
-      if contacts.shows(after, contact_id, field, value) { is_listed }
-    }
-  }
-}
-
-proof fn fields_follow_layers(
-  before: State,
-  after: State,
-  id: Str,
-  contact_id: Str,
-  adopt: [Field],
-  tx: Tx,
-) {
-  require are_layers_left(before, after, id, adopt, tx)
-  require after.contacts.row(contact_id)
-    == if will_stay(before, id, contact_id) { before.contacts.row(contact_id) } else { none }
-  claim shows_as_listed(before, after, id, contact_id, adopt)
-}
-
-spec fn is_without_import(before: State, after: State, import_id: Str) -> Bool {
-  every key: LayerKey {
-    if before.layers.row(key) is some(layer) and is_from(layer, import_id) {
-      after.layers.row(key) is none
-    } else {
-      after.layers.row(key) == before.layers.row(key)
-    }
-  }
-}
-
 // Takes an import's layers out of their stacks, at whatever height.
-fn withdraw_layers(edit state: State, import_id: Str) {
+fn remove_layers(edit state: State, import_id: Str) {
   claim is_without_import(old state, state, import_id)
 
   keys = state.layers.all_with_key(it => it.of_import, import_id).keys()

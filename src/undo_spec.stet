@@ -1,10 +1,12 @@
 // What an undo should do and report, in the terms that its claims use. None of this runs.
 import server/saved_state { Tx }
-import ./contacts { shows }
+import ./contacts { is_top, shows }
 import ./fields { Field, Value }
 import ./plan { Change }
 import ./state { Layer, LayerKey, State }
 import ./undo_report { Fate, Line, Reason, StillShown }
+
+// These terms look at the data before an undo, and say what it will do.
 
 pub spec fn is_from(layer: Layer, import_id: Str) -> Bool {
   layer.source is :by_import(id) and id == import_id
@@ -57,28 +59,6 @@ pub spec fn may_adopt(state: State, import_id: Str, id: Str, field: Field) -> Bo
     and has_no_survivor(state, import_id, id, field)
 }
 
-// A layer has the value that its field showed, and names the member and the time of this change.
-pub spec fn is_adoption(before: State, after: State, key: LayerKey, field: Field, tx: Tx) -> Bool {
-  key.1 == field.name
-    and after.layers.row(key) is some(layer)
-    and shows(before, key.0, field, layer.value)
-    and layer.source is :by_member(member)
-    and member == tx.user_id
-    and layer.written_at == tx.now
-}
-
-pub spec fn has_adopted(
-  before: State,
-  after: State,
-  contact_id: Str,
-  field: Field,
-  tx: Tx,
-) -> Bool {
-  any key: LayerKey {
-    key.0 == contact_id and is_adoption(before, after, key, field, tx)
-  }
-}
-
 // What a field shows after the undo, unless it's adopted.
 pub spec fn will_show(state: State, import_id: Str, id: Str, field: Field, value: Value?) -> Bool {
   if has_no_survivor(state, import_id, id, field) {
@@ -104,6 +84,21 @@ pub spec fn is_line(state: State, import_id: Str, id: Str, adopt: [Field], line:
     } else {
       line.kept_because.size == 0
     }
+}
+
+// Whether these are the lines of just the contacts that the import wrote to.
+pub spec fn are_lines(
+  state: State,
+  id: Str,
+  adopt: [Field],
+  contact_ids: [Text],
+  lines: [Line],
+) -> Bool {
+  contact_ids.size == lines.size
+    and (every contact_id: Text {
+      contact_ids.has(contact_id) == has_layer_from(state, contact_id, id)
+    })
+    and every i, line in lines { is_line(state, id, contact_ids[i], adopt, line) }
 }
 
 spec fn fate_of(state: State, import_id: Str, id: Str, changes: [Change]) -> Fate {
@@ -177,4 +172,162 @@ pub spec fn are_reasons(state: State, id: Str, reasons: [Reason]) -> Bool {
     and reasons.has(:edited) == (any key: LayerKey {
       key.0 == id and state.layers.row(key)?.source is some(:by_member(_))
     })
+}
+
+// The rest compare the data before an undo with the data after it, or after one of its steps.
+
+pub spec fn is_without_import(before: State, after: State, import_id: Str) -> Bool {
+  every key: LayerKey {
+    if before.layers.row(key) is some(layer) and is_from(layer, import_id) {
+      after.layers.row(key) is none
+    } else {
+      after.layers.row(key) == before.layers.row(key)
+    }
+  }
+}
+
+pub spec fn is_unused(state: State, id: Str) -> Bool {
+  state.layers.count_in(:under(id)) == 0 and state.notes.count_in(:under(id)) == 0
+}
+
+// A layer has the value that its field showed, and names the member and the time of this change.
+pub spec fn is_adoption(before: State, after: State, key: LayerKey, field: Field, tx: Tx) -> Bool {
+  key.1 == field.name
+    and after.layers.row(key) is some(layer)
+    and shows(before, key.0, field, layer.value)
+    and layer.source is :by_member(member)
+    and member == tx.user_id
+    and layer.written_at == tx.now
+}
+
+pub spec fn has_adopted(
+  before: State,
+  after: State,
+  contact_id: Str,
+  field: Field,
+  tx: Tx,
+) -> Bool {
+  any key: LayerKey {
+    key.0 == contact_id and is_adoption(before, after, key, field, tx)
+  }
+}
+
+// Each field that a line adopts has its layer.
+pub spec fn adopts_each(
+  before: State,
+  after: State,
+  tx: Tx,
+  contact_ids: [Text],
+  lines: [Line],
+) -> Bool {
+  contact_ids.size == lines.size and every i, line in lines {
+    every field in line.adopted { has_adopted(before, after, contact_ids[i], field, tx) }
+  }
+}
+
+// Since the import's layers were removed, which left `emptied`, only those have been added.
+pub spec fn adopts_no_other(
+  before: State,
+  emptied: State,
+  after: State,
+  tx: Tx,
+  contact_ids: [Text],
+  lines: [Line],
+) -> Bool {
+  contact_ids.size == lines.size and every key: LayerKey {
+    after.layers.row(key) == emptied.layers.row(key)
+      or (emptied.layers.row(key) is none and any i, line in lines {
+        key.0 == contact_ids[i]
+          and any field in line.adopted { is_adoption(before, after, key, field, tx) }
+      })
+  }
+}
+
+pub spec fn are_layers_left(before: State, after: State, id: Str, adopt: [Field], tx: Tx) -> Bool {
+  (every key: LayerKey {
+    if survives(before, key, id) {
+      after.layers.row(key) == before.layers.row(key)
+    } else {
+      after.layers.row(key) is none or any field in adopt {
+        may_adopt(before, id, key.0, field) and is_adoption(before, after, key, field, tx)
+      }
+    }
+  })
+    and every contact_id: Text {
+      every field in adopt {
+        if may_adopt(before, id, contact_id, field) {
+          has_adopted(before, after, contact_id, field, tx)
+        }
+      }
+    }
+}
+
+pub spec fn are_survivors_on_top(before: State, after: State, id: Str) -> Bool {
+  every key: LayerKey {
+    if is_highest_survivor(before, key, id) { is_top(after, key) }
+  }
+}
+
+pub spec fn removes_only_untouched(before: State, after: State, id: Str) -> Bool {
+  every contact_id: Text {
+    if before.contacts.row(contact_id) is not none and after.contacts.row(contact_id) is none {
+      (every note_id: Text { before.notes.row((contact_id, note_id)) is none })
+        and every key: LayerKey {
+          if key.0 == contact_id and before.layers.row(key) is some(layer) { is_from(layer, id) }
+        }
+    }
+  }
+}
+
+pub spec fn keeps_records(before: State, after: State) -> Bool {
+  every contact_id: Text {
+    after.contacts.row(contact_id) is none
+      or after.contacts.row(contact_id) == before.contacts.row(contact_id)
+  }
+}
+
+pub spec fn reports_each_contact(before: State, after: State, id: Str, adopt: [Field]) -> Bool {
+  every contact_id: Text {
+    if has_layer_from(before, contact_id, id) {
+      (after.contacts.row(contact_id) is not none) == will_stay(before, id, contact_id)
+        and after.undo_lines.row((id, contact_id)) is some(line)
+        and is_line(before, id, contact_id, adopt, line)
+    }
+  }
+}
+
+pub spec fn reports_no_other(before: State, after: State, id: Str) -> Bool {
+  every line: (Text, Text) {
+    if after.undo_lines.row(line) != before.undo_lines.row(line) {
+      line.0 == id and has_layer_from(before, line.1, id)
+    }
+  }
+}
+
+pub spec fn all_show_as_listed(before: State, after: State, id: Str, adopt: [Field]) -> Bool {
+  every contact_id: Text {
+    if has_layer_from(before, contact_id, id) {
+      shows_as_listed(before, after, id, contact_id, adopt)
+    }
+  }
+}
+
+pub spec fn shows_as_listed(
+  before: State,
+  after: State,
+  id: Str,
+  contact_id: Str,
+  adopt: [Field],
+) -> Bool {
+  every field: Field {
+    every value: Value? {
+      is_listed = if adopt.has(field) and may_adopt(before, id, contact_id, field) {
+        shows(before, contact_id, field, value)
+      } else {
+        will_show(before, id, contact_id, field, value)
+      }
+
+      if shows(after, contact_id, field, value) { is_listed }
+    }
+  }
 }
