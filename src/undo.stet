@@ -6,6 +6,7 @@ import server/saved_state { Tx }
 import ./access
 import ./adopting
 import ./fields { Field }
+import ./import_contacts
 import ./state { Import, LayerKey, stamp, State }
 import ./undo_preview
 import ./undo_report { Line, Totals }
@@ -56,7 +57,7 @@ pub fn undo(edit state: State, tx: Tx, id: Str, adopt: [Field] = [], token: Text
 
   // The lines are worked out first, just as a preview's are.
   before = copy state
-  contact_ids = undo_report.contacts_of(before, id)
+  contact_ids = import_contacts.all(before, id)
   lines = contact_ids.map(contact_id => undo_report.describe(before, id, contact_id, adopt))
   spec listed = lines
 

@@ -3,6 +3,7 @@ import codec
 import json { Json }
 import sha256
 import ./fields { Field }
+import ./import_contacts
 import ./state { Source, State }
 import ./undo_report { Totals }
 
@@ -17,7 +18,7 @@ pub data Summary { counts: Totals, held_by: List<Holder>, token: Text }
 pub fn summarize(state: State, import_id: Str, adopt: [Field]) -> Summary {
   var counts = Totals {}, held = Map<Source, Int>(), hash = sha256.Sha256()
   hash.add(json.quote(import_id))
-  for contact_id in undo_report.contacts_of(state, import_id) {
+  for contact_id in import_contacts.all(state, import_id) {
     line = undo_report.describe(state, import_id, contact_id, adopt)
     hash.add(json.quote(contact_id))
     hash.add(json.encode(line))

@@ -5,7 +5,7 @@ import ./contacts
 import ./fields { Field, Value }
 import ./plan { Change }
 import ./state { Contact, Layer, LayerKey, Source, State }
-import ./undo_spec { has_layer_from, is_from }
+import ./undo_spec { is_from }
 
 // A contact is `kept` if the import that created it is undone, and it had to stay. One that has
 // another origin is `reverted`, or `unchanged` if it shows what it did before.
@@ -41,28 +41,6 @@ pub fn Totals.add(edit self, fate: Fate) {
     :reverted => @reverted += 1
     :unchanged => @unchanged += 1
   }
-}
-
-// Returns the ids of the contacts that an import wrote to, in order.
-pub fn contacts_of(state: State, import_id: Str) -> List<Text> {
-  claim every id in result { has_layer_from(state, id, import_id) }
-  claim every key: LayerKey {
-    if state.layers.row(key) is some(layer) and is_from(layer, import_id) { result.has(key.0) }
-  }
-
-  var ids = List<Text>()
-  for row in state.layers.all_with_key(it => it.of_import, import_id) {
-    invariant every key: LayerKey {
-      if state.layers.row(key) is some(layer) and is_from(layer, import_id) {
-        ids.has(key.0) or _rest.rows_left().has(key)
-      }
-    }
-
-    (id, _, _) = row.key()
-    if ids.last() != some(id) { ids.push(id) }  // Each contact's keys are together.
-  }
-
-  ids
 }
 
 // What a field shows now, and the layer that's on top once the import's are gone.

@@ -5,6 +5,7 @@ import server/http { Request, Response, SignedIn, Staff }
 import server/verbs { Verbs }
 import ./adopting
 import ./fields { Field, Value }
+import ./import_contacts
 import ./import_routes { import_reply }
 import ./paging { Page, PageSize }
 import ./plan { Change }
@@ -140,11 +141,7 @@ fn preview_undo(
     _ = undo.undoable(state, id)
     adopt = adopting.read_fields(to_adopt.names())
     Summary { counts, held_by, token } = undo_preview.summarize(state, id, adopt)
-
-    // An import has one layer for the address of each of its contacts, in the report's order.
-    layers = state.layers.all_with_key(it => it.of_import, id)
-    page = layers.page(wanted.from, wanted.limit, ((contact, field, _), _) => {
-      if field != Field.email.name { return none }
+    page = import_contacts.page(state, id, wanted.from, wanted.limit, contact => {
       line = undo_report.describe(state, id, contact, adopt)
       line_reply(state, id, contact, line, wanted.outcome)
     })
