@@ -10,7 +10,6 @@ import ./room
 import ./sheet { Mapping, MultilineRow }
 import ./state { database, DryRun, FileName, Import, Stamp, State, Status }
 import ./undo_report { Totals }
-import ./undo_room
 
 const max_file_bytes = 10 << 20
 
@@ -100,9 +99,9 @@ data Naming is http.Query { name: FileName = "" }
 fn upload(caller: SignedIn<Text>, request: Request, naming: Naming, body: http.Body) -> Response {
   file = body.bytes.utf8() else fail sheet.bad_file("the file has to be CSV, saved as UTF-8")
   outline = request.compute(() => sheet.outline(file))
-  room.in_turn(spare => database.write(request, caller, (state, tx) => {
+  room.in_turn(left => database.write(request, caller, (state, tx) => {
     id = imports.upload(edit state, edit tx, naming.name, file, outline)
-    spare.permit(state, file.size)
+    left.permit(state, :upload(file.size))
     http.json_of(201, import_reply(state, id))
   }))
 }
@@ -110,10 +109,10 @@ fn upload(caller: SignedIn<Text>, request: Request, naming: Naming, body: http.B
 data NewMapping is Json { columns: Mapping }
 
 fn map_columns(caller: SignedIn<Text>, request: Request, id: Str, new: NewMapping) -> Response {
-  room.in_turn(spare => database.write(request, caller, (state, tx) => {
+  room.in_turn(left => database.write(request, caller, (state, tx) => {
     imports.map_columns(edit state, tx, id, new.columns)
     reply = import_reply(state, id)
-    spare.permit(state, room.dry_run_bytes(reply.row_count))
+    left.permit(state, :mapping(reply.row_count))
     http.json_of(202, reply)
   }))
 }
@@ -122,9 +121,9 @@ fn map_columns(caller: SignedIn<Text>, request: Request, id: Str, new: NewMappin
 data Approval is Json { dry_run: Int }
 
 fn commit(caller: Staff<Text>, request: Request, id: Str, approval: Approval) -> Response {
-  room.in_turn(spare => database.write(request, caller, (state, tx) => {
+  room.in_turn(left => database.write(request, caller, (state, tx) => {
     imports.commit(edit state, edit tx, id, approval.dry_run)
-    spare.permit(state, undo_room.commit_bytes(state, id))
+    left.permit(state, :commit(id))
     http.json_of(200, import_reply(state, id))
   }))
 }

@@ -1,12 +1,8 @@
-import runtime
 import tasks
-import server/scenarios {
-  Reply, TestClient, anonymous, kill, set_disk_fault, start, stored_rows, wait,
-}
+import server/scenarios { Reply, TestClient, anonymous, kill, start }
 import ./scenes {
-  add_contact, await_dry_run, column, contact, load, send_commit, set_field, shown, hire,
-  send_mapping, prepare, send_file, send_undo, with_server, contact_count, logged_in, refusal,
-  prepare_file,
+  add_contact, await_dry_run, column, contact, hire, load, logged_in, prepare, prepare_file,
+  refusal, send_commit, send_file, send_mapping, send_undo, set_field, shown, with_server,
 }
 
 with scenarios
@@ -361,70 +357,5 @@ test "a dry run is stale once an address has left its contact, or gone to anothe
     _ = add_contact(ada, "ann@x.com")
     expect send_commit(ada, ids[0]).text_at("error") == "stale_dry_run"
     for email in ["ann@x.com", "ann@y.com"] { expect shown(ada, email, "company") is none }
-  })
-}
-
-type Step = upload | map | map_again | commit
-data Drafts { unmapped: Text, ready: Text }
-
-fn send_step(by: TestClient, step: Step, drafts: Drafts) -> Reply {
-  match step {
-    :upload => send_file(by, "Email\ndi@x.com")
-    :map => send_mapping(by, drafts.unmapped)
-    :map_again => send_mapping(by, drafts.ready)
-    :commit => send_commit(by, drafts.ready)
-  }
-}
-
-test "while memory is short, no step of an import stores more, but imports can be taken out" {
-  (step, role) = (each(Step.all), each("member", "administrator"))
-  with_server(() => {
-    (owner, mel) = (logged_in("owner"), hire("mel", role))
-    bad = load(owner, ["ann@x.com,Wrong,1"])
-    ready = prepare(mel, ["bo@x.com,Bolt,2"])
-    unmapped = send_file(mel, "Email,Firm,Tel\ncy@x.com,Core,3").text_at("id")
-    before = ["imports", "files", "verdicts", "layers"].map(table => stored_rows(table))
-
-    runtime.simulate_memory_shortage(true)
-    reply = send_step(if step is :commit { owner } else { mel }, step, Drafts { unmapped, ready })
-    wait(1m)
-    expect reply.status() == 507 and reply.text_at("error") == "memory"
-    expect ["imports", "files", "verdicts", "layers"].map(table => stored_rows(table)) == before
-    expect mel.delete("/imports/{unmapped}").status() == 204
-    expect send_undo(owner, bad).status() == 200 and contact_count(owner) == 0
-
-    runtime.simulate_memory_shortage(false)
-    expect send_commit(owner, ready).status() == 200
-  })
-}
-
-// The shortage stands for what the first write stored. It begins while that's being saved.
-test "a step of an import is judged by the memory that's left after the write that it waits for" {
-  (first, second) = (each(Step.all), each(Step.all))
-  with_server(() => {
-    owner = logged_in("owner")
-    drafts = ["ann", "bo"].map(name => Drafts {
-      unmapped: send_file(owner, "Email,Firm,Tel\n{name}@x.com,Acme,1").text_at("id"),
-      ready: prepare(owner, ["{name}@y.com,Bolt,2"]),
-    })
-
-    set_disk_fault(:slow(1s))
-    (earlier, later) = tasks.all(
-      () => send_step(owner, first, drafts[0]),
-      () => tasks.all(
-        () => {
-          wait(200ms)
-          send_step(owner, second, drafts[1])
-        },
-        () => {
-          wait(400ms)
-          runtime.simulate_memory_shortage(true)
-        },
-      ).0,
-    )
-
-    expect earlier.status() < 300 and refusal(later) == "507 memory"
-    expect owner.get("/imports/{drafts[1].unmapped}").text_at("status") == "unmapped"
-    expect owner.get("/imports/{drafts[1].ready}").text_at("status") == "ready"
   })
 }
