@@ -1,11 +1,10 @@
 import server/scenarios { kill, start }
-import ./imports
+import ./direct
 import ./scenes {
   add_note, approve_undo, column, contact, contact_count, field_names, file_a, hire, holders, load,
   load_file, logged_in, member_id, next_minute, preview, refusal, send_take_back, send_undo,
   set_field, shown, undo_adopting, with_server,
 }
-import ./sheet
 import ./state { Source }
 import ./take_back
 import ./undo
@@ -134,14 +133,14 @@ test "an adopted value can be taken back, and each report still shows what it ad
 
 test "reports keep their own values even if every undo and edit has the same time" {
   var state = State {}, tx = saved_state.fake_tx("ada", Moment.epoch(), role: 1)
-  creator = commit_row(edit state, edit tx, "ann@x.com,")
-  _ = commit_row(edit state, edit tx, "ann@x.com,")
+  creator = direct.load(edit state, edit tx, "email,phone\nann@x.com,")
+  _ = direct.load(edit state, edit tx, "email,phone\nann@x.com,")
   undo.undo(edit state, tx, creator)
   ann = contacts.find_by_email(state, "ann@x.com") else panic("she was kept")
 
   var adopted = Map<Text, Text>()
   for phone in ["1", "2", "3"] {
-    id = commit_row(edit state, edit tx, "ann@x.com,{phone}")
+    id = direct.load(edit state, edit tx, "email,phone\nann@x.com,{phone}")
     undo.undo(edit state, tx, id, [:phone])
     adopted[id] = phone
     contacts.update(edit state, tx, ann, Map.of_pairs([(:phone, some("0"))]))
@@ -152,17 +151,4 @@ test "reports keep their own values even if every undo and edit has the same tim
       }
     }
   }
-}
-
-// Commits one row of an address and a phone number, with no server. Returns the import's id.
-fn commit_row(edit state: State, edit tx: Tx, row: Str) -> Text {
-  file = "Email,Tel\n{row}"
-  id = imports.upload(edit state, edit tx, "", file, sheet.outline(file))
-  imports.map_columns(edit state, tx, id, Map<Field, Text>.of_pairs([
-    (:email, "Email"),
-    (:phone, "Tel"),
-  ]))
-  imports.finish_dry_run(edit state, id)
-  imports.commit(edit state, edit tx, id, 1)
-  id
 }

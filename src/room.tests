@@ -2,24 +2,12 @@
 import runtime
 import server/saved_state { Tx }
 import server/scenarios { Reply, TestClient, set_disk_fault, stored_rows, wait }
-import ./fields { Field }
-import ./imports
+import ./direct
 import ./scenes {
   contact_count, hire, load, logged_in, prepare, refusal, send_commit, send_file, send_mapping,
   send_undo, with_server,
 }
-import ./sheet
 import ./undo
-
-fn committed(edit state: State, edit tx: Tx, rows: [Text]) -> Text {
-  file = "Email,Firm\n" + rows.join("\n")
-  id = imports.upload(edit state, edit tx, "", file, sheet.outline(file))
-  mapping = Map<Field, Text>.of_pairs([(:email, "Email"), (:company, "Firm")])
-  imports.map_columns(edit state, tx, id, mapping)
-  imports.finish_dry_run(edit state, id)
-  imports.commit(edit state, edit tx, id, 1)
-  id
-}
 
 // Undoes an import, and returns the bytes of the values that its report lists as uncovered.
 fn uncover(edit state: State, tx: Tx, id: Str) -> Int {
@@ -32,8 +20,8 @@ type Cell = no_row | blank | short | long | other_long
 type Action = import_file([Cell; 2]) | undo_one(u8)
 type Actions = List<Action> where it.size <= 12
 
-fn rows_for(cells: [Cell]) -> List<Text> {
-  var rows: List<Text> = ["no address,"]
+fn file_of(cells: [Cell]) -> Text {
+  var rows: List<Text> = ["email,company", "no address,"]
   for i, cell in cells {
     rows.push(
       "p{i}@x.com," + match cell {
@@ -46,7 +34,7 @@ fn rows_for(cells: [Cell]) -> List<Text> {
     )
   }
 
-  rows
+  rows.join("\n")
 }
 
 test "after any history, undos in any order uncover no more than there's room kept for" (
@@ -56,7 +44,7 @@ test "after any history, undos in any order uncover no more than there's room ke
   var state = State {}, tx = saved_state.fake_tx("ada", Moment.epoch(), role: 1), ids = List<Text>()
   for action in actions {
     match action {
-      :import_file(cells) => ids.push(committed(edit state, edit tx, rows_for(cells)))
+      :import_file(cells) => ids.push(direct.load(edit state, edit tx, file_of(cells)))
       :undo_one(pick) => if not ids.is_empty() {
         _ = uncover(edit state, tx, ids.remove(pick % ids.size))
       }
@@ -70,9 +58,9 @@ test "after any history, undos in any order uncover no more than there's room ke
 
 test "room stays kept for a covered value when the import that covered it is undone from beneath" {
   var state = State {}, tx = saved_state.fake_tx("ada", Moment.epoch(), role: 1)
-  _ = committed(edit state, edit tx, rows_for([:long]))
-  first = committed(edit state, edit tx, rows_for([:short]))
-  repeat = committed(edit state, edit tx, rows_for([:short]))
+  _ = direct.load(edit state, edit tx, file_of([:long]))
+  first = direct.load(edit state, edit tx, file_of([:short]))
+  repeat = direct.load(edit state, edit tx, file_of([:short]))
   expect uncover(edit state, tx, first) == 0
   expect uncovered_bytes(footprints(state)) == 255 and uncover(edit state, tx, repeat) == 255
 }
@@ -80,7 +68,7 @@ test "room stays kept for a covered value when the import that covered it is und
 test "no room is kept for uncovering if imports only add contacts, or repeat their values" {
   var state = State {}, tx = saved_state.fake_tx("ada", Moment.epoch(), role: 1)
   for _ in 0..3 {
-    _ = committed(edit state, edit tx, rows_for([:long, :short]))
+    _ = direct.load(edit state, edit tx, file_of([:long, :short]))
   }
 
   expect uncovered_bytes(footprints(state)) == 0
