@@ -1,7 +1,7 @@
 import server/scenarios { TestClient, anonymous }
 import ./scenes {
-  add_member, contact_count, hire, load, logged_in, prepare, restart_as, send_commit, send_login,
-  send_undo, with_first_owner, with_server,
+  add_member, contact_count, hire, leads, load, logged_in, prepare, restart_as, send_commit,
+  send_login, send_undo, with_first_owner, with_server,
 }
 
 with scenarios
@@ -40,7 +40,7 @@ test "an owner can add another, who has an owner's powers" {
     expect oz.delete("/members/{add_member(oz, "ada", "administrator").text_at("id")}").status()
       == 204
 
-    id = prepare(hire("mel"), ["ann@x.com,Acme,1"])
+    id = prepare(hire("mel"), leads(["ann@x.com,Acme,1"]))
     expect send_commit(oz, id).status() == 200 and send_undo(oz, id).status() == 200
   })
 }
@@ -50,7 +50,7 @@ test "an owner who leaves is shut out, and their import stays and can be undone"
     ada = logged_in("ada")
     oz_id = add_member(ada, "oz", "owner").text_at("id")
     sessions = [logged_in("oz"), logged_in("oz")]
-    id = load(sessions[0], ["ann@x.com,Acme,1"])
+    id = load(sessions[0], leads(["ann@x.com,Acme,1"]))
     expect ada.delete("/members/{oz_id}").status() == 204
 
     for oz in sessions { expect oz.get("/contacts").status() == 401 }

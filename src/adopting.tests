@@ -1,9 +1,9 @@
 import server/scenarios { kill, start }
 import ./direct
 import ./scenes {
-  add_note, approve_undo, column, contact, contact_count, field_names, file_a, hire, holders, load,
-  load_file, logged_in, member_id, next_minute, preview, refusal, send_take_back, send_undo,
-  set_field, shown, undo_adopting, with_server,
+  add_note, column, contact, contact_count, field_names, hire, holders, leads, load, logged_in,
+  member_id, next_minute, preview, refusal, send_take_back, send_undo, set_field, shown,
+  three_contacts, with_server,
 }
 import ./state { Source }
 import ./take_back
@@ -14,12 +14,12 @@ with scenarios
 test "an adopted value is an edit by whoever undoes, and keeps its contact through later undos" {
   with_server(() => {
     (ada, al, mel) = (logged_in("owner"), hire("al", "administrator"), hire("mel"))
-    a = load_file(ada, file_a)
+    a = load(ada, three_contacts)
     add_note(mel, "ann@x.com")
-    b = load_file(ada, "email,company\ncy@x.com,Cog")
+    b = load(ada, "email,company\ncy@x.com,Cog")
     listed = preview(mel, a, "adopt=first_name")
     _ = next_minute()
-    undone = approve_undo(al, a, listed.text_at("token"), ["first_name"])
+    undone = send_undo(al, a, listed.text_at("token"), ["first_name"])
     expect undone.status() == 200
 
     expect shown(mel, "ann@x.com", "company") is none and contact_count(mel) == 2
@@ -48,10 +48,10 @@ test "a value is adopted only on a kept contact, and only if it's alone in its f
   with_server(() => {
     (ada, mel) = (logged_in("owner"), hire("mel"))
     _ = mel.post("/contacts", `{"fields":{"email":"ann@x.com","company":"Old"}}`)
-    a = load_file(ada, file_a)
+    a = load(ada, three_contacts)
     _ = set_field(mel, contact(mel, "bo@x.com").text_at("id"), "first_name", "")
     _ = set_field(mel, contact(mel, "cy@x.com").text_at("id"), "company", "Cog")
-    expect undo_adopting(ada, a, ["company", "first_name"]).status() == 200
+    expect send_undo(ada, a, adopt: ["company", "first_name"]).status() == 200
 
     report = mel.get("/imports/{a}/undo")
     expect column(report, "outcome") == [`"reverted"`, `"kept"`, `"kept"`]
@@ -71,7 +71,7 @@ test "a value is adopted only on a kept contact, and only if it's alone in its f
 test "nothing is adopted from a file that was loaded twice, so undoing both leaves no contact" {
   with_server(() => {
     ada = logged_in("owner")
-    ids = [load_file(ada, file_a), load_file(ada, file_a)]
+    ids = [load(ada, three_contacts), load(ada, three_contacts)]
     for i, outcome in ["kept", "unchanged"] {
       listed = preview(ada, ids[i], "adopt=first_name,company")
       expect listed.int_at("counts.{outcome}") == 3
@@ -81,7 +81,7 @@ test "nothing is adopted from a file that was loaded twice, so undoing both leav
 
     first = each(0, 1)
     for i in [first, 1 - first] {
-      expect undo_adopting(ada, ids[i], ["first_name", "company"]).status() == 200
+      expect send_undo(ada, ids[i], adopt: ["first_name", "company"]).status() == 200
     }
 
     expect contact_count(ada) == 0
@@ -91,13 +91,13 @@ test "nothing is adopted from a file that was loaded twice, so undoing both leav
 test "a report shows the value that was adopted, whatever happens to its field afterwards" {
   with_server(() => {
     ada = logged_in("owner")
-    id = load(ada, ["ann@x.com,Acme,1"])
+    id = load(ada, leads(["ann@x.com,Acme,1"]))
     add_note(ada, "ann@x.com")
-    _ = undo_adopting(ada, id, ["company", "phone"])
+    _ = send_undo(ada, id, adopt: ["company", "phone"])
 
     _ = set_field(ada, contact(ada, "ann@x.com").text_at("id"), "phone", "")
-    _ = send_undo(ada, load(ada, ["ann@x.com,Bolt,2"]))
-    _ = load(ada, ["ann@x.com,Cog,"])
+    _ = send_undo(ada, load(ada, leads(["ann@x.com,Bolt,2"])))
+    _ = load(ada, leads(["ann@x.com,Cog,"]))
     expect column(ada.get("/imports/{id}/undo"), "adopted")
       == [`[{"field":"company","value":"Acme"},{"field":"phone","value":"1"}]`]
   })
@@ -106,15 +106,15 @@ test "a report shows the value that was adopted, whatever happens to its field a
 test "an adopted value can be taken back, and each report still shows what it adopted" {
   with_server(() => {
     (ada, mel) = (logged_in("owner"), hire("mel"))
-    a = load_file(ada, file_a)
+    a = load(ada, three_contacts)
     _ = next_minute()
     add_note(mel, "ann@x.com")
     ann = contact(mel, "ann@x.com").text_at("id")
     var reports = Map<Text, Text>()
     for company in ["Acme", "Gear", "Hub"] {
-      id = if company == "Acme" { a } else { load_file(ada, "email,company\nann@x.com,{company}") }
+      id = if company == "Acme" { a } else { load(ada, "email,company\nann@x.com,{company}") }
       expect preview(ada, id, "adopt=company").text_at("items.0.adopted.0.value") == company
-      expect undo_adopting(ada, id, ["company"]).status() == 200
+      expect send_undo(ada, id, adopt: ["company"]).status() == 200
       reports["/imports/{id}/undo"] = mel.get("/imports/{id}/undo").body
 
       expect refusal(send_take_back(mel, ann, "company")) == "409 not_your_edit"

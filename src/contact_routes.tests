@@ -1,7 +1,8 @@
 import json
 import server/scenarios { TestClient, anonymous, kill, start, wait }
 import ./scenes {
-  add_contact, hire, logged_in, minute_of, prepare, send_commit, send_undo, set_field, with_server,
+  add_contact, hire, leads, logged_in, minute_of, prepare, send_commit, send_undo, set_field,
+  with_server,
 }
 
 with scenarios
@@ -96,7 +97,7 @@ test "a value is dated by its edit or its import's commit, and an undo leaves th
     owner = logged_in("owner")
     ann = owner.post("/contacts", `{"fields":{"email":"ann@x.com","company":"Acme"}}`).text_at("id")
     wait(1m)
-    id = prepare(owner, ["ann@x.com,Bolt,"])
+    id = prepare(owner, leads(["ann@x.com,Bolt,"]))
     wait(1m)
     expect send_commit(owner, id).status() == 200
     wait(1m)

@@ -1,6 +1,6 @@
 import server/scenarios
 import ./scenes {
-  add_contact, column, load, load_file, prepare_file, logged_in, prepare, send_undo, set_field,
+  add_contact, column, leads, listed_rows, load, logged_in, prepare, send_undo, set_field,
   with_server,
 }
 
@@ -9,8 +9,8 @@ with scenarios
 test "a file finds its contacts when it has an accent or a sigma in another form" {
   with_server(() => {
     owner = logged_in("owner")
-    _ = load(owner, ["jos\u{e9}@x.com,Acme,", "νικος.παπας@x.gr,Acme,"])
-    id = prepare(owner, ["jose\u{301}@x.com,Acme,", "ΝΙΚΟΣ.ΠΑΠΑΣ@X.GR,Acme,"])
+    _ = load(owner, leads(["jos\u{e9}@x.com,Acme,", "νικος.παπας@x.gr,Acme,"]))
+    id = prepare(owner, leads(["jose\u{301}@x.com,Acme,", "ΝΙΚΟΣ.ΠΑΠΑΣ@X.GR,Acme,"]))
     expect owner.get("/imports/{id}").int_at("dry_run.counts.unchanged") == 2
   })
 }
@@ -18,9 +18,9 @@ test "a file finds its contacts when it has an accent or a sigma in another form
 test "a Turkish dotted capital isn't the capital of i" {
   with_server(() => {
     owner = logged_in("owner")
-    _ = load_file(owner, "email\nali@x.com")
-    id = prepare_file(owner, "email\nALİ@X.COM\nALI@X.COM")
-    expect column(owner.get("/imports/{id}/rows"), "outcome") == [`"created"`, `"unchanged"`]
+    _ = load(owner, "email\nali@x.com")
+    id = prepare(owner, "email\nALİ@X.COM\nALI@X.COM")
+    expect column(listed_rows(owner, id), "outcome") == [`"created"`, `"unchanged"`]
     expect owner.get("/imports/{id}").json_at("dry_run.counts")
       == `{"created":1,"updated":0,"unchanged":1,"rejected":0}`
   })
@@ -60,14 +60,14 @@ test "however they're written, two addresses are one contact just if they have t
   (second, matches) = ("{beginning}b@x.com", if is_same { 1 } else { 0 })
   with_server(() => {
     owner = logged_in("owner")
-    in_one_file = prepare(owner, ["{first},,", "{second},,"])
+    in_one_file = prepare(owner, leads(["{first},,", "{second},,"]))
     expect owner.get("/imports/{in_one_file}").int_at("dry_run.counts.rejected") == matches
 
     added = add_contact(owner, first)
     expect owner.get("/contacts?email={beginning.percent_encode()}").int_at("items.size") == matches
 
     // An import leaves a contact's address as it was written, and so does its undo.
-    (id, path) = (load(owner, ["{second},Acme,"]), "/contacts/{added.text_at("id")}")
+    (id, path) = (load(owner, leads(["{second},Acme,"])), "/contacts/{added.text_at("id")}")
     expect owner.get("/imports/{id}").int_at("dry_run.counts.updated") == matches
     expect owner.get(path).text_at("fields.email.value") == added.text_at("fields.email.value")
     expect send_undo(owner, id).status() == 200 and owner.get(path).body == added.body

@@ -1,19 +1,11 @@
-import tasks
-import server/scenarios { Reply, TestClient, anonymous, kill, start }
+import server/scenarios { anonymous, kill, start }
 import ./scenes {
-  add_contact, await_dry_run, column, contact, hire, load, logged_in, prepare, prepare_file,
-  refusal, send_commit, send_file, send_mapping, send_undo, set_field, shown, with_server,
+  add_contact, await_dry_run, column, contact, hire, leads, listed_rows, load, logged_in,
+  make_dry_run, prepare, refusal, send_commit, send_file, send_mapping, send_undo, set_field, shown,
+  with_server,
 }
 
 with scenarios
-
-// Maps an upload's columns, and returns the rows of its dry run.
-fn dry_run_rows(by: TestClient, uploaded: Reply, columns: Str) -> Reply {
-  id = uploaded.text_at("id")
-  expect by.put("/imports/{id}/mapping", "\{\"columns\":{columns}}").status() == 202
-  _ = await_dry_run(by, id)
-  by.get("/imports/{id}/rows")
-}
 
 test "a space before a cell's opening quote, or anything after its closing one, refuses the file" {
   with_server(() => {
@@ -62,7 +54,9 @@ test "a regular file isn't split inside a heading" {
       """
     uploaded = send_file(mel, file.replace(";", each(";", "\t")))
     expect uploaded.json_at("columns") == `["Email","Company","Address (street, city, state, zip)"]`
-    rows = dry_run_rows(mel, uploaded, `{"email":"Email","company":"Company"}`)
+    id = uploaded.text_at("id")
+    _ = make_dry_run(mel, id, "Email,Company")
+    rows = listed_rows(mel, id)
     expect column(rows, "outcome") == [`"created"`, `"created"`]
     expect rows.text_at("items.0.values.company") == "Acme"
 
@@ -79,7 +73,9 @@ test "the separator is guessed if two fit a file, or none does" {
 
     uploaded = send_file(mel, "Email;Company\nann@x.com;Acme, Inc\nbo@x.com;Bolt;extra")
     expect uploaded.json_at("columns") == `["Email","Company"]`
-    rows = dry_run_rows(mel, uploaded, `{"email":"Email"}`)
+    id = uploaded.text_at("id")
+    _ = make_dry_run(mel, id, "Email")
+    rows = listed_rows(mel, id)
     expect column(rows, "outcome") == [`"created"`, `"rejected"`]
       and rows.int_at("items.1.row") == 3
     expect rows.text_at("items.1.problems.0.error") == "wrong_cell_count"
@@ -98,9 +94,9 @@ test "a row that two stray quotes run on is pointed out, from the upload on" {
       """)
     (id, listed) = (uploaded.text_at("id"), `[{"row":3,"lines":2}]`)
     expect uploaded.int_at("row_count") == 3 and uploaded.json_at("multiline_rows") == listed
-    rows = dry_run_rows(mel, uploaded, `{"email":"email","company":"company"}`)
-    expect column(rows, "values.email") == [`"ann@x.com"`, `"bo@x.com"`, `"di@x.com"`]
-    expect mel.get("/imports/{id}").int_at("dry_run.counts.created") == 3
+    expect make_dry_run(mel, id, "email,company").int_at("dry_run.counts.created") == 3
+    expect column(listed_rows(mel, id), "values.email")
+      == [`"ann@x.com"`, `"bo@x.com"`, `"di@x.com"`]
     expect send_commit(ada, id).json_at("multiline_rows") == listed
     expect send_undo(ada, id).json_at("multiline_rows") == listed
 
@@ -121,7 +117,9 @@ test "the 20 rows with the most lines are listed, and ties are in order of row" 
     uploaded = send_file(mel, file + "last@x.com,\"a\r\nb\r\nc\"\r\n")
     ties = List.filled_by(19, i => "\{\"row\":{i + 2},\"lines\":2}")
     expect uploaded.json_at("multiline_rows") == `[{"row":26,"lines":3},` + ties.join(",") + "]"
-    rows = dry_run_rows(mel, uploaded, `{"email":"email"}`)
+    id = uploaded.text_at("id")
+    _ = make_dry_run(mel, id, "email")
+    rows = listed_rows(mel, id)
     expect column(rows, "outcome") == List.filled(25, `"created"`)
   })
 }
@@ -147,7 +145,9 @@ test "each line of a file begins a row of its dry run, or is in one that's point
     }
 
     spans = json.decode<List<Span>>(uploaded.json_at("multiline_rows"))
-    rows = dry_run_rows(owner, uploaded, `{"email":"email"}`)
+    id = uploaded.text_at("id")
+    _ = make_dry_run(owner, id, "email")
+    rows = listed_rows(owner, id)
     var line = 0
     for i, address in column(rows, "values.email") {
       expect address == "\"p{line}@x.com\""
@@ -192,8 +192,7 @@ test "committing or discarding a draft makes room for one more, and an undo does
     ids = List.filled_by(20, _ => send_file(mel, file).text_at("id"))
     expect refusal(send_file(mel, file)) == "409 too_many_drafts"
 
-    expect ada.put("/imports/{ids[0]}/mapping", `{"columns":{"email":"email"}}`).status() == 202
-    _ = await_dry_run(ada, ids[0])
+    _ = make_dry_run(ada, ids[0], "email")
     expect send_commit(ada, ids[0]).status() == 200
     expect send_file(mel, file).status() == 201
     expect refusal(send_file(mel, file)) == "409 too_many_drafts"
@@ -225,7 +224,7 @@ test "a dry run is made after the mapping, even across a crash, and changes no c
 test "a new mapping replaces the dry run, and a refused one doesn't" {
   with_server(() => {
     mel = hire("mel")
-    id = prepare(mel, ["ann@x.com,Acme,1"])
+    id = prepare(mel, leads(["ann@x.com,Acme,1"]))
     expect send_mapping(hire("bo"), id).status() == 403
     expect mel.put("/imports/{id}/mapping", `{"columns":{"email":"Mail"}}`).text_at("field")
       == "columns.email"
@@ -241,7 +240,7 @@ test "an administrator commits a member's import, and each value remembers it" {
   with_server(() => {
     (ada, mel) = (hire("ada", "administrator"), hire("mel"))
     _ = set_field(mel, add_contact(mel, "ann@x.com").text_at("id"), "phone", "1")
-    id = prepare(mel, ["ann@x.com,Acme,", "bo@x.com,Bolt,2", "cy,Core,3"])
+    id = prepare(mel, leads(["ann@x.com,Acme,", "bo@x.com,Bolt,2", "cy,Core,3"]))
     expect send_commit(mel, id).status() == 403
     expect send_commit(ada, id).text_at("status") == "committed"
 
@@ -259,7 +258,7 @@ test "an import is committed once, after its dry run, and is then fixed" {
     unmapped = send_file(ada, "Email\nann@x.com").text_at("id")
     expect send_commit(ada, unmapped).text_at("error") == "not_ready"
 
-    id = load(ada, ["ann@x.com,Acme,1"])
+    id = load(ada, leads(["ann@x.com,Acme,1"]))
     for reply in [send_commit(ada, id), send_mapping(ada, id), ada.delete("/imports/{id}")] {
       expect reply.text_at("error") == "already_committed"
     }
@@ -269,14 +268,12 @@ test "an import is committed once, after its dry run, and is then fixed" {
 test "imports are stacked in the order of their commits, and listed in that of their uploads" {
   with_server(() => {
     (ada, mel) = (logged_in("owner"), hire("mel"))
-    acme = prepare_file(mel, "email,company\nann@x.com,Acme")
-    bolt = prepare_file(mel, "email,company\nann@x.com,Bolt")
+    acme = prepare(mel, "email,company\nann@x.com,Acme")
+    bolt = prepare(mel, "email,company\nann@x.com,Bolt")
     expect send_commit(ada, bolt).status() == 200
     expect refusal(send_commit(ada, acme)) == "409 stale_dry_run"
 
-    mapping = `{"columns":{"email":"email","company":"company"}}`
-    expect mel.put("/imports/{acme}/mapping", mapping).status() == 202
-    again = await_dry_run(mel, acme)
+    again = make_dry_run(mel, acme, "email,company")
     expect again.int_at("dry_run.number") == 2 and again.int_at("dry_run.counts.updated") == 1
     expect send_commit(ada, acme, dry_run: 2).status() == 200
     ann = contact(mel, "ann@x.com").text_at("id")
@@ -295,7 +292,7 @@ test "imports are stacked in the order of their commits, and listed in that of t
 test "a mapping that was changed after the administrator's review isn't committed" {
   with_server(() => {
     (ada, mel) = (hire("ada", "administrator"), hire("mel"))
-    id = prepare(mel, ["ann@x.com,Acme,1"])
+    id = prepare(mel, leads(["ann@x.com,Acme,1"]))
     _ = mel.put("/imports/{id}/mapping", `{"columns":{"email":"Email","company":"Tel"}}`)
     _ = await_dry_run(mel, id)
     expect send_commit(ada, id, dry_run: 1).text_at("error") == "wrong_dry_run"
@@ -306,13 +303,12 @@ test "a commit doesn't cover an edit that its dry run never showed" {
   with_server(() => {
     ada = hire("ada", "administrator")
     ann = add_contact(ada, "ann@x.com").text_at("id")
-    id = prepare(ada, ["bo@x.com,Bolt,2", "ann@x.com,Acme,"])
+    id = prepare(ada, leads(["bo@x.com,Bolt,2", "ann@x.com,Acme,"]))
     _ = set_field(ada, ann, "company", "Core")
     expect send_commit(ada, id).text_at("error") == "stale_dry_run"
     expect ada.get("/contacts").int_at("items.size") == 1
 
-    _ = send_mapping(ada, id)
-    _ = await_dry_run(ada, id)
+    _ = make_dry_run(ada, id)
     _ = set_field(ada, ann, "phone", "1")  // The file doesn't write this, so it's no obstacle.
     expect send_commit(ada, id, dry_run: 2).status() == 200
   })
@@ -321,9 +317,9 @@ test "a commit doesn't cover an edit that its dry run never showed" {
 test "a dry run is stale once an undo has removed its contact, or uncovered another value" {
   with_server(() => {
     ada = hire("ada", "administrator")
-    _ = load(ada, ["ann@x.com,Acme,"])
-    bad = load(ada, ["ann@x.com,Wrong,", "bo@x.com,Wrong,"])
-    id = prepare(ada, [each("ann@x.com,Wrong,", "ann@x.com,Core,", "bo@x.com,,")])
+    _ = load(ada, leads(["ann@x.com,Acme,"]))
+    bad = load(ada, leads(["ann@x.com,Wrong,", "bo@x.com,Wrong,"]))
+    id = prepare(ada, leads([each("ann@x.com,Wrong,", "ann@x.com,Core,", "bo@x.com,,")]))
     _ = send_undo(ada, bad)
     before = ada.get("/contacts").body
     expect send_commit(ada, id).text_at("error") == "stale_dry_run"
@@ -334,9 +330,9 @@ test "a dry run is stale once an undo has removed its contact, or uncovered anot
 test "an undo that leaves a row's effect as it was doesn't stop the commit" {
   with_server(() => {
     ada = hire("ada", "administrator")
-    bad = load(ada, ["ann@x.com,Acme,0"])
+    bad = load(ada, leads(["ann@x.com,Acme,0"]))
     _ = set_field(ada, contact(ada, "ann@x.com").text_at("id"), "company", "Acme")
-    id = prepare(ada, ["ann@x.com,Bolt,"])
+    id = prepare(ada, leads(["ann@x.com,Bolt,"]))
     _ = send_undo(ada, bad)
     expect send_commit(ada, id).status() == 200
     expect shown(ada, "ann@x.com", "company") == "Bolt" and shown(ada, "ann@x.com", "phone") is none
@@ -347,7 +343,7 @@ test "a dry run is stale once an address has left its contact, or gone to anothe
   with_server(() => {
     ada = hire("ada", "administrator")
     ann = add_contact(ada, "ann@x.com").text_at("id")
-    ids = [prepare(ada, ["ann@x.com,Acme,"]), prepare(ada, ["ann@y.com,Acme,"])]
+    ids = [prepare(ada, leads(["ann@x.com,Acme,"])), prepare(ada, leads(["ann@y.com,Acme,"]))]
     _ = set_field(ada, ann, "email", "ann@y.com")
     for id in ids {
       expect send_commit(ada, id).text_at("error") == "stale_dry_run"

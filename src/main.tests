@@ -5,9 +5,9 @@ import server/access_test { Customer }
 import server/request_search
 import server/scenarios { Reply, TestClient, as_user, set_disk_fault, wait }
 import ./scenes {
-  add_contact, add_member, add_note, approve_undo, await_dry_run, column, contact, contact_count,
-  hire, load, logged_in, prepare, preview, send_commit, send_file, send_login, send_mapping,
-  send_take_back, send_undo, set_field, shown, undo_adopting, with_server,
+  add_contact, add_member, add_note, await_dry_run, column, contact, contact_count, hire, leads,
+  load, logged_in, prepare, preview, send_commit, send_file, send_login, send_mapping,
+  send_take_back, send_undo, set_field, shown, with_server,
 }
 
 with scenarios
@@ -16,7 +16,7 @@ with scenarios
 test "of two commits or undos at once, one takes effect" {
   with_server(() => {
     owner = logged_in("owner")
-    id = prepare(owner, ["ann@x.com,Acme,1"])
+    id = prepare(owner, leads(["ann@x.com,Acme,1"]))
     simulate(only: [], () => {
       expect tasks.map_index(2, _ => send_commit(owner, id).status()).sorted() == [200, 409]
       expect tasks.map_index(2, _ => send_undo(owner, id).status()).sorted() == [200, 409]
@@ -29,7 +29,7 @@ test "of two commits or undos at once, one takes effect" {
 test "two imports that race to create a contact don't both do so" {
   with_server(() => {
     owner = logged_in("owner")
-    ids = [prepare(owner, ["ann@x.com,Acme,1"]), prepare(owner, ["ann@x.com,Bolt,2"])]
+    ids = [prepare(owner, leads(["ann@x.com,Acme,1"])), prepare(owner, leads(["ann@x.com,Bolt,2"]))]
     statuses =
       simulate(only: [], () => tasks.map_index(2, i => send_commit(owner, ids[i]).status()))
     expect statuses.sorted() == [200, 409]
@@ -40,7 +40,7 @@ test "two imports that race to create a contact don't both do so" {
 test "an edit that races with an undo is either refused or kept" {
   with_server(() => {
     (owner, mel) = (logged_in("owner"), hire("mel"))
-    id = load(owner, ["ann@x.com,Acme,1"])
+    id = load(owner, leads(["ann@x.com,Acme,1"]))
     ann = contact(owner, "ann@x.com").text_at("id")
     replies = simulate(only: [], () => tasks.map_index(2, i => {
       if i == 0 { send_undo(owner, id) } else { set_field(mel, ann, "phone", "2") }
@@ -57,10 +57,10 @@ test "an edit that races with an undo is either refused or kept" {
 test "of an edit and an undo whose preview didn't list it, just one takes effect" {
   with_server(() => {
     (owner, mel) = (logged_in("owner"), hire("mel"))
-    id = load(owner, ["ann@x.com,Acme,1"])
+    id = load(owner, leads(["ann@x.com,Acme,1"]))
     (ann, token) = (contact(owner, "ann@x.com").text_at("id"), preview(mel, id).text_at("token"))
     (undo, change) = simulate(only: [], () => {
-      tasks.all(() => approve_undo(owner, id, token), () => set_field(mel, ann, "phone", "2"))
+      tasks.all(() => send_undo(owner, id, token), () => set_field(mel, ann, "phone", "2"))
     })
 
     if change.status() == 200 {
@@ -156,7 +156,8 @@ test "a write that's under way when its sender is disabled is refused, and chang
   with_server(() => {
     (owner, oz) = (logged_in("owner"), hire("oz", "owner"))
     ids = [0, 1].map(i => owner.get("/members").text_at("members.{i}.id"))
-    (committed, draft) = (load(oz, ["ann@x.com,Acme,1"]), prepare(oz, ["bo@x.com,Bolt,2"]))
+    (committed, draft) =
+      (load(oz, leads(["ann@x.com,Acme,1"])), prepare(oz, leads(["bo@x.com,Bolt,2"])))
     ann = contact(oz, "ann@x.com").text_at("id")
     expect set_field(oz, ann, "phone", "2").status() == 200
     writes: List<(Text, Text, Text)> = [
@@ -215,7 +216,7 @@ test "whatever fails, a mapping that was acknowledged gets its dry run" {
 test "whatever fails, a commit happens in full or not at all, and a retry doesn't repeat it" {
   with_server(() => {
     owner = logged_in("owner")
-    id = prepare(owner, ["ann@x.com,Acme,1", "bo@x.com,Bolt,2"])
+    id = prepare(owner, leads(["ann@x.com,Acme,1", "bo@x.com,Bolt,2"]))
     retrying = owner.with_header("idempotency-key", "k")
     reply = simulate(() => send_commit(retrying, id))
 
@@ -229,8 +230,8 @@ test "whatever fails, a commit happens in full or not at all, and a retry doesn'
 test "whatever fails, an undo happens in full or not at all" {
   with_server(() => {
     owner = logged_in("owner")
-    _ = load(owner, ["ann@x.com,Acme,1"])
-    id = load(owner, ["ann@x.com,Wrong,1", "bo@x.com,Wrong,2"])
+    _ = load(owner, leads(["ann@x.com,Acme,1"]))
+    id = load(owner, leads(["ann@x.com,Wrong,1", "bo@x.com,Wrong,2"]))
     reply = simulate(() => send_undo(owner, id))
 
     is_undone = owner.get("/imports/{id}").text_at("status") == "undone"
@@ -243,18 +244,18 @@ test "whatever fails, an undo happens in full or not at all" {
 test "whatever fails, values are adopted just when their undo happens, and a retry repeats neither" {
   with_server(() => {
     owner = logged_in("owner")
-    id = load(owner, ["ann@x.com,Wrong,1"])
+    id = load(owner, leads(["ann@x.com,Wrong,1"]))
     add_note(owner, "ann@x.com")
     token = preview(owner, id, "adopt=phone").text_at("token")
     retrying = owner.with_header("idempotency-key", "k")
-    reply = simulate(() => approve_undo(retrying, id, token, ["phone"]))
+    reply = simulate(() => send_undo(retrying, id, token, ["phone"]))
 
     is_undone = owner.get("/imports/{id}").text_at("status") == "undone"
     if reply.end is :status(200) { expect is_undone }
     ann = contact(owner, "ann@x.com")
     expect ann.text_at("fields.phone.value") == "1"
     expect ann.json_at("fields.phone.source").contains("member") == is_undone
-    expect approve_undo(retrying, id, token, ["phone"]).status() == 200
+    expect send_undo(retrying, id, token, ["phone"]).status() == 200
     expect owner.get("/contacts/{ann.text_at("id")}/history/phone").int_at("items.size") == 1
   })
 }
@@ -262,9 +263,9 @@ test "whatever fails, values are adopted just when their undo happens, and a ret
 test "whatever fails, a retry takes back just one edit, and an adopted value stays in its report" {
   with_server(() => {
     owner = logged_in("owner")
-    id = load(owner, ["ann@x.com,Acme,1"])
+    id = load(owner, leads(["ann@x.com,Acme,1"]))
     add_note(owner, "ann@x.com")
-    _ = undo_adopting(owner, id, ["phone"])
+    _ = send_undo(owner, id, adopt: ["phone"])
     (ann, report) =
       (contact(owner, "ann@x.com").text_at("id"), owner.get("/imports/{id}/undo").body)
     is_covered = each(false, true)
@@ -301,11 +302,12 @@ fn set_up_people(name: Str) -> Customer {
   _ = member.get("/contacts?email={name}")
   _ = member.post("/contacts/{id}/notes", `{"text":"Met"}`)
   _ = member.get("/contacts/{id}/history/company")
-  wrong = load(admin, ["{name}@x.com,Wrong,1", "{name}@y.com,Wrong,2", "{name}@w.com,Wrong,3"])
+  wrong =
+    load(admin, leads(["{name}@x.com,Wrong,1", "{name}@y.com,Wrong,2", "{name}@w.com,Wrong,3"]))
   add_note(member, "{name}@w.com")
-  _ = approve_undo(admin, wrong, preview(member, wrong, "adopt=phone").text_at("token"), ["phone"])
-  _ = load(admin, ["{name}@x.com,{name},1", "{name}@y.com,{name},2", "{name},,"])
-  _ = prepare(member, ["{name}@z.com,{name},3"])
+  _ = send_undo(admin, wrong, preview(member, wrong, "adopt=phone").text_at("token"), ["phone"])
+  _ = load(admin, leads(["{name}@x.com,{name},1", "{name}@y.com,{name},2", "{name},,"]))
+  _ = prepare(member, leads(["{name}@z.com,{name},3"]))
 
   Customer {
     people: [owner, admin, member],

@@ -3,9 +3,8 @@
 import json
 import server/scenarios { Reply, TestClient, kill, start }
 import ./scenes {
-  add_contact, approve_undo, await_dry_run, contact, hire, logged_in, member_id, minute_of,
-  next_minute, prepare, preview, refusal, send_commit, send_mapping, send_take_back, set_field,
-  undo_adopting, with_server,
+  add_contact, contact, hire, leads, logged_in, make_dry_run, member_id, minute_of, next_minute,
+  prepare, preview, refusal, send_commit, send_take_back, send_undo, set_field, with_server,
 }
 
 type Member = owner | mel
@@ -180,14 +179,13 @@ fn Model.draft(edit self, client: TestClient, file: File) {
   rows = file.map(
     line => "{line.person.map(address) else "nobody"},{line.company.typed()},{line.phone.typed()}"
   )
-  id = prepare(client, rows.map(row => row[..]))
+  id = prepare(client, leads(rows.map(row => row[..])))
   @drafts.push(Draft { id, file, dry_run: 1, listed: @plan(file) })
 }
 
 fn Model.remap(edit self, client: TestClient, at: Int) {
   Draft { id, file, dry_run, .. } = @drafts[at]
-  expect send_mapping(client, id).status() == 202
-  _ = await_dry_run(client, id)
+  _ = make_dry_run(client, id)
   expect send_commit(client, id, dry_run).text_at("error") == "wrong_dry_run"
   @drafts[at] = Draft { id, file, dry_run: dry_run + 1, listed: @plan(file) }
 }
@@ -311,10 +309,10 @@ fn Model.undo(edit self, client: TestClient, import_id: Str, adopting: Adopting)
   seen = @previews.get(import_id) else panic("every import is previewed as it's committed")
   @preview(client, import_id, adopting)
   expected = @cross_out(import_id, adopting)
-  var reply = approve_undo(client, import_id, seen.token, adopting.names())
+  var reply = send_undo(client, import_id, seen.token, adopting.names())
   if seen.report != expected {
     expect reply.text_at("error") == "stale_preview"
-    reply = undo_adopting(client, import_id, adopting.names())
+    reply = send_undo(client, import_id, adopt: adopting.names())
   }
 
   expect_totals(reply, "undo_counts", expected)

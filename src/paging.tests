@@ -1,5 +1,5 @@
 import server/scenarios { TestClient }
-import ./scenes { column, contact, hire, load_file, logged_in, send_undo, set_field, with_server }
+import ./scenes { column, contact, hire, load, logged_in, send_undo, set_field, with_server }
 
 with scenarios
 
@@ -17,7 +17,7 @@ fn two_pages(by: TestClient, path: Str, name: Str) -> List<List<Text>> {
 test "a history, a contact's notes and an undo's report each go on where their last page ended" {
   with_server(() => {
     (ada, mel) = (logged_in("owner"), hire("mel"))
-    id = load_file(ada, three_firms)
+    id = load(ada, three_firms)
     ann = contact(mel, "ann@x.com").text_at("id")
     for company in ["One", "Two"] {
       expect set_field(mel, ann, "company", company).status() == 200
@@ -40,7 +40,7 @@ test "a history, a contact's notes and an undo's report each go on where their l
 test "every list takes a limit of 500, and refuses 0 and 501" {
   with_server(() => {
     (ada, mel) = (logged_in("owner"), hire("mel"))
-    (undone, committed) = (load_file(ada, three_firms), load_file(ada, three_firms))
+    (undone, committed) = (load(ada, three_firms), load(ada, three_firms))
     expect send_undo(ada, undone).status() == 200
     ann = contact(mel, "ann@x.com").text_at("id")
     paths: List<Text> = [

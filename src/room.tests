@@ -4,8 +4,8 @@ import server/saved_state { Tx }
 import server/scenarios { Reply, TestClient, set_disk_fault, stored_rows, wait }
 import ./direct
 import ./scenes {
-  contact_count, hire, load, logged_in, prepare, refusal, send_commit, send_file, send_mapping,
-  send_undo, with_server,
+  contact_count, hire, leads, load, logged_in, prepare, refusal, send_commit, send_file,
+  send_mapping, send_undo, with_server,
 }
 import ./undo
 
@@ -91,8 +91,8 @@ test "while memory is short, no step of an import stores more, but imports can b
   (step, role) = (each(StepToSend.all), each("member", "administrator"))
   with_server(() => {
     (owner, mel) = (logged_in("owner"), hire("mel", role))
-    bad = load(owner, ["ann@x.com,Wrong,1"])
-    ready = prepare(mel, ["bo@x.com,Bolt,2"])
+    bad = load(owner, leads(["ann@x.com,Wrong,1"]))
+    ready = prepare(mel, leads(["bo@x.com,Bolt,2"]))
     unmapped = send_file(mel, "Email,Firm,Tel\ncy@x.com,Core,3").text_at("id")
     before = ["imports", "files", "verdicts", "layers"].map(table => stored_rows(table))
 
@@ -117,7 +117,7 @@ test "a step of an import is judged by the memory that's left after the write th
     owner = logged_in("owner")
     drafts = ["ann", "bo"].map(name => Drafts {
       unmapped: send_file(owner, "Email,Firm,Tel\n{name}@x.com,Acme,1").text_at("id"),
-      ready: prepare(owner, ["{name}@y.com,Bolt,2"]),
+      ready: prepare(owner, leads(["{name}@y.com,Bolt,2"])),
     })
 
     set_disk_fault(:slow(1s))

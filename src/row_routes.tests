@@ -1,5 +1,7 @@
 import server/scenarios
-import ./scenes { add_contact, hire, prepare, send_file, set_field, with_server }
+import ./scenes {
+  add_contact, hire, leads, listed_rows, prepare, send_file, set_field, with_server,
+}
 
 with scenarios
 
@@ -8,9 +10,9 @@ test "a dry run lists new contacts, updates and row errors" {
     mel = hire("mel")
     ann = add_contact(mel, "ann@x.com").text_at("id")
     _ = set_field(mel, ann, "company", "Acme")
-    id = prepare(mel, ["ann@x.com,Bolt,", "bo@x.com,,2", "cy,,", "bo@x.com,,3", "di@x.com"])
+    id = prepare(mel, leads(["ann@x.com,Bolt,", "bo@x.com,,2", "cy,,", "bo@x.com,,3", "di@x.com"]))
 
-    rows = mel.get("/imports/{id}/rows")
+    rows = listed_rows(mel, id)
     expect rows.int_at("items.size") == 5
     expect rows.text_at("items.0.outcome") == "updated" and rows.text_at("items.0.contact") == ann
     expect rows.json_at("items.0.changes") == `[{"field":"company","from":"Acme","to":"Bolt"}]`
@@ -31,7 +33,7 @@ test "there are no rows to list before a dry run" {
   with_server(() => {
     mel = hire("mel")
     id = send_file(mel, "Email\nann@x.com").text_at("id")
-    expect mel.get("/imports/{id}/rows").text_at("error") == "not_ready"
+    expect listed_rows(mel, id).text_at("error") == "not_ready"
     expect mel.get("/imports/nothing/rows").status() == 404
   })
 }

@@ -64,12 +64,35 @@ pub fn add_note(by: TestClient, email: Str) {
   expect by.post("/contacts/{id}/notes", `{"text":"Met"}`).status() == 201
 }
 
+pub const three_contacts = """
+  email,first_name,company
+  ann@x.com,Ann,Acme
+  bo@x.com,Bo,Bolt
+  cy@x.com,Cy,Cog
+  """
+
+const leads_header = "Email,Firm,Tel"
+
+// Returns a file whose rows have an address, a company and a phone number.
+pub fn leads(rows: [Str]) -> Text { "{leads_header}\n" + rows.join("\n") }
+
 pub fn send_file(by: TestClient, file: Str) -> Reply {
   by.post("/imports?name=leads.csv", file, :text)
 }
 
-pub fn send_mapping(by: TestClient, id: Str) -> Reply {
-  by.put("/imports/{id}/mapping", `{"columns":{"email":"Email","company":"Firm","phone":"Tel"}}`)
+fn field_for(heading: Str) -> Text {
+  match heading {
+    "Firm" => "company"
+    "Tel" => "phone"
+    else => heading.lower_ascii()
+  }
+}
+
+// Maps each of the headings, which have commas between them, to the field that it stands for.
+pub fn send_mapping(by: TestClient, id: Str, headings: Str = leads_header) -> Reply {
+  var columns = json.object()
+  for heading in headings.split(',') { columns = columns.put(field_for(heading), heading) }
+  by.put("/imports/{id}/mapping", json.object().object("columns", columns).finish())
 }
 
 pub fn await_dry_run(by: TestClient, id: Str) -> Reply {
@@ -77,46 +100,28 @@ pub fn await_dry_run(by: TestClient, id: Str) -> Reply {
   by.get("/imports/{id}")
 }
 
-// Takes rows of an address, a company and a phone number as far as a dry run. Returns the import's
-// id.
-pub fn prepare(by: TestClient, rows: [Str]) -> Text {
-  id = send_file(by, "Email,Firm,Tel\n" + rows.join("\n")).text_at("id")
-  expect send_mapping(by, id).status() == 202
-  _ = await_dry_run(by, id)
+// Maps an import's columns, and returns the import once its dry run has ended.
+pub fn make_dry_run(by: TestClient, id: Str, headings: Str = leads_header) -> Reply {
+  expect send_mapping(by, id, headings).status() == 202
+  await_dry_run(by, id)
+}
+
+// Takes a file as far as a dry run, with all of its columns mapped. Returns the import's id.
+pub fn prepare(by: TestClient, file: Str) -> Text {
+  id = send_file(by, file).text_at("id")
+  _ = make_dry_run(by, id, file.lines()[0])
   id
 }
+
+pub fn listed_rows(by: TestClient, id: Str) -> Reply { by.get("/imports/{id}/rows") }
 
 pub fn send_commit(by: TestClient, id: Str, dry_run: Int = 1) -> Reply {
   by.post("/imports/{id}/commit", json.object().put("dry_run", dry_run).finish())
 }
 
 // Like `prepare`, but commits the import too.
-pub fn load(by: TestClient, rows: [Str]) -> Text {
-  id = prepare(by, rows)
-  expect send_commit(by, id).status() == 200
-  id
-}
-
-pub const file_a = """
-  email,first_name,company
-  ann@x.com,Ann,Acme
-  bo@x.com,Bo,Bolt
-  cy@x.com,Cy,Cog
-  """
-
-// Like `prepare`, for a whole file whose headings are the names of fields.
-pub fn prepare_file(by: TestClient, file: Str) -> Text {
-  id = send_file(by, file).text_at("id")
-  var columns = json.object()
-  for heading in file.lines()[0].split(',') { columns = columns.put(heading, heading) }
-  mapping = json.object().object("columns", columns).finish()
-  expect by.put("/imports/{id}/mapping", mapping).status() == 202
-  _ = await_dry_run(by, id)
-  id
-}
-
-pub fn load_file(by: TestClient, file: Str) -> Text {
-  id = prepare_file(by, file)
+pub fn load(by: TestClient, file: Str) -> Text {
+  id = prepare(by, file)
   expect send_commit(by, id).status() == 200
   id
 }
@@ -135,16 +140,13 @@ pub fn preview(by: TestClient, id: Str, query: Str = "") -> Reply {
   by.get("/imports/{id}/undo-preview?{query}")
 }
 
-pub fn send_undo(by: TestClient, id: Str) -> Reply { by.post("/imports/{id}/undo", "") }
-
-pub fn approve_undo(by: TestClient, id: Str, token: Str, adopt: [Text] = []) -> Reply {
-  var body = json.object().put("token", token)
-  if not adopt.is_empty() { body = body.put("adopt", adopt) }
+// With neither a token nor a list to adopt, this sends no body.
+pub fn send_undo(by: TestClient, id: Str, token: Str? = none, adopt: List<Text>? = none) -> Reply {
+  if token is none and adopt is none { return by.post("/imports/{id}/undo", "") }
+  var body = json.object()
+  if token is some(given) { body = body.put("token", given) }
+  if adopt is some(names) { body = body.put("adopt", names) }
   by.post("/imports/{id}/undo", body.finish())
-}
-
-pub fn undo_adopting(by: TestClient, id: Str, adopt: [Text]) -> Reply {
-  by.post("/imports/{id}/undo", json.object().put("adopt", adopt).finish())
 }
 
 // Waits for the server's next minute to begin, and returns it, as in "2027-03-01T09:01".

@@ -1,17 +1,16 @@
 import server/scenarios { Reply, TestClient, anonymous, kill, start }
 import ./scenes {
-  approve_undo, column, contact, field_names, file_a, hire, load_file, logged_in, member_id,
-  next_minute, prepare_file, preview, refusal, send_commit, send_take_back, send_undo, set_field,
-  shown, with_server,
+  column, contact, field_names, hire, load, logged_in, member_id, next_minute, prepare, preview,
+  refusal, send_commit, send_take_back, send_undo, set_field, shown, three_contacts, with_server,
 }
 
 with scenarios
 
-// Ada is the owner and Mel a member. Also returns the id of file A, which Ada committed a minute
-// ago.
+// Ada is the owner and Mel a member. Also returns the id of an import of three contacts, which
+// Ada committed a minute ago.
 fn set_up() -> (TestClient, TestClient, Text) {
   (ada, mel) = (logged_in("owner"), hire("mel"))
-  a = load_file(ada, file_a)
+  a = load(ada, three_contacts)
   _ = next_minute()
   (ada, mel, a)
 }
@@ -82,14 +81,14 @@ test "an edit's other fields stay, and so does a contact that's left with only i
     expect field_names(contact(mel, "bo@x.com")) == ["email"]
 
     // Nothing relies on Bo now.
-    expect send_undo(ada, load_file(ada, "email\nbo@x.com")).int_at("undo_counts.removed") == 1
+    expect send_undo(ada, load(ada, "email\nbo@x.com")).int_at("undo_counts.removed") == 1
   })
 }
 
 test "an edit that repeats the address still keeps its contact once the rest is taken back" {
   with_server(() => {
     (ada, mel) = (logged_in("owner"), hire("mel"))
-    id = load_file(ada, "email,company\nann@x.com,Acme")
+    id = load(ada, "email,company\nann@x.com,Acme")
     ann = contact(mel, "ann@x.com").text_at("id")
     form = `{"fields":{"email":"ann@x.com","company":"Oops"}}`
     expect mel.patch("/contacts/{ann}", form).status() == 200
@@ -114,7 +113,7 @@ test "nobody takes back another's edit, or their own while an import covers it" 
       expect refusal(send_take_back(other, cy, "company")) == "409 not_your_edit"
     }
 
-    b = load_file(ada, "email,company\ncy@x.com,Gear")
+    b = load(ada, "email,company\ncy@x.com,Gear")
     for sender in [mel, ada] {
       expect refusal(send_take_back(sender, cy, "company")) == "409 not_your_edit"
     }
@@ -150,10 +149,10 @@ test "taking back an edit spoils a dry run and a preview that relied on it" {
     (ada, mel, a) = set_up()
     ann = contact(mel, "ann@x.com").text_at("id")
     expect set_field(mel, ann, "company", "Oops").status() == 200
-    draft = prepare_file(ada, "email,company\nann@x.com,Gear")
+    draft = prepare(ada, "email,company\nann@x.com,Gear")
     token = preview(ada, a).text_at("token")
     expect send_take_back(mel, ann, "company").status() == 200
     expect refusal(send_commit(ada, draft)) == "409 stale_dry_run"
-    expect refusal(approve_undo(ada, a, token)) == "409 stale_preview"
+    expect refusal(send_undo(ada, a, token)) == "409 stale_preview"
   })
 }

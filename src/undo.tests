@@ -1,7 +1,7 @@
 import server/scenarios { day, kill, start, wait }
 import ./scenes {
-  add_contact, contact, contact_count, hire, load, logged_in, prepare, send_commit, send_undo,
-  set_field, shown, with_server,
+  add_contact, contact, contact_count, hire, leads, load, logged_in, prepare, send_commit,
+  send_undo, set_field, shown, with_server,
 }
 
 with scenarios
@@ -9,8 +9,8 @@ with scenarios
 test "months later, an undo uncovers the values beneath and keeps the edits above" {
   with_server(() => {
     var owner = logged_in("owner")
-    good = load(owner, ["ann@x.com,Acme,1"])
-    bad = load(owner, ["ann@x.com,Wrong,0", "bo@x.com,Wrong,0"])
+    good = load(owner, leads(["ann@x.com,Acme,1"]))
+    bad = load(owner, leads(["ann@x.com,Wrong,0", "bo@x.com,Wrong,0"]))
     _ = set_field(owner, contact(owner, "ann@x.com").text_at("id"), "phone", "2")
 
     kill()
@@ -28,7 +28,7 @@ test "months later, an undo uncovers the values beneath and keeps the edits abov
 test "only an administrator undoes an import, once, after it's committed" {
   with_server(() => {
     (ada, mel) = (hire("ada", "administrator"), hire("mel"))
-    id = prepare(mel, ["ann@x.com,Acme,1"])
+    id = prepare(mel, leads(["ann@x.com,Acme,1"]))
     expect send_undo(ada, id).text_at("error") == "not_committed"
     _ = send_commit(ada, id)
     expect send_undo(mel, id).status() == 403
@@ -41,8 +41,8 @@ test "only an administrator undoes an import, once, after it's committed" {
 test "a value that a person or a later import repeated outlasts the import that first wrote it" {
   with_server(() => {
     owner = logged_in("owner")
-    first = load(owner, ["ann@x.com,Acme,1", "bo@x.com,Bolt,2"])
-    _ = load(owner, ["ann@x.com,Acme,"])
+    first = load(owner, leads(["ann@x.com,Acme,1", "bo@x.com,Bolt,2"]))
+    _ = load(owner, leads(["ann@x.com,Acme,"]))
     _ = set_field(owner, contact(owner, "bo@x.com").text_at("id"), "phone", "2")
     _ = send_undo(owner, first)
     expect shown(owner, "ann@x.com", "company") == "Acme"
@@ -54,8 +54,8 @@ test "a value that a person or a later import repeated outlasts the import that 
 test "a field that a person cleared stays clear" {
   with_server(() => {
     owner = logged_in("owner")
-    _ = load(owner, ["ann@x.com,Acme,1"])
-    bad = load(owner, ["ann@x.com,Wrong,1"])
+    _ = load(owner, leads(["ann@x.com,Acme,1"]))
+    bad = load(owner, leads(["ann@x.com,Wrong,1"]))
     _ = set_field(owner, contact(owner, "ann@x.com").text_at("id"), "company", "")
     _ = send_undo(owner, bad)
     expect shown(owner, "ann@x.com", "company") is none
@@ -65,7 +65,7 @@ test "a field that a person cleared stays clear" {
 test "a note keeps its contact, who is still known by the import's address" {
   with_server(() => {
     owner = logged_in("owner")
-    id = load(owner, ["ann@x.com,Acme,1"])
+    id = load(owner, leads(["ann@x.com,Acme,1"]))
     ann = contact(owner, "ann@x.com").text_at("id")
     _ = owner.post("/contacts/{ann}/notes", `{"text":"Called"}`)
     _ = send_undo(owner, id)
@@ -78,7 +78,7 @@ test "a note keeps its contact, who is still known by the import's address" {
 test "a file that was loaded twice is gone once both imports are undone, in either order" {
   with_server(() => {
     owner = logged_in("owner")
-    ids = [load(owner, ["ann@x.com,Acme,1"]), load(owner, ["ann@x.com,Acme,1"])]
+    ids = [load(owner, leads(["ann@x.com,Acme,1"])), load(owner, leads(["ann@x.com,Acme,1"]))]
     first = each(0, 1)
     _ = send_undo(owner, ids[first])
     expect shown(owner, "ann@x.com", "company") == "Acme"
@@ -90,7 +90,7 @@ test "a file that was loaded twice is gone once both imports are undone, in eith
 test "an undo follows a contact whose address changed, and spares the new holder of the old one" {
   with_server(() => {
     owner = logged_in("owner")
-    id = load(owner, ["ann@x.com,Acme,1"])
+    id = load(owner, leads(["ann@x.com,Acme,1"]))
     _ = set_field(owner, contact(owner, "ann@x.com").text_at("id"), "email", "ann@y.com")
     _ = set_field(owner, add_contact(owner, "ann@x.com").text_at("id"), "company", "Acme")
     _ = send_undo(owner, id)
@@ -102,18 +102,18 @@ test "an undo follows a contact whose address changed, and spares the new holder
 test "a contact that only a note keeps can be imported into, readdressed and found again" {
   with_server(() => {
     owner = logged_in("owner")
-    first = load(owner, ["ann@x.com,Acme,1"])
+    first = load(owner, leads(["ann@x.com,Acme,1"]))
     ann = contact(owner, "ann@x.com").text_at("id")
     _ = owner.post("/contacts/{ann}/notes", `{"text":"Called"}`)
     _ = send_undo(owner, first)
     kept = contact(owner, "ann@x.com").body
 
-    _ = send_undo(owner, load(owner, ["ann@x.com,Bolt,2"]))
+    _ = send_undo(owner, load(owner, leads(["ann@x.com,Bolt,2"])))
     expect contact(owner, "ann@x.com").body == kept
 
-    before_move = load(owner, ["ann@x.com,Core,3"])
+    before_move = load(owner, leads(["ann@x.com,Core,3"]))
     _ = set_field(owner, ann, "email", "ann@y.com")
-    for id in [load(owner, ["ann@y.com,Dart,4"]), before_move] {
+    for id in [load(owner, leads(["ann@y.com,Dart,4"])), before_move] {
       _ = send_undo(owner, id)
       expect contact_count(owner) == 1 and shown(owner, "ann@y.com", "email") == "ann@y.com"
     }

@@ -1,8 +1,7 @@
 import server/scenarios { kill, start }
 import ./scenes {
-  add_contact, add_note, approve_undo, column, contact, file_a, hire, holders, load, load_file,
-  logged_in, member_id, prepare_file, preview, refusal, send_commit, send_undo, set_field,
-  undo_adopting, with_server,
+  add_contact, add_note, column, contact, hire, holders, leads, load, logged_in, member_id, prepare,
+  preview, refusal, send_commit, send_undo, set_field, three_contacts, with_server,
 }
 
 with scenarios
@@ -10,9 +9,9 @@ with scenarios
 test "a preview changes nothing, and lists what the undo then reports" {
   with_server(() => {
     (ada, mel) = (logged_in("owner"), hire("mel"))
-    a = load_file(ada, file_a)
+    a = load(ada, three_contacts)
     add_note(mel, "ann@x.com")
-    b = load_file(ada, "email,company\ncy@x.com,Cog")
+    b = load(ada, "email,company\ncy@x.com,Cog")
     seen = ["/contacts", "/imports"].map(path => mel.get(path).body)
     whole = preview(mel, a)
     expect ["/contacts", "/imports"].map(path => mel.get(path).body) == seen
@@ -38,7 +37,7 @@ test "a preview changes nothing, and lists what the undo then reports" {
       for page in [first, second] { expect page.json_at(name) == whole.json_at(name) }
     }
 
-    expect approve_undo(ada, a, whole.text_at("token")).json_at("undo_counts")
+    expect send_undo(ada, a, whole.text_at("token")).json_at("undo_counts")
       == whole.json_at("counts")
     expect mel.get("/imports/{a}/undo").json_at("items") == whole.json_at("items")
     expect send_undo(ada, b).status() == 200
@@ -49,12 +48,12 @@ test "a preview changes nothing, and lists what the undo then reports" {
 test "whoever holds the most values is first, and ties are in order of id" {
   with_server(() => {
     ada = logged_in("owner")
-    id = load(ada, ["ann@x.com,Acme,1", "bo@x.com,Bolt,2", "cy@x.com,Cog,3"])
-    early = load(ada, ["bo@x.com,Bolt,"])
+    id = load(ada, leads(["ann@x.com,Acme,1", "bo@x.com,Bolt,2", "cy@x.com,Cog,3"]))
+    early = load(ada, leads(["bo@x.com,Bolt,"]))
     mel = hire("mel")
     _ = set_field(mel, contact(mel, "ann@x.com").text_at("id"), "phone", "1")
-    late = load(ada, ["ann@x.com,Acme,"])
-    most = load(ada, ["cy@x.com,Cog,3"])
+    late = load(ada, leads(["ann@x.com,Acme,"]))
+    most = load(ada, leads(["cy@x.com,Cog,3"]))
     expect holders(preview(mel, id)) == [
       (Source.by_import(most), 2),
       (Source.by_import(early), 1),
@@ -67,11 +66,11 @@ test "whoever holds the most values is first, and ties are in order of id" {
 test "a token is spoiled by a change to a line, but not by other work or a restart" {
   with_server(() => {
     (ada, mel) = (logged_in("owner"), hire("mel"))
-    a = load_file(ada, file_a)
+    a = load(ada, three_contacts)
     stale = preview(ada, a).text_at("token")
     add_note(mel, "bo@x.com")
     seen = ["/contacts", "/imports"].map(path => mel.get(path).body)
-    expect refusal(approve_undo(ada, a, stale)) == "409 stale_preview"
+    expect refusal(send_undo(ada, a, stale)) == "409 stale_preview"
     expect ["/contacts", "/imports"].map(path => mel.get(path).body) == seen
 
     token = preview(ada, a).text_at("token")
@@ -79,8 +78,8 @@ test "a token is spoiled by a change to a line, but not by other work or a resta
     expect add_contact(mel, "di@x.com").status() == 201
     kill()
     start([])
-    expect refusal(approve_undo(ada, a, token, ["company"])) == "409 stale_preview"
-    expect approve_undo(ada, a, token).json_at("undo_counts")
+    expect refusal(send_undo(ada, a, token, ["company"])) == "409 stale_preview"
+    expect send_undo(ada, a, token).json_at("undo_counts")
       == `{"removed":2,"kept":1,"reverted":0,"unchanged":0}`
   })
 }
@@ -88,13 +87,13 @@ test "a token is spoiled by a change to a line, but not by other work or a resta
 test "a token is spoiled when all that changes is a line's address, or who holds one of its values" {
   with_server(() => {
     (ada, mel) = (logged_in("owner"), hire("mel"))
-    a = load_file(ada, file_a)
+    a = load(ada, three_contacts)
     cy = contact(ada, "cy@x.com").text_at("id")
     _ = set_field(ada, cy, "company", "Cog")
     token = preview(ada, a, "outcome=removed&limit=1").text_at("token")
     (field, value) = each(("email", "cy@y.com"), ("company", "Cog"))
     _ = set_field(mel, cy, field, value)
-    expect refusal(approve_undo(ada, a, token)) == "409 stale_preview"
+    expect refusal(send_undo(ada, a, token)) == "409 stale_preview"
   })
 }
 
@@ -103,44 +102,44 @@ test "a token is no good for another import, even one with the same lines, or wi
     ada = logged_in("owner")
     _ = add_contact(ada, "ann@x.com")
     row = each("ann@x.com,,", "nobody,,")
-    (first, second) = (load(ada, [row]), load(ada, [row]))
+    (first, second) = (load(ada, leads([row])), load(ada, leads([row])))
     listed = preview(ada, first)
     expect preview(ada, second).json_at("items") == listed.json_at("items")
-    expect refusal(approve_undo(ada, second, listed.text_at("token"))) == "409 stale_preview"
-    expect approve_undo(ada, first, listed.text_at("token")).status() == 200
+    expect refusal(send_undo(ada, second, listed.text_at("token"))) == "409 stale_preview"
+    expect send_undo(ada, first, listed.text_at("token")).status() == 200
   })
 }
 
 test "a preview has the undo's refusals, which come before a token's" {
   with_server(() => {
     (ada, mel) = (logged_in("owner"), hire("mel"))
-    a = prepare_file(ada, file_a)
+    a = prepare(ada, three_contacts)
     expect preview(ada, "nothing").status() == 404
-    expect approve_undo(ada, "nothing", "x").status() == 404
+    expect send_undo(ada, "nothing", "x").status() == 404
     expect refusal(preview(ada, a)) == "409 not_committed"
-    expect refusal(approve_undo(ada, a, "x")) == "409 not_committed"
+    expect refusal(send_undo(ada, a, "x")) == "409 not_committed"
     expect refusal(preview(ada, a, "adopt=city")) == "409 not_committed"
-    expect refusal(undo_adopting(ada, a, ["city"])) == "409 not_committed"
+    expect refusal(send_undo(ada, a, adopt: ["city"])) == "409 not_committed"
 
     _ = send_commit(ada, a)
     for name in ["email", "city", "phone,email", "phone,"] {
       expect preview(ada, a, "adopt={name}").status() == 400
-      expect undo_adopting(ada, a, name.split(',').map(part => copy part)).status() == 400
+      expect send_undo(ada, a, adopt: name.split(',').map(part => copy part)).status() == 400
     }
 
     token = preview(mel, a).text_at("token")
-    expect approve_undo(mel, a, token).status() == 403
-    expect refusal(approve_undo(ada, a, "x")) == "409 stale_preview"
+    expect send_undo(mel, a, token).status() == 403
+    expect refusal(send_undo(ada, a, "x")) == "409 stale_preview"
     expect send_undo(ada, a).int_at("undo_counts.removed") == 3
     expect refusal(preview(ada, a)) == "409 already_undone"
-    expect refusal(approve_undo(ada, a, token)) == "409 already_undone"
+    expect refusal(send_undo(ada, a, token)) == "409 already_undone"
   })
 }
 
 test "a token is good with any list of fields that gives the same lines" {
   with_server(() => {
     ada = logged_in("owner")
-    a = load_file(ada, file_a)
+    a = load(ada, three_contacts)
     add_note(ada, "ann@x.com")
     for query in ["adopt=", "adopt=phone"] {
       expect preview(ada, a, query).body == preview(ada, a).body
@@ -152,9 +151,8 @@ test "a token is good with any list of fields that gives the same lines" {
     }
 
     token = both.text_at("token")
-    expect refusal(approve_undo(ada, a, token)) == "409 stale_preview"
-    expect approve_undo(ada, a, token, ["phone", "company", "first_name", "company"]).status()
-      == 200
+    expect refusal(send_undo(ada, a, token)) == "409 stale_preview"
+    expect send_undo(ada, a, token, ["phone", "company", "first_name", "company"]).status() == 200
     ann = contact(ada, "ann@x.com").text_at("id")
     expect column(ada.get("/contacts/{ann}/history/company"), "value") == [`"Acme"`]
   })
@@ -165,10 +163,10 @@ test "a line's three lists order their fields alike" {
     ada = logged_in("owner")
     names = "phone,company,last_name,job_title,first_name"
     file = "email,{names}\nann@x.com,1,2,3,4,5"
-    id = load_file(ada, file)
+    id = load(ada, file)
     add_note(ada, "ann@x.com")
     (plain, adopting) = (preview(ada, id), preview(ada, id, "adopt={names}"))
-    _ = load_file(ada, file)
+    _ = load(ada, file)
     repeated = preview(ada, id)
     for (listed, list) in [(plain, "changes"), (adopting, "adopted"), (repeated, "still_shown")] {
       expect List.filled_by(5, i => listed.text_at("items.0.{list}.{i}.field"))

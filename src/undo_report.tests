@@ -1,18 +1,18 @@
 import server/scenarios
-import ./scenes { contact, load, logged_in, send_undo, set_field, with_server }
+import ./scenes { contact, leads, load, logged_in, send_undo, set_field, with_server }
 
 with scenarios
 
 test "an undo reports the contacts that had to stay, and why" {
   with_server(() => {
     owner = logged_in("owner")
-    _ = load(owner, ["a@x.com,Acme,", "b@x.com,Bolt,"])
-    id = load(owner, [
+    _ = load(owner, leads(["a@x.com,Acme,", "b@x.com,Bolt,"]))
+    id = load(owner, leads([
       "a@x.com,Wrong,", "b@x.com,Bolt,", "c@x.com,,", "d@x.com,,", "e@x.com,,", "f@x.com,,",
-    ])
+    ]))
     _ = set_field(owner, contact(owner, "d@x.com").text_at("id"), "phone", "1")
     _ = owner.post("/contacts/{contact(owner, "e@x.com").text_at("id")}/notes", `{"text":"Met"}`)
-    _ = load(owner, ["d@x.com,,", "f@x.com,,"])
+    _ = load(owner, leads(["d@x.com,,", "f@x.com,,"]))
     expect owner.get("/imports/{id}/undo").text_at("error") == "not_undone"
 
     expect send_undo(owner, id).json_at("undo_counts")
@@ -36,9 +36,9 @@ test "an undo reports the contacts that had to stay, and why" {
 test "an undo reports its values that are still shown, whether they were repeated earlier or later" {
   with_server(() => {
     owner = logged_in("owner")
-    earlier = load(owner, ["ann@x.com,Acme,1"])
-    id = load(owner, ["ann@x.com,Acme,1", "bo@x.com,Bolt,2"])
-    later = load(owner, ["ann@x.com,,9", "bo@x.com,,2"])
+    earlier = load(owner, leads(["ann@x.com,Acme,1"]))
+    id = load(owner, leads(["ann@x.com,Acme,1", "bo@x.com,Bolt,2"]))
+    later = load(owner, leads(["ann@x.com,,9", "bo@x.com,,2"]))
     _ = send_undo(owner, id)
 
     // Ann's earlier phone number is the same too, but it's covered.

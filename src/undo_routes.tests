@@ -1,8 +1,8 @@
 // How an undo's request is read, and how its lines are sent.
 import server/scenarios { Reply, TestClient, anonymous }
 import ./scenes {
-  add_note, approve_undo, contact, file_a, hire, load, load_file, logged_in, member_id,
-  prepare_file, preview, refusal, shown, with_server,
+  add_note, contact, hire, leads, load, logged_in, member_id, prepare, preview, refusal, send_undo,
+  shown, three_contacts, with_server,
 }
 
 with scenarios
@@ -10,12 +10,12 @@ with scenarios
 test "a slip in sending a token doesn't make a blind undo" {
   with_server(() => {
     ada = logged_in("owner")
-    a = load_file(ada, file_a)
+    a = load(ada, three_contacts)
     for body in [`{"token":null}`, `{"tokn":"x"}`, `{"token":1}`, `{"token":"x"`, "token=x"] {
       expect ada.post("/imports/{a}/undo", body).status() == 400
     }
 
-    expect refusal(approve_undo(ada, a, "")) == "409 stale_preview"
+    expect refusal(send_undo(ada, a, "")) == "409 stale_preview"
     expect ada.post("/imports/{a}/undo", `{}`).status() == 200
   })
 }
@@ -25,7 +25,7 @@ const file_with_phones = "email,company,phone\nann@x.com,Acme,111\nbo@x.com,Bolt
 test "an undo with a query is refused, and the same approval in its body is followed" {
   with_server(() => {
     (ada, mel) = (logged_in("owner"), hire("mel"))
-    id = load_file(ada, file_with_phones)
+    id = load(ada, file_with_phones)
     add_note(mel, "ann@x.com")
     (token, before) = (preview(ada, id, "adopt=phone").text_at("token"), ada.get("/contacts").body)
     for (query, body) in [("token=bad&adopt=phone", ""), ("token={token}", ""), ("x=1", `{}`)] {
@@ -37,7 +37,7 @@ test "an undo with a query is refused, and the same approval in its body is foll
     expect ada.get("/imports/{id}").text_at("status") == "committed"
     expect ada.get("/contacts").body == before
 
-    undone = approve_undo(ada, id, token, ["phone"])
+    undone = send_undo(ada, id, token, ["phone"])
     expect undone.int_at("undo_counts.removed") == 1 and undone.int_at("undo_counts.kept") == 1
     ann = contact(ada, "ann@x.com")
     expect ann.text_at("fields.phone.value") == "111"
@@ -48,7 +48,7 @@ test "an undo with a query is refused, and the same approval in its body is foll
 test "an undo's query is refused where a malformed body is, and whatever the body holds" {
   with_server(() => {
     (ada, mel) = (logged_in("owner"), hire("mel"))
-    (draft, undone) = (prepare_file(ada, file_a), load(ada, ["di@x.com,Dot,1"]))
+    (draft, undone) = (prepare(ada, three_contacts), load(ada, leads(["di@x.com,Dot,1"])))
     expect ada.post("/imports/{undone}/undo?", "").status() == 200  // That has no parameter.
     for id in ["nothing", draft, undone] {
       expect anonymous().post("/imports/{id}/undo?x", "").status() == 401
@@ -86,7 +86,7 @@ fn send_parts(by: TestClient, id: Str, parts: [Part]) -> Reply {
 test "however a token or a field to adopt is sent, an undo follows it or changes nothing" {
   with_server(() => {
     ada = logged_in("owner")
-    id = load_file(ada, file_with_phones)
+    id = load(ada, file_with_phones)
     add_note(ada, "ann@x.com")
     before = ada.get("/contacts").body
     (token_at, adopt_at, is_stale) = (each(Placing.all), each(Placing.all), each(false, true))
