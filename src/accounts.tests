@@ -1,7 +1,7 @@
 import server/scenarios { TestClient, anonymous }
 import ./scenes {
-  add_member, contact_count, hire, leads, load, logged_in, prepare, restart_as, send_commit,
-  send_login, send_undo, with_first_owner, with_server,
+  add_member, contact_count, hire, leads, load, logged_in, member_id, prepare, refusal, restart_as,
+  send_commit, send_login, send_undo, with_first_owner, with_server,
 }
 
 with scenarios
@@ -21,7 +21,7 @@ test "only an administrator adds accounts, and none above their own" {
 test "a disabled member is shut out, but is still listed" {
   with_server(() => {
     (ada, mel) = (hire("ada", "administrator"), hire("mel"))
-    ids = [0, 1, 2].map(i => ada.get("/members").text_at("members.{i}.id"))
+    ids = ["owner", "ada", "mel"].map(name => member_id(ada, name))
     expect mel.delete("/members/{ids[1]}").status() == 403
     expect ada.delete("/members/{ids[0]}").status() == 403
     expect ada.delete("/members/{ids[2]}").status() == 204
@@ -54,8 +54,7 @@ test "an owner who leaves is shut out, and their import stays and can be undone"
     expect ada.delete("/members/{oz_id}").status() == 204
 
     for oz in sessions { expect oz.get("/contacts").status() == 401 }
-    login = send_login("oz")
-    expect login.status() == 403 and login.text_at("error") == "shut_out"
+    expect refusal(send_login("oz")) == "403 shut_out"
     listed = ada.get("/members")
     expect listed.text_at("members.1.id") == oz_id and listed.text_at("members.1.role") == "owner"
     expect listed.json_at("members.1.is_disabled") == "true"
@@ -70,7 +69,7 @@ test "an owner who leaves is shut out, and their import stays and can be undone"
 fn replace_ada() -> (TestClient, Text) {
   oz_id = add_member(logged_in("ada"), "oz", "owner").text_at("id")
   oz = logged_in("oz")
-  expect oz.delete("/members/{oz.get("/members").text_at("members.0.id")}").status() == 204
+  expect oz.delete("/members/{member_id(oz, "ada")}").status() == 204
   expect_outranked(oz, oz_id)
   (oz, oz_id)
 }
@@ -88,7 +87,7 @@ test "the first owner can be disabled, and a restart with their name doesn't bri
   with_first_owner("ada", () => {
     (oz, _) = replace_ada()
     restart_as(each("ada", "Ada"))
-    expect send_login("ada").text_at("error") == "shut_out"
+    expect refusal(send_login("ada")) == "403 shut_out"
     expect who_is_disabled(oz) == [true, false]
     expect add_member(oz, "mel", "member").status() == 201
   })
@@ -112,7 +111,7 @@ test "nobody disables themselves, and an administrator disables no owner or admi
     _ = add_member(ada, "oz", "owner")
     for name in ["al", "bo"] { _ = add_member(ada, name, "administrator") }
     listed = ada.get("/members")
-    ids = [0, 1, 2, 3].map(i => listed.text_at("members.{i}.id"))
+    ids = ["ada", "oz", "al", "bo"].map(name => member_id(ada, name))
     (oz, al, bo) = (logged_in("oz"), logged_in("al"), logged_in("bo"))
     for id in ids {
       expect_outranked(al, id)
@@ -129,8 +128,7 @@ test "nobody disables themselves, and an administrator disables no owner or admi
 }
 
 fn expect_outranked(by: TestClient, id: Str) {
-  reply = by.delete("/members/{id}")
-  expect reply.status() == 403 and reply.text_at("error") == "outranked"
+  expect refusal(by.delete("/members/{id}")) == "403 outranked"
 }
 
 test "a member can replace the password that they were given" {

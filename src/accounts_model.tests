@@ -1,6 +1,8 @@
 // Compares the server's accounts with a plain list of them, which calls none of the server's code.
 import server/scenarios { TestClient }
-import ./scenes { add_member, logged_in, restart_as, send_login, with_first_owner }
+import ./scenes {
+  add_member, logged_in, member_id, refusal, restart_as, send_login, with_first_owner,
+}
 
 type Role = member | administrator | owner
 
@@ -28,8 +30,7 @@ fn Team.new_name(self) -> Text { "person{@accounts.size}" }
 
 fn Team.join(edit self, name: Str, role: Role) {
   client = logged_in(name)
-  id = client.get("/members").text_at("members.{@accounts.size}.id")
-  @accounts.push(Account { name, id, role, client })
+  @accounts.push(Account { name, id: member_id(client, name), role, client })
 }
 
 fn Team.working_owner(self) -> Account {
@@ -47,7 +48,7 @@ fn Team.disable(edit self, by: Int, whom: Int) {
     @accounts[whom].is_disabled = true
   } else {
     expect reply.status() == 403
-    if sender.role is not :member { expect reply.text_at("error") == "outranked" }
+    if sender.role is not :member { expect refusal(reply) == "403 outranked" }
   }
 }
 
@@ -72,6 +73,7 @@ fn Team.expect_agreement(self) {
   listed = @working_owner().client.get("/members")
   expect listed.int_at("members.size") == @accounts.size
   for i, account in @accounts {
+    expect listed.text_at("members.{i}.id") == account.id
     expect listed.text_at("members.{i}.role") == account.role.name
     expect listed.json_at("members.{i}.is_disabled") == "{account.is_disabled}"
     expect account.client.get("/contacts").status() == if account.is_disabled { 401 } else { 200 }
@@ -98,7 +100,7 @@ test "anyone's access can be ended, by just those who may, and an owner is alway
     for whom in 0..=last { team.disable(last, whom) }
     team.expect_agreement()
     for account in team.accounts[..last] {
-      expect send_login(account.name).text_at("error") == "shut_out"
+      expect refusal(send_login(account.name)) == "403 shut_out"
     }
   })
 }

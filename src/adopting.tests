@@ -1,8 +1,8 @@
 import server/scenarios { kill, start }
 import ./direct
 import ./scenes {
-  add_note, column, contact, contact_count, field_names, hire, holders, leads, load, logged_in,
-  member_id, next_minute, preview, refusal, send_take_back, send_undo, set_field, shown,
+  add_note, column, contact, contact_count, field_history, field_names, hire, holders, leads, load,
+  logged_in, member_id, next_minute, preview, refusal, send_take_back, send_undo, set_field, shown,
   three_contacts, with_server,
 }
 import ./state { Source }
@@ -23,9 +23,9 @@ test "an adopted value is an edit by whoever undoes, and keeps its contact throu
     expect undone.status() == 200
 
     expect shown(mel, "ann@x.com", "company") is none and contact_count(mel) == 2
-    history = mel.get("/contacts/{contact(mel, "ann@x.com").text_at("id")}/history/first_name")
+    history = field_history(mel, contact(mel, "ann@x.com").text_at("id"), "first_name")
     expect column(history, "value") == [`"Ann"`]
-    expect history.text_at("items.0.source.member") == member_id("al")
+    expect history.text_at("items.0.source.member") == member_id(ada, "al")
     expect history.text_at("items.0.written_at") == undone.text_at("undone.at")
 
     report = mel.get("/imports/{a}/undo")
@@ -60,7 +60,7 @@ test "a value is adopted only on a kept contact, and only if it's alone in its f
     expect column(report, "adopted")
       == [`[]`, `[{"field":"company","value":"Bolt"}]`, `[{"field":"first_name","value":"Cy"}]`]
     cog = `[{"field":"company","value":"Cog","source":{"member":"ID"}}]`
-    expect column(report, "still_shown") == ["[]", "[]", cog.replace("ID", member_id("mel"))]
+    expect column(report, "still_shown") == ["[]", "[]", cog.replace("ID", member_id(mel, "mel"))]
 
     people = ["ann@x.com", "bo@x.com", "cy@x.com"]
     expect people.map(email => shown(mel, email, "first_name") else "") == ["", "", "Cy"]

@@ -1,8 +1,8 @@
 import json
 import server/scenarios { TestClient, anonymous, kill, start, wait }
 import ./scenes {
-  add_contact, hire, leads, logged_in, minute_of, prepare, send_commit, send_undo, set_field,
-  with_server,
+  add_contact, field_history, hire, leads, logged_in, member_id, minute_of, prepare, refusal,
+  send_commit, send_note, send_undo, set_field, with_server,
 }
 
 with scenarios
@@ -16,9 +16,9 @@ test "an address belongs to one contact, however it's typed, even after a crash"
 
     kill()
     start([])
-    expect add_contact(owner, "ANN@x.com").text_at("error") == "email_taken"
+    expect refusal(add_contact(owner, "ANN@x.com")) == "409 email_taken"
     bo = add_contact(owner, "bo@x.com").text_at("id")
-    expect set_field(owner, bo, "email", "ann@x.com").text_at("error") == "email_taken"
+    expect refusal(set_field(owner, bo, "email", "ann@x.com")) == "409 email_taken"
     expect set_field(owner, bo, "email", "bo@x.com").status() == 200
     expect set_field(owner, bo, "email", "bo@y.com").status() == 200
     expect add_contact(owner, "bo@x.com").status() == 201
@@ -28,15 +28,14 @@ test "an address belongs to one contact, however it's typed, even after a crash"
 test "each field names the member who wrote it last" {
   with_server(() => {
     (owner, mel) = (logged_in("owner"), hire("mel"))
-    ids = [0, 1].map(i => mel.get("/members").text_at("members.{i}.id"))
     id = owner.post("/contacts", `{"fields":{"email":"ann@x.com","company":"Acme","phone":"1"}}`)
       .text_at("id")
     expect mel.patch("/contacts/{id}", `{"fields":{"company":"Bolt","phone":null}}`).status() == 200
 
     ann = owner.get("/contacts/{id}")
-    expect ann.text_at("fields.email.source.member") == ids[0]
+    expect ann.text_at("fields.email.source.member") == member_id(mel, "owner")
     expect ann.text_at("fields.company.value") == "Bolt"
-    expect ann.text_at("fields.company.source.member") == ids[1]
+    expect ann.text_at("fields.company.source.member") == member_id(mel, "mel")
     expect ann.json_at("fields.phone.value") == "null"
   })
 }
@@ -76,16 +75,16 @@ test "a field's history has the values beneath the one that it shows" {
     owner = logged_in("owner")
     id = add_contact(owner, "ann@x.com").text_at("id")
     for company in ["Acme", "Bolt"] { _ = set_field(owner, id, "company", company) }
-    layers = owner.get("/contacts/{id}/history/company")
+    layers = field_history(owner, id, "company")
     expect layers.int_at("items.size") == 2
     expect layers.text_at("items.0.value") == "Bolt" and layers.text_at("items.1.value") == "Acme"
-    expect owner.get("/contacts/{id}/history/shoe_size").status() == 404
-    expect owner.get("/contacts/nobody/history/company").status() == 404
+    expect field_history(owner, id, "shoe_size").status() == 404
+    expect field_history(owner, "nobody", "company").status() == 404
   })
 }
 
 fn dated_companies(by: TestClient, id: Str) -> List<Text> {
-  history = json.parse(by.get("/contacts/{id}/history/company").body)
+  history = json.parse(field_history(by, id, "company").body)
   history.at("items").items().list().map(item => {
     "{item.at("value").text()} at {minute_of(item.at("written_at").text())}"
   })
@@ -115,10 +114,10 @@ test "a contact's notes are listed in the order that they were written" {
   with_server(() => {
     owner = logged_in("owner")
     ids = ["ann@x.com", "bo@x.com"].map(email => add_contact(owner, email).text_at("id"))
-    expect owner.post("/contacts/{ids[0]}/notes", `{"text":"Called"}`).status() == 201
-    expect owner.post("/contacts/{ids[0]}/notes", `{"text":"Met"}`).status() == 201
-    expect owner.post("/contacts/{ids[0]}/notes", `{"text":" "}`).status() == 400
-    expect owner.post("/contacts/nobody/notes", `{"text":"Met"}`).status() == 404
+    expect send_note(owner, ids[0], "Called").status() == 201
+    expect send_note(owner, ids[0], "Met").status() == 201
+    expect send_note(owner, ids[0], " ").status() == 400
+    expect send_note(owner, "nobody", "Met").status() == 404
     expect owner.get("/contacts/{ids[0]}/notes").text_at("items.1.text") == "Met"
     expect owner.get("/contacts/{ids[1]}/notes").int_at("items.size") == 0
   })
@@ -128,9 +127,7 @@ test "a note's limit is 4,000 bytes, and not 4,000 letters" {
   with_server(() => {
     mel = hire("mel")
     (id, longest) = (add_contact(mel, "ann@x.com").text_at("id"), "é".repeat(2_000))
-    for (text, status) in [(longest, 201), (longest + "a", 400)] {
-      expect mel.post("/contacts/{id}/notes", json.object().put("text", text).finish()).status()
-        == status
-    }
+    expect send_note(mel, id, longest).status() == 201
+    expect send_note(mel, id, longest + "a").status() == 400
   })
 }

@@ -1,6 +1,6 @@
 import server/scenarios
 import ./scenes {
-  add_contact, column, leads, listed_rows, load, logged_in, prepare, send_undo, set_field,
+  add_contact, column, leads, listed_rows, load, logged_in, prepare, refusal, send_undo, set_field,
   with_server,
 }
 
@@ -74,6 +74,6 @@ test "however they're written, two addresses are one contact just if they have t
 
     bo = add_contact(owner, "bo@x.com").text_at("id")
     expect set_field(owner, bo, "email", second).status() == if is_same { 409 } else { 200 }
-    expect add_contact(owner, second).text_at("error") == "email_taken"
+    expect refusal(add_contact(owner, second)) == "409 email_taken"
   })
 }

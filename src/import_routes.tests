@@ -1,8 +1,8 @@
 import server/scenarios { anonymous, kill, start }
 import ./scenes {
-  add_contact, await_dry_run, column, contact, hire, leads, listed_rows, load, logged_in,
-  make_dry_run, prepare, refusal, send_commit, send_file, send_mapping, send_undo, set_field, shown,
-  with_server,
+  add_contact, await_dry_run, column, contact, contact_count, field_history, hire, leads,
+  listed_rows, load, logged_in, make_dry_run, prepare, refusal, send_commit, send_file,
+  send_mapping, send_undo, set_field, shown, with_server,
 }
 
 with scenarios
@@ -11,7 +11,7 @@ test "a space before a cell's opening quote, or anything after its closing one, 
   with_server(() => {
     cell = each(` "Bolt"`, `"Bolt" `, `"Bolt"s`)
     reply = send_file(logged_in("owner"), "Email,Firm\nann@x.com,Acme\nbo@x.com,{cell}\n")
-    expect reply.text_at("error") == "bad_file" and reply.text_at("message").starts_with("line 3:")
+    expect refusal(reply) == "400 bad_file" and reply.text_at("message").starts_with("line 3:")
   })
 }
 
@@ -19,8 +19,8 @@ test "an upload shows its columns, for the member to map" {
   with_server(() => {
     mel = hire("mel")
     expect send_file(anonymous(), "Email\nann@x.com").status() == 401
-    expect send_file(mel, "Email\n\"ann@x.com").text_at("error") == "bad_file"
-    expect mel.call_with_bytes("POST", "/imports", ['a', '\n', 0xe9]).text_at("error") == "bad_file"
+    expect refusal(send_file(mel, "Email\n\"ann@x.com")) == "400 bad_file"
+    expect refusal(mel.call_with_bytes("POST", "/imports", ['a', '\n', 0xe9])) == "400 bad_file"
 
     id = send_file(mel, "Email,Firm\nann@x.com,Acme\n").text_at("id")
     shown = mel.get("/imports/{id}")
@@ -181,7 +181,7 @@ test "a member has at most 20 drafts" {
   with_server(() => {
     mel = hire("mel")
     for _ in 0..20 { expect send_file(mel, "Email\nann@x.com").status() == 201 }
-    expect send_file(mel, "Email\nann@x.com").text_at("error") == "too_many_drafts"
+    expect refusal(send_file(mel, "Email\nann@x.com")) == "409 too_many_drafts"
     expect send_file(hire("bo"), "Email\nann@x.com").status() == 201
   })
 }
@@ -217,7 +217,7 @@ test "a dry run is made after the mapping, even across a crash, and changes no c
     start([])
     expect await_dry_run(mel, id).json_at("dry_run.counts")
       == `{"created":1,"updated":0,"unchanged":0,"rejected":1}`
-    expect mel.get("/contacts").int_at("items.size") == 0
+    expect contact_count(mel) == 0
   })
 }
 
@@ -244,7 +244,7 @@ test "an administrator commits a member's import, and each value remembers it" {
     expect send_commit(mel, id).status() == 403
     expect send_commit(ada, id).text_at("status") == "committed"
 
-    expect mel.get("/contacts").int_at("items.size") == 2
+    expect contact_count(mel) == 2
     expect shown(mel, "ann@x.com", "phone") == "1"
     expect shown(mel, "ann@x.com", "company") == "Acme"
     expect contact(mel, "ann@x.com").text_at("fields.company.source.import") == id
@@ -256,11 +256,11 @@ test "an import is committed once, after its dry run, and is then fixed" {
   with_server(() => {
     ada = hire("ada", "administrator")
     unmapped = send_file(ada, "Email\nann@x.com").text_at("id")
-    expect send_commit(ada, unmapped).text_at("error") == "not_ready"
+    expect refusal(send_commit(ada, unmapped)) == "409 not_ready"
 
     id = load(ada, leads(["ann@x.com,Acme,1"]))
     for reply in [send_commit(ada, id), send_mapping(ada, id), ada.delete("/imports/{id}")] {
-      expect reply.text_at("error") == "already_committed"
+      expect refusal(reply) == "409 already_committed"
     }
   })
 }
@@ -277,7 +277,7 @@ test "imports are stacked in the order of their commits, and listed in that of t
     expect again.int_at("dry_run.number") == 2 and again.int_at("dry_run.counts.updated") == 1
     expect send_commit(ada, acme, dry_run: 2).status() == 200
     ann = contact(mel, "ann@x.com").text_at("id")
-    expect column(mel.get("/contacts/{ann}/history/company"), "value") == [`"Acme"`, `"Bolt"`]
+    expect column(field_history(mel, ann, "company"), "value") == [`"Acme"`, `"Bolt"`]
 
     first = mel.get("/imports?limit=1")
     second = mel.get("/imports?limit=1&from={first.text_at("next")}")
@@ -295,7 +295,7 @@ test "a mapping that was changed after the administrator's review isn't committe
     id = prepare(mel, leads(["ann@x.com,Acme,1"]))
     _ = mel.put("/imports/{id}/mapping", `{"columns":{"email":"Email","company":"Tel"}}`)
     _ = await_dry_run(mel, id)
-    expect send_commit(ada, id, dry_run: 1).text_at("error") == "wrong_dry_run"
+    expect refusal(send_commit(ada, id, dry_run: 1)) == "409 wrong_dry_run"
   })
 }
 
@@ -305,8 +305,8 @@ test "a commit doesn't cover an edit that its dry run never showed" {
     ann = add_contact(ada, "ann@x.com").text_at("id")
     id = prepare(ada, leads(["bo@x.com,Bolt,2", "ann@x.com,Acme,"]))
     _ = set_field(ada, ann, "company", "Core")
-    expect send_commit(ada, id).text_at("error") == "stale_dry_run"
-    expect ada.get("/contacts").int_at("items.size") == 1
+    expect refusal(send_commit(ada, id)) == "409 stale_dry_run"
+    expect contact_count(ada) == 1
 
     _ = make_dry_run(ada, id)
     _ = set_field(ada, ann, "phone", "1")  // The file doesn't write this, so it's no obstacle.
@@ -322,7 +322,7 @@ test "a dry run is stale once an undo has removed its contact, or uncovered anot
     id = prepare(ada, leads([each("ann@x.com,Wrong,", "ann@x.com,Core,", "bo@x.com,,")]))
     _ = send_undo(ada, bad)
     before = ada.get("/contacts").body
-    expect send_commit(ada, id).text_at("error") == "stale_dry_run"
+    expect refusal(send_commit(ada, id)) == "409 stale_dry_run"
     expect ada.get("/contacts").body == before
   })
 }
@@ -345,13 +345,11 @@ test "a dry run is stale once an address has left its contact, or gone to anothe
     ann = add_contact(ada, "ann@x.com").text_at("id")
     ids = [prepare(ada, leads(["ann@x.com,Acme,"])), prepare(ada, leads(["ann@y.com,Acme,"]))]
     _ = set_field(ada, ann, "email", "ann@y.com")
-    for id in ids {
-      expect send_commit(ada, id).text_at("error") == "stale_dry_run"
-    }
+    for id in ids { expect refusal(send_commit(ada, id)) == "409 stale_dry_run" }
 
     // This contact has the listed address and values, but isn't the one that was listed.
     _ = add_contact(ada, "ann@x.com")
-    expect send_commit(ada, ids[0]).text_at("error") == "stale_dry_run"
+    expect refusal(send_commit(ada, ids[0])) == "409 stale_dry_run"
     for email in ["ann@x.com", "ann@y.com"] { expect shown(ada, email, "company") is none }
   })
 }

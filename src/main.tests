@@ -5,9 +5,9 @@ import server/access_test { Customer }
 import server/request_search
 import server/scenarios { Reply, TestClient, as_user, set_disk_fault, wait }
 import ./scenes {
-  add_contact, add_member, add_note, await_dry_run, column, contact, contact_count, hire, leads,
-  load, logged_in, prepare, preview, send_commit, send_file, send_login, send_mapping,
-  send_take_back, send_undo, set_field, shown, with_server,
+  add_contact, add_member, add_note, await_dry_run, column, contact, contact_count, field_history,
+  hire, leads, load, logged_in, member_id, prepare, preview, refusal, send_commit, send_file,
+  send_login, send_mapping, send_note, send_take_back, send_undo, set_field, shown, with_server,
 }
 
 with scenarios
@@ -64,8 +64,7 @@ test "of an edit and an undo whose preview didn't list it, just one takes effect
     })
 
     if change.status() == 200 {
-      expect undo.text_at("error") == "stale_preview"
-        and shown(mel, "ann@x.com", "company") == "Acme"
+      expect refusal(undo) == "409 stale_preview" and shown(mel, "ann@x.com", "company") == "Acme"
     } else {
       expect change.status() == 404 and undo.int_at("undo_counts.removed") == 1
     }
@@ -94,11 +93,11 @@ test "taking back never removes another member's edit that races with it" {
     })
 
     expect change.status() == 200
-    left = column(mel.get("/contacts/{ann}/history/phone"), "value")
+    left = column(field_history(mel, ann, "phone"), "value")
     if taking.status() == 200 {
       expect left == [`"2"`]
     } else {
-      expect taking.text_at("error") == "not_your_edit" and left == [`"2"`, `"1"`]
+      expect refusal(taking) == "409 not_your_edit" and left == [`"2"`, `"1"`]
     }
   })
 }
@@ -106,7 +105,7 @@ test "taking back never removes another member's edit that races with it" {
 test "of two owners who disable each other at once, just one succeeds" {
   with_server(() => {
     owners = [logged_in("owner"), hire("oz", "owner")]
-    ids = [0, 1].map(i => owners[0].get("/members").text_at("members.{i}.id"))
+    ids = ["owner", "oz"].map(name => member_id(owners[0], name))
     replies = simulate(only: [], () => {
       tasks.map_index(2, i => owners[i].delete("/members/{ids[1 - i]}"))
     })
@@ -132,7 +131,7 @@ test "a login that races with disabling its account leaves no token that works" 
     if login.status() == 200 {
       expect as_user("oz").with_login(login).get("/contacts").status() == 401
     } else {
-      expect login.text_at("error") == "shut_out"
+      expect refusal(login) == "403 shut_out"
     }
   })
 }
@@ -155,7 +154,7 @@ fn send_late(by: TestClient, delay: Delay, method: Str, path: Str, body: Str) ->
 test "a write that's under way when its sender is disabled is refused, and changes nothing" {
   with_server(() => {
     (owner, oz) = (logged_in("owner"), hire("oz", "owner"))
-    ids = [0, 1].map(i => owner.get("/members").text_at("members.{i}.id"))
+    ids = ["owner", "oz"].map(name => member_id(owner, name))
     (committed, draft) =
       (load(oz, leads(["ann@x.com,Acme,1"])), prepare(oz, leads(["bo@x.com,Bolt,2"])))
     ann = contact(oz, "ann@x.com").text_at("id")
@@ -193,7 +192,7 @@ test "a write that's under way when its sender is disabled is refused, and chang
     expect reply.status() == if delay is :very_slow_body and path != "/imports" { 503 } else { 401 }
     expect lists.map(list => owner.get(list).body) == seen
     expect owner.get("/members").int_at("members.size") == 2
-    expect send_login("oz").text_at("error") == "shut_out"  // A wrong password would get 401.
+    expect refusal(send_login("oz")) == "403 shut_out"  // A wrong password would get 401.
   })
 }
 
@@ -256,7 +255,7 @@ test "whatever fails, values are adopted just when their undo happens, and a ret
     expect ann.text_at("fields.phone.value") == "1"
     expect ann.json_at("fields.phone.source").contains("member") == is_undone
     expect send_undo(retrying, id, token, ["phone"]).status() == 200
-    expect owner.get("/contacts/{ann.text_at("id")}/history/phone").int_at("items.size") == 1
+    expect field_history(owner, ann.text_at("id"), "phone").int_at("items.size") == 1
   })
 }
 
@@ -300,8 +299,8 @@ fn set_up_people(name: Str) -> Customer {
   _ = set_field(member, id, "job_title", "Oops")
   _ = send_take_back(member, id, "job_title")
   _ = member.get("/contacts?email={name}")
-  _ = member.post("/contacts/{id}/notes", `{"text":"Met"}`)
-  _ = member.get("/contacts/{id}/history/company")
+  _ = send_note(member, id)
+  _ = field_history(member, id, "company")
   wrong =
     load(admin, leads(["{name}@x.com,Wrong,1", "{name}@y.com,Wrong,2", "{name}@w.com,Wrong,3"]))
   add_note(member, "{name}@w.com")

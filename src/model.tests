@@ -3,8 +3,9 @@
 import json
 import server/scenarios { Reply, TestClient, kill, start }
 import ./scenes {
-  add_contact, contact, hire, leads, logged_in, make_dry_run, member_id, minute_of, next_minute,
-  prepare, preview, refusal, send_commit, send_take_back, send_undo, set_field, with_server,
+  add_contact, contact, field_history, hire, leads, logged_in, make_dry_run, member_id, minute_of,
+  next_minute, prepare, preview, refusal, send_commit, send_note, send_take_back, send_undo,
+  set_field, with_server,
 }
 
 type Member = owner | mel
@@ -186,7 +187,7 @@ fn Model.draft(edit self, client: TestClient, file: File) {
 fn Model.remap(edit self, client: TestClient, at: Int) {
   Draft { id, file, dry_run, .. } = @drafts[at]
   _ = make_dry_run(client, id)
-  expect send_commit(client, id, dry_run).text_at("error") == "wrong_dry_run"
+  expect refusal(send_commit(client, id, dry_run)) == "409 wrong_dry_run"
   @drafts[at] = Draft { id, file, dry_run: dry_run + 1, listed: @plan(file) }
 }
 
@@ -196,7 +197,7 @@ fn Model.commit(edit self, client: TestClient, at: Int) {
   expect_dry_run(client, draft)
   reply = send_commit(client, draft.id, draft.dry_run)
   if @plan(draft.file) != draft.listed {
-    expect reply.text_at("error") == "stale_dry_run"
+    expect refusal(reply) == "409 stale_dry_run"
     return
   }
 
@@ -311,7 +312,7 @@ fn Model.undo(edit self, client: TestClient, import_id: Str, adopting: Adopting)
   expected = @cross_out(import_id, adopting)
   var reply = send_undo(client, import_id, seen.token, adopting.names())
   if seen.report != expected {
-    expect reply.text_at("error") == "stale_preview"
+    expect refusal(reply) == "409 stale_preview"
     reply = send_undo(client, import_id, adopt: adopting.names())
   }
 
@@ -471,7 +472,7 @@ fn Model.act(edit self, client: TestClient, action: Action) {
       if from != to { _ = @ids.swap_remove(from) }
     }
     :note(person) => if @ids.get(person) is some(id) {
-      expect client.post("/contacts/{id}/notes", `{"text":"Met"}`).status() == 201
+      expect send_note(client, id).status() == 201
       @log.push(Event { contact_id: id, import_id: none, minute: @minute, is_note: true })
     }
     :crash => {
@@ -491,7 +492,7 @@ fn written_in(item: json.Node) -> Written {
 }
 
 fn history_of(client: TestClient, id: Str, column: Column) -> List<Written> {
-  history = json.parse(client.get("/contacts/{id}/history/{column.name}").body)
+  history = json.parse(field_history(client, id, column.name).body)
   history.at("items").items().list().map(item => written_in(item))
 }
 
@@ -537,7 +538,10 @@ test "the server agrees with a log that imports are crossed out of" (
   with_server(() => {
     client = logged_in("owner")
     mel = hire("mel")
-    var model = Model { members: [(member_id("owner"), client), (member_id("mel"), mel)] }
+    var model = Model {
+      members: [(member_id(client, "owner"), client), (member_id(mel, "mel"), mel)],
+    }
+
     model.step(client, :load_file(first))
     model.step(client, :draft(waiting))
     for action in actions { model.step(client, action) }

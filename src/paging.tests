@@ -1,5 +1,7 @@
 import server/scenarios { TestClient }
-import ./scenes { column, contact, hire, load, logged_in, send_undo, set_field, with_server }
+import ./scenes {
+  column, contact, hire, load, logged_in, send_note, send_undo, set_field, with_server,
+}
 
 with scenarios
 
@@ -23,9 +25,7 @@ test "a history, a contact's notes and an undo's report each go on where their l
       expect set_field(mel, ann, "company", company).status() == 200
     }
 
-    for text in ["a", "b", "c"] {
-      expect mel.post("/contacts/{ann}/notes", "\{\"text\":\"{text}\"}").status() == 201
-    }
+    for text in ["a", "b", "c"] { expect send_note(mel, ann, text).status() == 201 }
 
     expect two_pages(mel, "/contacts/{ann}/history/company", "value")
       == [[`"Two"`, `"One"`], [`"Acme"`]]

@@ -99,7 +99,7 @@ test "while memory is short, no step of an import stores more, but imports can b
     runtime.simulate_memory_shortage(true)
     reply = send_step(if step is :commit { owner } else { mel }, step, Drafts { unmapped, ready })
     wait(1m)
-    expect reply.status() == 507 and reply.text_at("error") == "memory"
+    expect refusal(reply) == "507 memory"
     expect ["imports", "files", "verdicts", "layers"].map(table => stored_rows(table)) == before
     expect mel.delete("/imports/{unmapped}").status() == 204
     expect send_undo(owner, bad).status() == 200 and contact_count(owner) == 0

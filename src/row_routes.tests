@@ -1,6 +1,6 @@
 import server/scenarios
 import ./scenes {
-  add_contact, hire, leads, listed_rows, prepare, send_file, set_field, with_server,
+  add_contact, hire, leads, listed_rows, prepare, refusal, send_file, set_field, with_server,
 }
 
 with scenarios
@@ -33,7 +33,7 @@ test "there are no rows to list before a dry run" {
   with_server(() => {
     mel = hire("mel")
     id = send_file(mel, "Email\nann@x.com").text_at("id")
-    expect listed_rows(mel, id).text_at("error") == "not_ready"
+    expect refusal(listed_rows(mel, id)) == "409 not_ready"
     expect mel.get("/imports/nothing/rows").status() == 404
   })
 }

@@ -35,13 +35,13 @@ pub fn hire(name: Str, role: Str = "member") -> TestClient {
   logged_in(name)
 }
 
-pub fn member_id(name: Str) -> Text {
-  listed = json.parse(logged_in(name).get("/members").body)
+pub fn member_id(by: TestClient, name: Str) -> Text {
+  listed = json.parse(by.get("/members").body)
   for member in listed.at("members").items() {
     if member.at("name").text() == name { return member.at("id").text() }
   }
 
-  panic("whoever logs in is listed")
+  panic("no account has that name")
 }
 
 pub fn add_contact(by: TestClient, email: Str) -> Reply {
@@ -59,9 +59,12 @@ pub fn send_take_back(by: TestClient, id: Str, field: Str) -> Reply {
   by.post("/contacts/{id}/take-back", json.object().put("field", field).finish())
 }
 
+pub fn send_note(by: TestClient, id: Str, text: Str = "Met") -> Reply {
+  by.post("/contacts/{id}/notes", json.object().put("text", text).finish())
+}
+
 pub fn add_note(by: TestClient, email: Str) {
-  id = contact(by, email).text_at("id")
-  expect by.post("/contacts/{id}/notes", `{"text":"Met"}`).status() == 201
+  expect send_note(by, contact(by, email).text_at("id")).status() == 201
 }
 
 pub const three_contacts = """
@@ -136,6 +139,10 @@ pub fn shown(by: TestClient, email: Str, field: Str) -> Text? {
   try json.parse(contact(by, email).body).at("fields").at(field).at("value").opt_text()
 }
 
+pub fn field_history(by: TestClient, id: Str, field: Str) -> Reply {
+  by.get("/contacts/{id}/history/{field}")
+}
+
 pub fn preview(by: TestClient, id: Str, query: Str = "") -> Reply {
   by.get("/imports/{id}/undo-preview?{query}")
 }
@@ -164,6 +171,7 @@ pub fn column(page: Reply, name: Str) -> List<Text> {
   List.filled_by(page.int_at("items.size"), i => page.json_at("items.{i}.{name}"))
 }
 
+// Returns a reply's status and its code, as in "409 not_ready".
 pub fn refusal(reply: Reply) -> Text { "{reply.status()} {reply.text_at("error")}" }
 
 // Returns a preview's `held_by`.

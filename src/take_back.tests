@@ -1,7 +1,8 @@
-import server/scenarios { Reply, TestClient, anonymous, kill, start }
+import server/scenarios { TestClient, anonymous, kill, start }
 import ./scenes {
-  column, contact, field_names, hire, load, logged_in, member_id, next_minute, prepare, preview,
-  refusal, send_commit, send_take_back, send_undo, set_field, shown, three_contacts, with_server,
+  column, contact, field_history, field_names, hire, load, logged_in, member_id, next_minute,
+  prepare, preview, refusal, send_commit, send_take_back, send_undo, set_field, shown,
+  three_contacts, with_server,
 }
 
 with scenarios
@@ -13,10 +14,6 @@ fn set_up() -> (TestClient, TestClient, Text) {
   a = load(ada, three_contacts)
   _ = next_minute()
   (ada, mel, a)
-}
-
-fn history(by: TestClient, id: Str, field: Str) -> Reply {
-  by.get("/contacts/{id}/history/{field}")
 }
 
 test "an imported value gets its origin back, and its contact counts as untouched" {
@@ -33,10 +30,10 @@ test "an imported value gets its origin back, and its contact counts as untouche
       == mel.get("/imports/{a}").text_at("committed.at")
 
     entries = "[{reply.json_at("fields.company")}]"
-    expect history(mel, ann, "company").json_at("items") == entries
+    expect field_history(mel, ann, "company").json_at("items") == entries
     kill()
     start([])
-    expect history(mel, ann, "company").json_at("items") == entries
+    expect field_history(mel, ann, "company").json_at("items") == entries
     expect refusal(send_take_back(mel, ann, "company")) == "409 not_your_edit"
     expect send_undo(ada, a).int_at("undo_counts.removed") == 3
   })
@@ -47,7 +44,7 @@ test "each request takes back one edit, unless it repeats an idempotency key" {
     (_, mel, _) = set_up()
     ann = contact(mel, "ann@x.com").text_at("id")
     first = set_field(mel, ann, "company", "One")
-    expect first.text_at("fields.company.source.member") == member_id("mel")
+    expect first.text_at("fields.company.source.member") == member_id(mel, "mel")
     _ = next_minute()
     expect mel.patch("/contacts/{ann}", `{"fields":{"company":null}}`).status() == 200
 
@@ -69,9 +66,9 @@ test "an edit's other fields stay, and so does a contact that's left with only i
       == 200
     reply = send_take_back(mel, bo, "phone")
     expect field_names(reply) == ["email", "first_name", "company"]
-    expect history(mel, bo, "phone").json_at("items") == "[]"
+    expect field_history(mel, bo, "phone").json_at("items") == "[]"
     expect reply.text_at("fields.first_name.value") == "Bob"
-    expect reply.text_at("fields.first_name.source.member") == member_id("mel")
+    expect reply.text_at("fields.first_name.source.member") == member_id(mel, "mel")
 
     expect send_undo(ada, a).int_at("undo_counts.removed") == 2
     kept = mel.get("/imports/{a}/undo?outcome=kept")
@@ -100,7 +97,7 @@ test "an edit that repeats the address still keeps its contact once the rest is 
     expect column(report, "kept_because") == [`["edited"]`]
     left = contact(mel, "ann@x.com")
     expect field_names(left) == ["email"]
-    expect left.text_at("fields.email.source.member") == member_id("mel")
+    expect left.text_at("fields.email.source.member") == member_id(mel, "mel")
   })
 }
 
@@ -118,7 +115,7 @@ test "nobody takes back another's edit, or their own while an import covers it" 
       expect refusal(send_take_back(sender, cy, "company")) == "409 not_your_edit"
     }
 
-    expect column(history(mel, cy, "company"), "value") == [`"Gear"`, `"Oops"`, `"Cog"`]
+    expect column(field_history(mel, cy, "company"), "value") == [`"Gear"`, `"Oops"`, `"Cog"`]
     expect send_undo(ada, b).status() == 200
     reply = send_take_back(mel, cy, "company")
     expect reply.status() == 200 and reply.text_at("fields.company.value") == "Cog"

@@ -1,7 +1,7 @@
 import server/scenarios { day, kill, start, wait }
 import ./scenes {
-  add_contact, contact, contact_count, hire, leads, load, logged_in, prepare, send_commit,
-  send_undo, set_field, shown, with_server,
+  add_contact, add_note, contact, contact_count, hire, leads, load, logged_in, prepare, refusal,
+  send_commit, send_undo, set_field, shown, with_server,
 }
 
 with scenarios
@@ -29,12 +29,12 @@ test "only an administrator undoes an import, once, after it's committed" {
   with_server(() => {
     (ada, mel) = (hire("ada", "administrator"), hire("mel"))
     id = prepare(mel, leads(["ann@x.com,Acme,1"]))
-    expect send_undo(ada, id).text_at("error") == "not_committed"
+    expect refusal(send_undo(ada, id)) == "409 not_committed"
     _ = send_commit(ada, id)
     expect send_undo(mel, id).status() == 403
     expect send_undo(ada, id).status() == 200
-    expect send_undo(ada, id).text_at("error") == "already_undone"
-    expect send_commit(ada, id).text_at("error") == "already_committed"
+    expect refusal(send_undo(ada, id)) == "409 already_undone"
+    expect refusal(send_commit(ada, id)) == "409 already_committed"
   })
 }
 
@@ -67,7 +67,7 @@ test "a note keeps its contact, who is still known by the import's address" {
     owner = logged_in("owner")
     id = load(owner, leads(["ann@x.com,Acme,1"]))
     ann = contact(owner, "ann@x.com").text_at("id")
-    _ = owner.post("/contacts/{ann}/notes", `{"text":"Called"}`)
+    add_note(owner, "ann@x.com")
     _ = send_undo(owner, id)
     expect shown(owner, "ann@x.com", "email") == "ann@x.com"
       and shown(owner, "ann@x.com", "company") is none
@@ -104,7 +104,7 @@ test "a contact that only a note keeps can be imported into, readdressed and fou
     owner = logged_in("owner")
     first = load(owner, leads(["ann@x.com,Acme,1"]))
     ann = contact(owner, "ann@x.com").text_at("id")
-    _ = owner.post("/contacts/{ann}/notes", `{"text":"Called"}`)
+    add_note(owner, "ann@x.com")
     _ = send_undo(owner, first)
     kept = contact(owner, "ann@x.com").body
 

@@ -1,7 +1,8 @@
 import server/scenarios { kill, start }
 import ./scenes {
-  add_contact, add_note, column, contact, hire, holders, leads, load, logged_in, member_id, prepare,
-  preview, refusal, send_commit, send_undo, set_field, three_contacts, with_server,
+  add_contact, add_note, column, contact, field_history, hire, holders, leads, load, logged_in,
+  member_id, prepare, preview, refusal, send_commit, send_undo, set_field, three_contacts,
+  with_server,
 }
 
 with scenarios
@@ -58,7 +59,7 @@ test "whoever holds the most values is first, and ties are in order of id" {
       (Source.by_import(most), 2),
       (Source.by_import(early), 1),
       (Source.by_import(late), 1),
-      (Source.by_member(member_id("mel")), 1),  // A member's id begins with "m".
+      (Source.by_member(member_id(mel, "mel")), 1),  // A member's id begins with "m".
     ]
   })
 }
@@ -154,7 +155,7 @@ test "a token is good with any list of fields that gives the same lines" {
     expect refusal(send_undo(ada, a, token)) == "409 stale_preview"
     expect send_undo(ada, a, token, ["phone", "company", "first_name", "company"]).status() == 200
     ann = contact(ada, "ann@x.com").text_at("id")
-    expect column(ada.get("/contacts/{ann}/history/company"), "value") == [`"Acme"`]
+    expect column(field_history(ada, ann, "company"), "value") == [`"Acme"`]
   })
 }
 

@@ -1,5 +1,7 @@
 import server/scenarios
-import ./scenes { contact, leads, load, logged_in, send_undo, set_field, with_server }
+import ./scenes {
+  add_note, contact, leads, load, logged_in, refusal, send_undo, set_field, with_server,
+}
 
 with scenarios
 
@@ -11,9 +13,9 @@ test "an undo reports the contacts that had to stay, and why" {
       "a@x.com,Wrong,", "b@x.com,Bolt,", "c@x.com,,", "d@x.com,,", "e@x.com,,", "f@x.com,,",
     ]))
     _ = set_field(owner, contact(owner, "d@x.com").text_at("id"), "phone", "1")
-    _ = owner.post("/contacts/{contact(owner, "e@x.com").text_at("id")}/notes", `{"text":"Met"}`)
+    add_note(owner, "e@x.com")
     _ = load(owner, leads(["d@x.com,,", "f@x.com,,"]))
-    expect owner.get("/imports/{id}/undo").text_at("error") == "not_undone"
+    expect refusal(owner.get("/imports/{id}/undo")) == "409 not_undone"
 
     expect send_undo(owner, id).json_at("undo_counts")
       == `{"removed":1,"kept":3,"reverted":1,"unchanged":1}`

@@ -41,7 +41,7 @@ test "an undo with a query is refused, and the same approval in its body is foll
     expect undone.int_at("undo_counts.removed") == 1 and undone.int_at("undo_counts.kept") == 1
     ann = contact(ada, "ann@x.com")
     expect ann.text_at("fields.phone.value") == "111"
-    expect ann.text_at("fields.phone.source.member") == member_id("owner")
+    expect ann.text_at("fields.phone.source.member") == member_id(ada, "owner")
   })
 }
 
