@@ -92,8 +92,13 @@ pub fn prepare(api: web.Client, file: Str, filled: [Text]) -> Text {
   id
 }
 
-pub fn commit(api: web.Client, id: Str) {
-  _ = api.post("/imports/{id}/commit", :json(`{"dry_run":1}`))
+// `number` is that of the dry run.
+pub fn commit(api: web.Client, id: Str, number: Int = 1) {
+  _ = api.post("/imports/{id}/commit", :json(json.object().put("dry_run", number).finish()))
+}
+
+pub fn undo(api: web.Client, id: Str) -> Import {
+  json.decode<Import>(api.post("/imports/{id}/undo", :empty).body)
 }
 
 pub fn had_room(step: fn() fails error.Error | json.Error) -> Bool {

@@ -5,7 +5,7 @@ import json { Json }
 import tasks
 import web
 import ./client {
-  commit, details, discard, had_room, Import, logged_in, prepare, rows, start, stop,
+  commit, details, discard, had_room, Import, logged_in, prepare, rows, start, stop, undo,
 }
 
 data Imports is Json { items: List<Import> }
@@ -25,7 +25,7 @@ fn list_file(list: Int, letter: Int, value_bytes: Int = 255, is_long_address: Bo
 }
 
 fn undo_all(api: web.Client, ids: [Text]) {
-  for id in ids { _ = api.post("/imports/{id}/undo", :empty) }
+  for id in ids { _ = undo(api, id) }
   if not api.get_json<Contacts>("/contacts").items.is_empty() { panic("some contacts are left") }
 }
 

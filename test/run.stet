@@ -1,31 +1,26 @@
 // Takes the largest imports that the limits allow through the built server, on real sockets and
 // files.
 import exec
-import json
 import tasks
 import web
 import ./client {
-  await_dry_run, Counts, dry_run, Import, largest_file, logged_in, mapping, rows, start, stop,
-  timed, UndoCounts, upload,
+  await_dry_run, commit, Counts, discard, dry_run, largest_file, logged_in, mapping, rows, start,
+  stop, timed, undo, UndoCounts, upload,
 }
 
 fn load(api: web.Client, file: Str, expected: Counts) -> Text {
-  uploaded = timed("upload", () => api.post("/imports", :bytes("text/csv", file)))
-  id = json.decode<Import>(uploaded.body).id
+  id = timed("upload", () => upload(api, file))
   for _ in 0..2 {
     if timed("dry run", () => dry_run(api, id)) != expected { panic("the counts are wrong") }
   }
 
-  approval = json.object().put("dry_run", 2).finish()
-  _ = timed("commit", () => api.post("/imports/{id}/commit", :json(approval)))
+  timed("commit", () => commit(api, id, number: 2))
   id
 }
 
-fn undo(api: web.Client, id: Str, expected: UndoCounts) {
-  reply = timed("undo", () => api.post("/imports/{id}/undo", :empty))
-  if json.decode<Import>(reply.body).undo_counts != expected {
-    panic("the undo's counts are wrong")
-  }
+fn check_undo(api: web.Client, id: Str, expected: UndoCounts) {
+  undone = timed("undo", () => undo(api, id))
+  if undone.undo_counts != expected { panic("the undo's counts are wrong") }
 }
 
 fn load_and_undo() {
@@ -38,10 +33,10 @@ fn load_and_undo() {
   // The imports are really on the disk.
   _ = exec.stop(server, :kill, 0s)
   server = timed("restart", () => start("loaded"))
-  undo(api, third, UndoCounts { removed: 0, kept: 0 })
-  undo(api, first, UndoCounts { removed: 0, kept: rows })
+  check_undo(api, third, UndoCounts { removed: 0, kept: 0 })
+  check_undo(api, first, UndoCounts { removed: 0, kept: rows })
   _ = timed("list", () => api.get("/imports/{first}/undo?outcome=kept&limit=500"))
-  undo(api, second, UndoCounts { removed: rows, kept: 0 })
+  check_undo(api, second, UndoCounts { removed: rows, kept: 0 })
   stop(server)
 }
 
@@ -65,10 +60,8 @@ fn overfill() {
   }
 
   _ = api.post("/contacts", :json(`{"fields":{"email":"ann@x.com"}}`))
-  undo(api, bad, UndoCounts { removed: 0, kept: 0 })
-  for id in drafts {
-    _ = api.request("/imports/{id}", web.Request { method: "DELETE" })
-  }
+  check_undo(api, bad, UndoCounts { removed: 0, kept: 0 })
+  for id in drafts { discard(api, id) }
 
   _ = load(api, file, Counts { created: 0, updated: rows })
   stop(server)
