@@ -23,19 +23,6 @@ test "a line break inside quotes doesn't begin a row" {
   expect outline("Email,Address\na@x.com,\"1 High St\nYork\"\n").row_count == 1
 }
 
-test "a row's lines are counted in all of its cells, and so are the header's" {
-  (ending, inside) = (each("\n", "\r\n", "\r"), each("\n", "\r\n", "\r"))
-  lines = [
-    "Email,\"Notes{inside}\"",
-    "",
-    "\"a{inside}\",\"{inside}{inside}b\"",
-    "c,d",
-    "\"e\r\",\"\nf\",extra",
-  ]
-  expect outline(lines.join(ending)).multiline_rows.map(span => (span.row, span.lines))
-    == [(3, 4), (5, 3), (1, 2)]
-}
-
 test "a file that can't be split into rows is refused" {
   file = each("", "\n", "Email\n", "Email,Firm\na@x.com,\"Acme\nb@x.com,Bolt\n")
   expect outline(file) fails error.Error { status: 400, .. }

@@ -158,20 +158,3 @@ test "a token is good with any list of fields that gives the same lines" {
     expect column(field_history(ada, ann, "company"), "value") == [`"Acme"`]
   })
 }
-
-test "a line's three lists order their fields alike" {
-  with_server(() => {
-    ada = logged_in("owner")
-    names = "phone,company,last_name,job_title,first_name"
-    file = "email,{names}\nann@x.com,1,2,3,4,5"
-    id = load(ada, file)
-    add_note(ada, "ann@x.com")
-    (plain, adopting) = (preview(ada, id), preview(ada, id, "adopt={names}"))
-    _ = load(ada, file)
-    repeated = preview(ada, id)
-    for (listed, list) in [(plain, "changes"), (adopting, "adopted"), (repeated, "still_shown")] {
-      expect List.filled_by(5, i => listed.text_at("items.0.{list}.{i}.field"))
-        == ["first_name", "last_name", "company", "job_title", "phone"]
-    }
-  })
-}

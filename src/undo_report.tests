@@ -1,6 +1,6 @@
 import server/scenarios
 import ./scenes {
-  add_note, contact, leads, load, logged_in, refusal, send_undo, set_field, with_server,
+  add_note, contact, leads, load, logged_in, preview, refusal, send_undo, set_field, with_server,
 }
 
 with scenarios
@@ -49,5 +49,22 @@ test "an undo reports its values that are still shown, whether they were repeate
       == `[{"field":"company","value":"Acme","source":{"import":"ID"}}]`.replace("ID", earlier)
     expect report.json_at("items.1.still_shown")
       == `[{"field":"phone","value":"2","source":{"import":"ID"}}]`.replace("ID", later)
+  })
+}
+
+test "a line's three lists order their fields alike" {
+  with_server(() => {
+    ada = logged_in("owner")
+    names = "phone,company,last_name,job_title,first_name"
+    file = "email,{names}\nann@x.com,1,2,3,4,5"
+    id = load(ada, file)
+    add_note(ada, "ann@x.com")
+    (plain, adopting) = (preview(ada, id), preview(ada, id, "adopt={names}"))
+    _ = load(ada, file)
+    repeated = preview(ada, id)
+    for (listed, list) in [(plain, "changes"), (adopting, "adopted"), (repeated, "still_shown")] {
+      expect List.filled_by(5, i => listed.text_at("items.0.{list}.{i}.field"))
+        == ["first_name", "last_name", "company", "job_title", "phone"]
+    }
   })
 }

@@ -1,3 +1,4 @@
+// Which ways of writing an address are the same contact.
 import server/scenarios
 import ./scenes {
   add_contact, column, leads, listed_rows, load, logged_in, prepare, refusal, send_undo, set_field,
