@@ -7,6 +7,7 @@ import ./access
 import ./contacts
 import ./fields { Field, Value }
 import ./plan { Effect, Verdict }
+import ./separators
 import ./sheet { Entry, Mapping, Outline }
 import ./state { DryRun, FileName, Import, Layer, LayerKey, Source, stamp, State }
 
@@ -51,7 +52,7 @@ pub fn finish_dry_run(edit state: State, id: Str) {
   if record.status() is not :checking { panic("an import that's due is waiting for its dry run") }
   var dry_run = record.dry_run else panic("an import that's due has been mapped")
   file = state.files.get(id) else panic("a draft has its file")
-  separator = record.separator else sheet.guess_separator(file)
+  separator = record.separator else separators.of_old_draft(file)
   rows = sheet.read_rows(file, separator, record.columns, dry_run.mapping)
   verdicts = plan.judge(state, rows)
   dry_run.counts = plan.count(verdicts)

@@ -4,11 +4,12 @@ import error
 import json { Json }
 import unicode
 import ./fields { address_key, Field, Flaw, Value }
+import ./separators
 
 // An import is committed or undone in one change, which other writers wait for.
 const max_rows = 10_000
-const max_columns = 200
-const max_heading_bytes = 1_000
+pub const max_columns = 200
+pub const max_heading_bytes = 1_000
 
 const max_multiline_rows = 20
 
@@ -40,7 +41,7 @@ pub fn outline(file: Str) -> Outline {
 }
 
 fn outline_as_read(file: Str) -> Outline {
-  separator = separator_of(file)
+  separator = separators.choose(file)
   var row_count: Size = 0, spans = List<MultilineRow>()
   (header_number, header) = each_row(file, separator, (number, cells) => {
     if row_count >= max_rows { fail bad_file("a file may have at most {max_rows} rows") }
@@ -200,52 +201,8 @@ fn each_row(
   header
 }
 
-const separators: List<csv.Separator> = [',', ';', '\t', '|']
-
-fn separator_of(file: Str) -> csv.Separator {
-  rivals = separators.filter(separator => splits_header(file, separator))
-
-  // The guess takes one that has no rival, so most files needn't be read through.
-  if rivals.size > 1 and rivals.filter(separator => is_regular(file, separator)) is [only] {
-    return only
-  }
-
-  guess_separator(file)
-}
-
-// Whether a separator gives every row one cell for each heading.
-fn is_regular(file: Str, separator: csv.Separator) -> Bool {
-  text = repaired(file, separator)
-  var reader = csv.reader(text, separator)
-
-  // This bounds the memory. A header that has more is too long under any separator.
-  reader.max_cells = max_columns * (max_heading_bytes + 1)
-  var headings: Int? = none
-  while (reader.next() catch _ { return false }) {
-    if headings is none { headings = reader.row.size }
-    if headings != some(reader.row.size) { return false }
-  }
-
-  true
-}
-
-// The library's guess may take the header for a title, but here the first row is always the header.
-pub fn guess_separator(file: Str) -> csv.Separator {
-  guess = csv.guess_separator(file)
-  if splits_header(file, guess) { return guess }
-  separators.first_where(separator => splits_header(file, separator)) else guess
-}
-
-fn splits_header(file: Str, separator: csv.Separator) -> Bool {
-  // This is enough for the first heading, even if it's all doubled quotes.
-  top = repaired(file.first_bytes(4 * max_heading_bytes), separator)
-  var reader = csv.reader(top, separator)
-  reader.max_cells = 1
-  _ = reader.next() catch e { return e.kind is :too_many_cells }
-  false
-}
-
-fn repaired(file: Str, separator: csv.Separator) -> Text {
+// Returns the file as strict CSV. A spreadsheet may leave a quote bare, or end a line with a CR.
+pub fn repaired(file: Str, separator: csv.Separator) -> Text {
   csv.repair(file, separator, csv.Leniency { quotes: :allow_bare, allow_lone_cr: true })
 }
 

@@ -1,22 +1,9 @@
-fn as_separator(mark: Str) -> csv.Separator {
-  separators.first_where(separator => separator == mark[0]) else panic("it's one of the four")
-}
-
 test "a file is read however a spreadsheet saved it" {
-  (separator, ending) = (each(",", ";", "\t"), each("\n", "\r\n", "\r"))
-  lines = [
-    "\u{feff}Email{separator} Firm",
-    "a@x.com{separator}\"A, B\"",
-    "",
-    "b@x.com{separator}5\" Nails",
-  ]
+  separator: csv.Separator = each(',', ';', '\t')
+  (mark, ending) = (Char(separator), each("\n", "\r\n", "\r"))
+  lines = ["\u{feff}Email{mark} Firm", "a@x.com{mark}\"A, B\"", "", "b@x.com{mark}5\" Nails"]
   expect outline(lines.join(ending))
-    == Outline { separator: as_separator(separator), columns: ["Email", "Firm"], row_count: 2 }
-}
-
-test "a short row doesn't hide the header's separator" {
-  file = "Email,Tags\nann@x.com\nbo@x.com,lead;uk\ncy@x.com,lead;fr\n"
-  expect outline(file) == Outline { separator: ',', columns: ["Email", "Tags"], row_count: 3 }
+    == Outline { separator, columns: ["Email", "Firm"], row_count: 2 }
 }
 
 test "a line break inside quotes doesn't begin a row" {
@@ -124,90 +111,4 @@ test "a file gives back each row that was written, or is refused for mixing its 
 
   rows = read_rows(file, separator, columns, Map.of_pairs([(:email, "Email"), (:company, "Firm")]))
   expect row_count == written.size and rows.map(row => row.content) == expected
-}
-
-type Shape = whole | short | long | tagged
-type Shapes = List<Shape> where 1 <= it.size <= 8
-
-test "whatever its rows hold, a file is split as its header is" (picks: [u8; 2], shapes: Shapes) {
-  (separator, other) = (marks[picks[0] % 4], marks[(picks[0] % 4 + 1 + picks[1] % 3) % 4])
-  quote = each("", "\"")
-  var file = "{quote}Email{quote}{separator}Tags\n"
-  for i, shape in shapes {
-    file.add(match shape {
-      :whole => "p{i}@x.com{separator}lead\n"
-      :short => "p{i}@x.com\n"
-      :long => "p{i}@x.com{separator}lead{separator}uk\n"
-      :tagged => "p{i}@x.com{separator}lead{other}uk\n"
-    })
-  }
-
-  expect outline(file) == Outline {
-    separator: as_separator(separator),
-    columns: ["Email", "Tags"],
-    row_count: shapes.size,
-  }
-
-  rows =
-    read_rows(file, as_separator(separator), ["Email", "Tags"], Map.of_pairs([(:email, "Email")]))
-  expect rows.map(row => row.content is :valid(_)) == shapes.map(it => it is :whole | :tagged)
-}
-
-const marks: List<Text> = [",", ";", "\t", "|"]
-
-// How many times a line's last cell has each of the marks.
-type Strays = [u8; 4]
-type StrayRows = List<Strays> where 1 <= it.size <= 25
-
-fn last_cell(strays: Strays, separator: Str) -> Text {
-  var cell = "z"
-  for i, mark in marks {
-    if mark != separator { cell.add("{mark}z".repeat(strays[i] % 5)) }
-  }
-
-  cell
-}
-
-test "a regular file gives back its cells, unless another separator fits it as well" (
-  pick: u8,
-  in_header: Strays,
-  in_rows: StrayRows,
-) {
-  (separator, ending) = (marks[pick % 4], each("\n", "\r\n"))
-  heading = last_cell(in_header, separator)
-  cells = in_rows.map(strays => last_cell(strays, separator))
-  var file = "Email{separator}{heading}"
-  for i, cell in cells { file.add("{ending}p{i}@x.com{separator}{cell}") }
-
-  has_rival = marks.any(mark => {
-    heading.contains(mark) and cells.all(cell => cell.count(mark) == heading.count(mark))
-  })
-
-  if has_rival { return }
-  found = outline(file)
-  expect found.columns == ["Email", heading] and found.row_count == cells.size
-
-  // A tab isn't allowed in a value, so the last column isn't mapped.
-  rows = read_rows(file, found.separator, found.columns, Map.of_pairs([(:email, "Email")]))
-  for i, row in rows {
-    expect row.content == :valid(Entry { email: "p{i}@x.com", details: [] })
-  }
-}
-
-test "a row that doesn't fit leaves the separator to the guess, however far down it is" {
-  regular = "Email;Place (a, b, c)\n" + "a@x.com;York, UK\n".repeat(9_999)
-  expect outline(regular).separator == ';'
-  file = regular + each("b@x.com", "b@x.com;York;UK", "b@x.com;\"York\"s")
-  expect outline(file).separator == guess_separator(file) and guess_separator(file) == ','
-}
-
-test "a regular file's separator is found behind the longest headings, and among the most" {
-  first = "\"" + "\"\"".repeat(1_000) + "\""
-  expect outline("\u{feff}\r\n{first};{first};a,b,c,d,e\nx;y;z,z").columns.size == 3
-  expect outline("Email;Tags{",".repeat(900)}\nann@x.com;a,b").columns.size == 2
-}
-
-test "a file that's too wide is refused, and isn't split at another mark" {
-  file = "a,".repeat(200) + "a|b\n" + "a,".repeat(200) + "a\n"
-  expect outline(file) fails error.Error { status: 400, .. }
 }
