@@ -5,9 +5,10 @@ import server/http { Request, Response, SignedIn, Staff }
 import server/jobs
 import server/verbs { Verbs }
 import ./imports
+import ./mapped_rows { Mapping }
 import ./paging { Page }
 import ./room
-import ./sheet { Mapping, MultilineRow }
+import ./sheet { MultilineRow }
 import ./state { database, DryRun, FileName, Import, Stamp, State, Status }
 import ./undo_report { Totals }
 

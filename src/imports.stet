@@ -6,9 +6,10 @@ import server/saved_state { Tx }
 import ./access
 import ./contacts
 import ./fields { Field, Value }
+import ./mapped_rows { Entry, Mapping }
 import ./plan { Effect, Verdict }
 import ./separators
-import ./sheet { Entry, Mapping, Outline }
+import ./sheet { Outline }
 import ./state { DryRun, FileName, Import, Layer, LayerKey, Source, stamp, State }
 
 const max_drafts_per_member = 20
@@ -40,7 +41,7 @@ pub fn upload(edit state: State, edit tx: Tx, name: FileName, file: Str, outline
 // Sets the mapping and asks for a dry run, which replaces any earlier one.
 pub fn map_columns(edit state: State, tx: Tx, id: Str, mapping: Mapping) {
   var record = own_draft(state, tx, id)
-  _ = sheet.locate(mapping, record.columns)
+  _ = mapped_rows.locate(mapping, record.columns)
   record.dry_run = DryRun { number: (record.dry_run?.number else 0) + 1, mapping, asked: stamp(tx) }
   state.imports.put(id, record)
   _ = state.verdicts.remove_range(:under(id))
@@ -53,7 +54,7 @@ pub fn finish_dry_run(edit state: State, id: Str) {
   var dry_run = record.dry_run else panic("an import that's due has been mapped")
   file = state.files.get(id) else panic("a draft has its file")
   separator = record.separator else separators.of_old_draft(file)
-  rows = sheet.read_rows(file, separator, record.columns, dry_run.mapping)
+  rows = mapped_rows.read_rows(file, separator, record.columns, dry_run.mapping)
   verdicts = plan.judge(state, rows)
   dry_run.counts = plan.count(verdicts)
   record.dry_run = dry_run

@@ -2,7 +2,7 @@
 import json { Json }
 import ./contacts
 import ./fields { Field, Value }
-import ./sheet { Entry, Problem, Row }
+import ./mapped_rows { Entry, Problem, Row }
 import ./state { State }
 
 // How what a field shows is changed. None means that it's empty.

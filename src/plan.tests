@@ -1,5 +1,5 @@
 import server/saved_state
-import ./sheet
+import ./mapped_rows
 
 test "each row is created, updated, unchanged or rejected" {
   var state = State {}, tx = saved_state.fake_tx("mel", Moment.epoch())
@@ -11,7 +11,7 @@ test "each row is created, updated, unchanged or rejected" {
 
   file = "Email,Firm\nANN@x.com,Bolt\nbo@x.com,Acme\ncy@x.com,\ndi@x.com,Acme\ned,Acme"
   mapping = Map<Field, Text>.of_pairs([(:email, "Email"), (:company, "Firm")])
-  verdicts = judge(state, sheet.read_rows(file, ',', ["Email", "Firm"], mapping))
+  verdicts = judge(state, mapped_rows.read_rows(file, ',', ["Email", "Firm"], mapping))
 
   expect verdicts.map(it => it.outcome()) == [:updated, :unchanged, :unchanged, :created, :rejected]
   expect count(verdicts) == Counts { created: 1, updated: 1, unchanged: 2, rejected: 1 }

@@ -5,9 +5,9 @@ import server/http { Request, SignedIn }
 import server/verbs { Verbs }
 import ./fields { Field, Value }
 import ./imports
+import ./mapped_rows { Problem }
 import ./paging { Page, PageSize }
 import ./plan { Change, Outcome, Verdict }
-import ./sheet { Problem }
 import ./state { database }
 
 pub fn add_routes(edit router: http.Router<Text>) {

@@ -2,8 +2,9 @@ import error
 import server/saved_state
 import server/scenarios
 import ./imports
+import ./mapped_rows { Entry, read_rows }
 import ./scenes { column, hire, listed_rows, make_dry_run, send_file, with_server }
-import ./sheet { Entry, outline, Outline, read_rows }
+import ./sheet { outline, Outline }
 import ./state { Import, stamp, State }
 
 test "a regular file isn't split inside a heading" with scenarios {

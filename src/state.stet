@@ -9,8 +9,9 @@ import server/store
 import ./adopting
 import ./contacts { top_key }
 import ./fields { address_key, Field, Value }
+import ./mapped_rows { Mapping }
 import ./plan { Counts, Verdict }
-import ./sheet { Mapping, MultilineRow }
+import ./sheet { MultilineRow }
 import ./undo_report { Line, Totals }
 
 // Who wrote something, by the id of an account or of an import.
