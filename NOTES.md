@@ -1,46 +1,40 @@
 # Notes
 
-## Open questions
-
-None.
+A value is one item in a field's history, which the code calls a `Layer`.
 
 ## Rules that must always hold
 
-1. Undoing an import never erases a value that a person or another import wrote.
+1. An undo removes all of its import's values, but for the address of a contact that stays. It never
+   erases a value that a person or another import wrote.
 2. A contact that an import created is removed only if nothing has touched it since.
 3. Created, updated, unchanged and rejected rows add up to the rows submitted.
-4. An undone import leaves none of its values behind, but for the address of a contact that stays.
-   A value that's adopted is the administrator's edit, and no longer the import's.
-5. Every value names the person or the import that wrote it.
-6. Only an administrator commits or undoes an import, and each happens once, in full or not at all.
-7. A commit does just what the dry run that the administrator approved had listed.
-8. A field shows the latest of the values that it still has.
-9. Every value and note belongs to a contact that exists.
-10. A contact is found by the address that it shows, and only a person changes that. Who created the
+4. Only an administrator commits or undoes an import, and each happens once, in full or not at all.
+5. A commit does just what the dry run that the administrator approved had listed.
+6. An undo never goes ahead while ignoring a token or a field to adopt. With a token, it does just
+   what that preview listed, or nothing.
+7. Every value names the person or the import that wrote it, and the time of that edit or commit,
+   which never changes. An adopted value is the administrator's edit, at the time of the undo, and no
+   longer the import's.
+8. Adopting keeps just the value that the field showed. It never covers what a person or another
+   import wrote, and never changes which contacts that undo removes.
+9. Taking back removes just the sender's own top value of that one field, or nothing. Every other
+   value keeps its text, its source, its time and its place, and no contact is removed.
+10. A field shows the latest of the values that it still has.
+11. Every value and note belongs to a contact that exists.
+12. A contact is found by the address that it shows, and only a person changes that. Who created the
     contact, and when, never changes.
-11. A committed import's rows and its undo's report are never changed or erased.
-12. There's always at least one owner who isn't disabled, once the first has been added.
-13. Only an owner can disable an owner or an administrator, and a disabled account can change nothing.
-14. Every value shows the time at which it was written. Its `written_at` is when a person made the
-    edit, or when its import was committed, and never changes.
-15. An undo with a token does just what that preview listed, or nothing.
-16. Adopting never covers what a person or another import wrote, and never changes which contacts
-    that undo removes.
-17. An adopted value is the one that the field showed, and names the administrator and the time of
-    the undo.
-18. Taking back removes just the sender's own top entry of that one field, or nothing. It never
-    removes a contact.
-19. When an edit is taken back, every other entry keeps its value, its source, its time and its place.
-20. An undo never goes ahead while ignoring a token or a field to adopt.
-21. Imports and their plain undos alone never leave a committed import without room to be undone.
+13. A committed import's rows and its undo's report are never changed or erased.
+14. Only an owner can disable an owner or an administrator, and once the first owner has been added,
+    there's always one who isn't disabled. A disabled account can change nothing.
+15. Imports and their plain undos alone never leave a committed import without room to be undone.
 
 ## Other rules that a user would notice
 
 Files
 - A file is UTF-8. Where its separator has to be guessed, one that splits the header wins over one
   that doesn't. A draft keeps the columns that it had at its upload, even across an upgrade.
-- A file that can't be split into rows, has no rows or passes a limit is refused whole, with `bad_file`.
-- So is one whose line endings are so mixed that a lone CR might or might not begin a row.
+- A file that can't be split into rows, has no rows or passes a limit is refused whole, with
+  `bad_file`. So is one whose line endings are so mixed that a lone CR might or might not begin a row.
 - The first row is always the header, even if it's Excel's `sep=;`.
 - An empty line isn't a row. A row of blank cells is one, and is rejected for having no address.
 - Rows have the numbers that a spreadsheet shows, so the first below the header is 2.
@@ -49,7 +43,7 @@ Files
 - A row is rejected whole if any mapped cell is bad, or if it doesn't have one cell for each heading.
 - Of the rows that share an address, the first valid one is used, and the later ones are rejected.
 - A mapping needs `email`, and can't use a heading that's in the file twice. A heading has at most 1,000 bytes.
-- A member may have 20 imports that aren't committed. An import's file is dropped once it's committed.
+- An import's name has at most 255 bytes. A member's 21st draft gets 409 `too_many_drafts`.
 
 Values
 - A value is trimmed, and has at most 255 bytes and no ASCII control character, such as a line break.
@@ -60,7 +54,7 @@ Values
 - `İ` isn't the capital of `i` in an address, so `ALİ@X.COM` and `ali@x.com` are two contacts.
 - A blank cell leaves its field alone, so only a person can clear a field.
 - An import covers whatever a field shows, even a person's edit. Its dry run lists that as an update.
-- Imports are stacked in the order that they're committed, and not uploaded.
+- Imports are stacked in the order that they're committed, and listed by upload, the newest first.
 - Repeating a value counts as writing it. So an `unchanged` row, or an edit that changes nothing,
   becomes the value's source, and keeps the value and the contact when an earlier import is undone.
 - An edit that names `email` counts as a touch for good, even if the address is the same, since it
@@ -79,7 +73,8 @@ Committing and undoing
   and saves a report.
 - Uploads, mappings, commits and undos take turns, so as many fit whether they're sent together or
   one at a time. A commit that gets 507 stays `ready`.
-- An undo is final. To get the values back, upload the file again.
+- An import's file is dropped once it's committed. To get its values back after an undo, upload it
+  again.
 - An import's rows and its undo's report show things as they were at the time. They stay for good, and
   take memory, so a server whose imports are all undone can still be too full for another.
 - An import that was itself undone no longer counts as having touched a contact. So if a bad file was
@@ -96,26 +91,27 @@ Previewing and adopting
   in between.
 - A missing import's 404, and `not_committed` or `already_undone`, come before the 400 for a field
   that can't be adopted. That comes before `stale_preview`.
-- An undo gets 400 if its body isn't JSON, or has an unknown name or a null, so that a
-  client's slip doesn't make a blind undo. An empty `token` is stale.
-- So does one with any query parameter, whatever its body. Both come after a 401 or a 403, and before
-  a 404 or a 409. A bare `?` isn't a parameter.
+- An undo gets 400 if its body isn't JSON, or has an unknown name or a null. That and the 400 for a
+  query come after a 401 or a 403, and before a 404 or a 409. A bare `?` isn't a query, and an empty
+  `token` is stale.
 
 Taking back
 - An adopted value is an edit, so the administrator who adopted it can take it back. The undo's
   report still lists it as `adopted`.
-- The 400 for `email` or an unknown field comes before a missing contact's 404, as it does for an edit.
+- The 400 for `email` or an unknown field comes before a missing contact's 404. So does an edit's 400
+  for an unknown field.
 - A contact whose own import is undone, and whose edits are all taken back, stays with just its
   address. Unless it has a note, nothing relies on it, so undoing a later import that lists it
   removes it.
 
 Accounts
 - A server is for one team, and every member sees all of its contacts and imports.
-- Nobody signs up by themselves. An administrator adds accounts up to their own role, and disables
-  those below it. An owner may disable any other account, even the first owner's. Nobody may disable
-  themselves. An administrator or an owner who oversteps gets 403 `outranked`.
+- Nobody signs up by themselves. An administrator adds accounts up to their own role.
+- Nobody may disable themselves, and the first owner can be disabled like any other. An administrator
+  or an owner who oversteps gets 403 `outranked`.
 - A write that's under way when its sender is disabled gets 401. It may get 503 if its body took some
   seconds to arrive.
 - A disabled account's tokens stop working at once, and logging in gets 403 `shut_out`. It can't be
   enabled again. It's still listed, and its values, notes and imports stay, and still name it.
+- Logging out ends just that session.
 - A forgotten password can't be reset. Its member needs a new account.
