@@ -170,6 +170,8 @@ fn reasons_to_stay(state: State, import_id: Str, id: Str) -> List<Reason> {
 
   edits = state.layers.count_by(it => it.edits, id)
   spec edited = state.layers.rows_with(it => it.edits, id)
+
+  // The index has just the contact's layers that members wrote.
   prove every key: LayerKey {
     edited.has(key) == (key.0 == id and state.layers.row(key)?.source is some(:by_member(_)))
   }

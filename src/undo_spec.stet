@@ -51,7 +51,7 @@ pub spec fn will_be_kept(state: State, import_id: Str, id: Str) -> Bool {
     and (creator == import_id or state.imports.row(creator)?.undone is not none)
 }
 
-// The contact is kept, and the field has a value, and no entry but this import's.
+// The contact is kept, and the field has a value, and no layer but this import's.
 pub spec fn may_adopt(state: State, import_id: Str, id: Str, field: Field) -> Bool {
   will_be_kept(state, import_id, id)
     and field is not :email
